@@ -1,0 +1,133 @@
+// A field as it stands, and the moves that a player can make on it.
+import ./grid { Cell, Ray, Tilt }
+
+pub type Letter = u8 where 'A' <= it <= 'Z'
+pub type Tile = ground | tower | sun | mirror(Tilt) | pane(Letter)
+
+// How many cells there are along a side. More than nine wouldn't fit a finger on a phone.
+pub type Side = Int where 1 <= it <= 9
+
+pub type SpareId = Int where 0 <= it <= 1
+
+// A spare pane has no cell while it's in the tray.
+pub data Spare { letter: Letter, cell: Cell? = none }
+
+pub type Move = swivel(Cell) | place(spare: SpareId, cell: Cell) | lift(spare: SpareId)
+
+// Everything that's built into a field.
+pub data Board { side: Side, rows: List<List<Tile>> }
+  where rows.size == side and every i in 0..side { rows[i].size == side }
+
+pub fn Board.bare(side: Side) -> Board {
+  Board { side, rows: List.filled(side, List.filled(side, Tile.ground)) }
+}
+
+pub fn Board.has(self, cell: Cell) -> Bool { 0 <= cell.column < @side and 0 <= cell.row < @side }
+
+// Returns none for a cell that's off the board.
+pub fn Board.at(self, cell: Cell) -> Tile? {
+  if @has(cell) { @rows[cell.row][cell.column] } else { none }
+}
+
+pub fn Board.put(edit self, cell: Cell, tile: Tile) {
+  require @has(cell)
+  claim @side == old @side and @at(cell) == tile
+  claim every other: Cell { other == cell or @at(other) == (old self).at(other) }
+
+  @rows[cell.row][cell.column] = tile
+}
+
+pub fn Board.cells(self) -> List<Cell> {
+  List.filled_by(@side * @side, i => Cell { column: i % @side, row: i / @side })
+}
+
+pub fn Board.has_mirror(self, cell: Cell) -> Bool { @at(cell) is some(:mirror(_)) }
+
+pub fn Board.mirrors(self) -> List<Cell> { @cells().filter(cell => @has_mirror(cell)) }
+
+// Each of the suns is where one beam starts.
+pub type Field {
+  pub readonly board: Board,
+  pub readonly suns: List<Ray>,
+  pub readonly spares: [Spare; 2],
+}
+  // A spare stands only on bare ground, and never on the other spare.
+  claim every spare in 0..2 {
+    if @spares[spare].cell is some(cell) { @board.at(cell) == :ground }
+  }
+  claim @spares[0].cell is none or @spares[0].cell != @spares[1].cell
+
+pub fn Field.new(take board: Board, take suns: List<Ray>, spare_letters: [Letter; 2]) -> Field {
+  spares = [Spare { letter: spare_letters[0] }, Spare { letter: spare_letters[1] }]
+  Field { board, suns, spares }
+}
+
+pub fn Field.spare_at(self, cell: Cell) -> SpareId? {
+  if @spares[0].cell == cell { 0 } else if @spares[1].cell == cell { 1 } else { none }
+}
+
+// The letter of the pane in this cell, whether it's built in or a spare.
+pub fn Field.letter_at(self, cell: Cell) -> Letter? {
+  claim if @board.at(cell) is some(:pane(letter)) { result == letter }
+  claim every spare in 0..2 {
+    if @spares[spare].cell == cell { result == @spares[spare].letter }
+  }
+
+  claim result is none
+    or @board.at(cell) is some(:pane(_))
+    or any spare in 0..2 { @spares[spare].cell == cell }
+
+  if @spare_at(cell) is some(spare) { return @spares[spare].letter }
+  if @board.at(cell) is some(:pane(letter)) { letter } else { none }
+}
+
+pub fn Field.allows(self, move: Move) -> Bool {
+  match move {
+    :swivel(cell) => @board.has_mirror(cell)
+    :place(spare, cell) => @board.at(cell) == :ground and @spares[1 - spare].cell != cell
+    :lift(_) => true
+  }
+}
+
+// A move that isn't allowed changes nothing.
+pub fn Field.play(edit self, move: Move) {
+  claim if not (old self).allows(move) { identical(self, old self) }
+
+  // No move alters a letter or a sun, or anything on the board but the mirror that it swivels.
+  claim @suns == old @suns
+  claim every spare in 0..2 { @spares[spare].letter == (old @spares)[spare].letter }
+  claim every cell: Cell {
+    move == :swivel(cell) or @board.at(cell) == (old @board).at(cell)
+  }
+
+  claim if move is :swivel(cell) and (old @board).at(cell) is some(:mirror(tilt)) {
+    @board.at(cell) == :mirror(tilt.swiveled())
+  }
+
+  if not @allows(move) { return }
+  match move {
+    :swivel(cell) => if @board.at(cell) is some(:mirror(tilt)) {
+      @board.put(cell, :mirror(tilt.swiveled()))
+    }
+    :place(spare, cell) => @spares[spare].cell = cell
+    :lift(spare) => @spares[spare].cell = none
+  }
+}
+
+pub fn Field.after(self, moves: [Move]) -> Field {
+  var field = self
+  for move in moves { field.play(move) }
+
+  field
+}
+
+// The fewest moves that lead here from `start`, which is this field with its spares in the tray.
+pub fn Field.moves_from(self, start: Field) -> List<Move> {
+  turned = @board.mirrors().filter(cell => @board.at(cell) != start.board.at(cell))
+  var moves = turned.map(cell => Move.swivel(cell))
+  for spare in 0..2 {
+    if @spares[spare].cell is some(cell) { moves.push(:place(spare, cell)) }
+  }
+
+  moves
+}

@@ -1,0 +1,31 @@
+// Fields written as text, for tests. A sun is one of ^ > v <, the tower is #, and a dot is ground.
+import ./field { Board, Field, Tile }
+import ./grid { Cell, Heading, Ray }
+
+const arrows = "^>v<"
+
+pub fn at(column: Int, row: Int) -> Cell { Cell { column, row } }
+
+// The suns are numbered in reading order.
+pub fn sketched(sketch: Str, spares: Str = "SE") -> Field {
+  rows = sketch.words().list()
+  var board = Board.bare(rows.size), suns = List<Ray>()
+  for cell in board.cells() {
+    mark = rows[cell.row][cell.column]
+    board.put(cell, tile_for(mark))
+    if arrows.bytes.find(mark) is some(i) { suns.push(Ray { cell, heading: Heading.all[i] }) }
+  }
+
+  Field(board, suns, [spares[0], spares[1]])
+}
+
+fn tile_for(mark: u8) -> Tile {
+  match mark {
+    '.' => :ground
+    '#' => :tower
+    '/' => :mirror(:rising)
+    '\\' => :mirror(:falling)
+    '^' | '>' | 'v' | '<' => :sun
+    else => :pane(mark)
+  }
+}
