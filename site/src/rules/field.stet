@@ -4,9 +4,10 @@ import ./grid { Cell, Ray, Tilt }
 pub type Letter = u8 where 'A' <= it <= 'Z'
 pub type Tile = ground | tower | sun | mirror(Tilt) | pane(Letter)
 
-// How many cells there are along a side. More than nine wouldn't fit a finger on a phone.
-pub type Side = Int where 1 <= it <= 9
+// With more cells than this along a side, they'd be too small for a finger on a phone.
+pub const max_side = 9
 
+pub type Side = Int where 1 <= it <= max_side
 pub type SpareId = Int where 0 <= it <= 1
 
 // A spare pane has no cell while it's in the tray.

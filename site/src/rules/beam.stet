@@ -1,0 +1,98 @@
+// Where a beam goes, and what it spells on the way.
+import ./field { Board, Field, Letter, max_side }
+import ./grid { Ray, reflect }
+
+pub type Fate = arrived | escaped | looped
+
+// The path has a ray for each cell that the light passes, starting with its sun. A cell that's
+// crossed twice is there twice. The tower isn't there, since no light leaves it.
+pub data Course { path: List<Ray>, fate: Fate }
+
+pub data Beam { path: List<Ray>, fate: Fate, letters: List<Letter> }
+
+const ray_slots = max_side * max_side * 4
+
+// The light one cell further on, or none if the tower or the edge of the field ends it there.
+pub fn advance(board: Board, ray: Ray) -> Ray? {
+  spec ahead = ray.cell.toward(ray.heading)
+  claim (result is none) == (not board.has(ahead) or board.at(ahead) == :tower)
+  claim if result is some(next) {
+    next.cell == ahead and (next.heading != ray.heading) == board.has_mirror(ahead)
+  }
+
+  cell = ray.cell.toward(ray.heading)
+  match try board.at(cell) {
+    :tower => none
+    :mirror(tilt) => Ray { cell, heading: reflect(tilt, ray.heading) }
+    :ground | :sun | :pane(_) => Ray { cell, heading: ray.heading }
+  }
+}
+
+// Says that the path is the whole of the light's journey from `start`, and how that ends.
+spec fn is_journey(board: Board, start: Ray, path: [Ray], fate: Fate) -> Bool {
+  last = path.last() else return false
+  ahead = last.cell.toward(last.heading)
+  path[0] == start and is_unbroken(board, path) and match fate {
+    :arrived => board.at(ahead) == :tower
+    :escaped => not board.has(ahead)
+    :looped => advance(board, last) is some(next) and path.has(next)
+  }
+}
+
+spec fn is_unbroken(board: Board, path: [Ray]) -> Bool {
+  every i in 1..path.size { advance(board, path[i - 1]) == path[i] }
+}
+
+fn slot(ray: Ray) -> Int {
+  (ray.cell.row * max_side + ray.cell.column) * 4 + Int(ray.heading)
+}
+
+pub fn follow(board: Board, start: Ray) -> Course {
+  claim is_journey(board, start, result.path, result.fate)
+  claim terminates
+
+  var path: List<Ray> = [start]
+  var is_seen = [false; ray_slots]
+  loop {
+    invariant every ray: Ray {
+      if board.has(ray.cell) and is_seen[slot(ray)] { path.has(ray) }
+    }
+
+    decreases is_seen.count(seen => not seen)
+
+    last = path[path.size - 1]
+    next = advance(board, last) else {
+      is_on_board = board.has(last.cell.toward(last.heading))
+      return Course { path, fate: if is_on_board { :arrived } else { :escaped } }
+    }
+
+    if next == start or is_seen[slot(next)] { return Course { path, fate: :looped } }
+    is_seen[slot(next)] = true
+    path.push(next)
+  }
+}
+
+pub fn trace(field: Field, sun: Ray) -> Beam {
+  claim is_journey(field.board, sun, result.path, result.fate)
+  claim result.letters == result.path.filter_map(ray => field.letter_at(ray.cell))
+
+  Course { path, fate } = follow(field.board, sun)
+  var letters = List<Letter>()
+  for ray in path {
+    if field.letter_at(ray.cell) is some(letter) { letters.push(letter) }
+  }
+
+  Beam { path, fate, letters }
+}
+
+pub fn Beam.text(self) -> Text {
+  claim result.size == @letters.size and every i in 0..@letters.size { result[i] == @letters[i] }
+
+  var text = ""
+  for letter in @letters { text.push(letter) }
+
+  text
+}
+
+// One beam for each of the field's suns, in their order.
+pub fn shine(field: Field) -> List<Beam> { field.suns.map(sun => trace(field, sun)) }
