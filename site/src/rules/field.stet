@@ -42,6 +42,8 @@ pub fn Board.cells(self) -> List<Cell> {
   List.filled_by(@side * @side, i => Cell { column: i % @side, row: i / @side })
 }
 
+pub fn Board.center(self) -> Cell { Cell { column: @side / 2, row: @side / 2 } }
+
 pub fn Board.has_mirror(self, cell: Cell) -> Bool { @at(cell) is some(:mirror(_)) }
 
 pub fn Board.mirrors(self) -> List<Cell> { @cells().filter(cell => @has_mirror(cell)) }
