@@ -32,7 +32,7 @@ spec fn delivers_different_words(field: Field) -> Bool {
 
 pub fn readings(field: Field) -> List<Reading> { tower.read(shine(field)) }
 
-fn swiveled(field: Field, mirrors: [Cell]) -> Field {
+pub fn swiveled(field: Field, mirrors: [Cell]) -> Field {
   field.after(mirrors.map(cell => Move.swivel(cell)))
 }
 
