@@ -37,10 +37,10 @@ fn furnish(layout: Layout, lengths: [Int], edit rng: Rng) -> Puzzle? {
 }
 
 fn scramble(solved: Field, placements: [Move], edit rng: Rng) -> Puzzle? {
-  mirrors = solved.board.mirrors()
+  setting = solved.board.setting()
   for _ in 0..scrambles_per_field {
-    swivels = rng.sample(mirrors, (mirrors.size + 1) / 2)
-    if Puzzle.of(puzzle.swiveled(solved, swivels), swivels, placements) is some(found) {
+    scrambled = setting.map(((cell, tilt)) => (cell, tilt.turned(rng.below(4))))
+    if Puzzle.of(puzzle.swiveled(solved, scrambled), setting, placements) is some(found) {
       return found
     }
   }

@@ -60,7 +60,7 @@ fn add_mirror(edit board: Board, edit rng: Rng) {
     cell = Cell { column: rng.below(board.side), row: rng.below(board.side) }
     if board.at(cell) == :ground
         and not Heading.all.any(way => board.has_mirror(cell.toward(way))) {
-      return board.put(cell, :mirror(Tilt.all[rng.below(2)]))
+      return board.put(cell, :mirror(Tilt.all[rng.below(4)]))
     }
   }
 }

@@ -17,7 +17,11 @@ pub fn advance(board: Board, ray: Ray) -> Ray? {
   spec ahead = ray.cell.toward(ray.heading)
   claim (result is none) == (not board.has(ahead) or board.at(ahead) == :tower)
   claim if result is some(next) {
-    next.cell == ahead and (next.heading != ray.heading) == board.has_mirror(ahead)
+    next.cell == ahead
+      and next.heading == match board.tilt_at(ahead) {
+        some(tilt) => reflect(tilt, ray.heading)
+        none => ray.heading
+      }
   }
 
   cell = ray.cell.toward(ray.heading)

@@ -37,5 +37,17 @@ test "crossing its own sun sideways isn't a loop" {
 test "two beams use the two faces of one mirror, and swap ends when it's swiveled" {
   field = sketched(`/N\.. ..O.. #./T< ..G.. ..^..`)
   expect readings(field) == ["TG escaped", "GT escaped"]
-  expect readings(field.after([:swivel(at(2, 2))])) == ["TON arrived", "G arrived"]
+  expect readings(field.after([:swivel(at(2, 2), :falling)])) == ["TON arrived", "G arrived"]
+}
+
+test "a beam slips past a mirror's edge" {
+  expect readings(sketched(`>A-B# ..... ..... ..... .....`)) == ["AB arrived"]
+}
+
+test "a beam that's sent straight back reads its panes again, in reverse" {
+  expect readings(sketched(`#>NO| ..... ..... ..... .....`)) == ["NOON arrived"]
+}
+
+test "a beam that's caught between two mirrors has looped" {
+  expect readings(sketched(`|A>B| ..... ..#.. ..... .....`)) == ["BBAA looped"]
 }

@@ -13,7 +13,13 @@ pub type SpareId = Int where 0 <= it <= 1
 // A spare pane has no cell while it's in the tray.
 pub data Spare { letter: Letter, cell: Cell? = none }
 
-pub type Move = swivel(Cell) | place(spare: SpareId, cell: Cell) | lift(spare: SpareId)
+pub type Move =
+  | swivel(cell: Cell, tilt: Tilt)
+  | place(spare: SpareId, cell: Cell)
+  | lift(spare: SpareId)
+
+// The tilt of each mirror.
+pub type Setting = List<(Cell, Tilt)>
 
 // Everything that's built into a field.
 pub data Board { side: Side, rows: List<List<Tile>> }
@@ -47,6 +53,12 @@ pub fn Board.center(self) -> Cell { Cell { column: @side / 2, row: @side / 2 } }
 pub fn Board.has_mirror(self, cell: Cell) -> Bool { @at(cell) is some(:mirror(_)) }
 
 pub fn Board.mirrors(self) -> List<Cell> { @cells().filter(cell => @has_mirror(cell)) }
+
+pub fn Board.tilt_at(self, cell: Cell) -> Tilt? {
+  if @at(cell) is some(:mirror(tilt)) { tilt } else { none }
+}
+
+pub fn Board.setting(self) -> Setting { @cells().filter_map(cell => (cell, try @tilt_at(cell))) }
 
 // Each of the suns is where one beam starts.
 pub type Field {
@@ -86,7 +98,7 @@ pub fn Field.letter_at(self, cell: Cell) -> Letter? {
 
 pub fn Field.allows(self, move: Move) -> Bool {
   match move {
-    :swivel(cell) => @board.has_mirror(cell)
+    :swivel(cell, _) => @board.has_mirror(cell)
     :place(spare, cell) => @board.at(cell) == :ground and @spares[1 - spare].cell != cell
     :lift(_) => true
   }
@@ -100,18 +112,16 @@ pub fn Field.play(edit self, move: Move) {
   claim @suns == old @suns
   claim every spare in 0..2 { @spares[spare].letter == (old @spares)[spare].letter }
   claim every cell: Cell {
-    move == :swivel(cell) or @board.at(cell) == (old @board).at(cell)
-  }
-
-  claim if move is :swivel(cell) and (old @board).at(cell) is some(:mirror(tilt)) {
-    @board.at(cell) == :mirror(tilt.swiveled())
+    if move is :swivel(chosen, tilt) and chosen == cell and (old @board).has_mirror(cell) {
+      @board.at(cell) == :mirror(tilt)
+    } else {
+      @board.at(cell) == (old @board).at(cell)
+    }
   }
 
   if not @allows(move) { return }
   match move {
-    :swivel(cell) => if @board.at(cell) is some(:mirror(tilt)) {
-      @board.put(cell, :mirror(tilt.swiveled()))
-    }
+    :swivel(cell, tilt) => @board.put(cell, :mirror(tilt))
     :place(spare, cell) => @spares[spare].cell = cell
     :lift(spare) => @spares[spare].cell = none
   }
@@ -126,8 +136,8 @@ pub fn Field.after(self, moves: [Move]) -> Field {
 
 // The fewest moves that lead here from `start`, which is this field with its spares in the tray.
 pub fn Field.moves_from(self, start: Field) -> List<Move> {
-  turned = @board.mirrors().filter(cell => @board.at(cell) != start.board.at(cell))
-  var moves = turned.map(cell => Move.swivel(cell))
+  turned = @board.setting().filter(((cell, tilt)) => start.board.tilt_at(cell) != tilt)
+  var moves = turned.map(((cell, tilt)) => Move.swivel(cell, tilt))
   for spare in 0..2 {
     if @spares[spare].cell is some(cell) { moves.push(:place(spare, cell)) }
   }

@@ -3,9 +3,9 @@ import ./sketch { at, sketched }
 fn small() -> Field { sketched(`>A\ .#/ ...`) }
 
 test "a mirror swivels, and swivels back" {
-  once = small().after([:swivel(at(2, 0))])
+  once = small().after([:swivel(at(2, 0), :rising)])
   expect once == sketched(`>A/ .#/ ...`)
-  expect once.after([:swivel(at(2, 0))]) == small()
+  expect once.after([:swivel(at(2, 0), :falling)]) == small()
 }
 
 test "a spare can be placed, moved and lifted" {
@@ -22,11 +22,11 @@ test "a spare can't stand on a sun, a pane, a mirror, the tower, the other spare
   expect field.after([:place(1, cell)]) == field
 }
 
-test "any play can be retold as moves from the start" (steps: List<(u8, SpareId, u8)>) {
+test "any play can be retold as moves from the start" (steps: List<(u8, SpareId, u8, Tilt)>) {
   var field = small()
-  for (kind, spare, position) in steps {
+  for (kind, spare, position, tilt) in steps {
     cell = field.board.cells()[position % 9]
-    field.play([Move.swivel(cell), :place(spare, cell), :lift(spare)][kind % 3])
+    field.play([Move.swivel(cell, tilt), :place(spare, cell), :lift(spare)][kind % 3])
   }
 
   expect small().after(field.moves_from(small())) == field

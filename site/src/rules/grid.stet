@@ -10,8 +10,8 @@ pub table Heading | across: Int | down: Int {
   west            | -1          | 0
 }
 
-// Seen from above, a rising mirror looks like / and a falling one like \.
-pub type Tilt = rising | falling
+// Seen from above, these look like | / - and \, which is their clockwise order.
+pub type Tilt = upright | rising | level | falling
 
 // Light as it leaves a cell.
 pub data Ray { cell: Cell, heading: Heading }
@@ -27,28 +27,39 @@ pub table opposite(heading: Heading) -> Heading {
   :west  => :east
 }
 
-pub fn Tilt.swiveled(self) -> Tilt {
-  claim result != self
+// Each step is 45 degrees clockwise.
+pub fn Tilt.turned(self, steps: Int) -> Tilt { Tilt.all[(Int(self) + steps).floor_mod(4)] }
 
-  if self == :rising { :falling } else { :rising }
-}
-
+// Light that meets a mirror head on goes straight back, and light that meets its edge slips past.
 pub table reflect(tilt: Tilt, heading: Heading) -> Heading {
-  :rising  | :east  => :north
-  :rising  | :south => :west
-  :rising  | :west  => :south
-  :rising  | :north => :east
-  :falling | :east  => :south
-  :falling | :north => :west
-  :falling | :west  => :north
-  :falling | :south => :east
+  :rising  | :east            => :north
+  :rising  | :south           => :west
+  :rising  | :west            => :south
+  :rising  | :north           => :east
+  :falling | :east            => :south
+  :falling | :north           => :west
+  :falling | :west            => :north
+  :falling | :south           => :east
+  :upright | :east or :west   => opposite(heading)
+  :level   | :north or :south => opposite(heading)
+  _        | _                => heading
 }
 
-// Whichever face the light meets, it turns a right angle, and could go back the way it came.
-// Swiveling the mirror sends it the opposite way.
+// A vector along the mirror's surface.
+spec fn surface(tilt: Tilt) -> (Int, Int) {
+  match tilt {
+    :upright => (0, 1)
+    :rising => (1, -1)
+    :level => (1, 0)
+    :falling => (1, 1)
+  }
+}
+
+// From any side, light keeps its motion along the mirror, and its motion toward it is reversed.
 pub proof fn mirrors_reflect_on_both_faces(tilt: Tilt, heading: Heading) {
-  spec turned = reflect(tilt, heading)
-  claim turned.across * heading.across + turned.down * heading.down == 0
-  claim reflect(tilt, opposite(turned)) == opposite(heading)
-  claim reflect(tilt.swiveled(), heading) == opposite(turned)
+  spec x = surface(tilt).0
+  spec y = surface(tilt).1
+  spec after = reflect(tilt, heading)
+  claim after.across * x + after.down * y == heading.across * x + heading.down * y
+  claim after.across * y - after.down * x == heading.down * x - heading.across * y
 }

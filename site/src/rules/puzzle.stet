@@ -1,23 +1,22 @@
 // A field to play, with the setting that it was built around. Whatever builds one only proposes
 // it, and the check here decides.
 import ./beam { shine }
-import ./field { Field, Move }
-import ./grid { Cell }
+import ./field { Field, Move, Setting }
 import ./tower { Reading, windows_lit }
 import ./words { is_word }
 
 pub type Puzzle {
   pub readonly start: Field,
-  pub readonly swivels: List<Cell>,
+  pub readonly setting: Setting,
   pub readonly placements: List<Move>,
   pub readonly windows: Int,
 }
   // Swiveling alone can make every beam deliver a different word.
-  claim delivers_different_words(swiveled(@start, @swivels))
+  claim delivers_different_words(swiveled(@start, @setting))
   // Placing the spares then keeps that true, and lights exactly the whole town.
-  claim delivers_different_words(swiveled(@start, @swivels).after(@placements))
-  claim @windows == windows_lit(readings(swiveled(@start, @swivels).after(@placements)))
-  claim @windows > windows_lit(readings(swiveled(@start, @swivels)))
+  claim delivers_different_words(swiveled(@start, @setting).after(@placements))
+  claim @windows == windows_lit(readings(swiveled(@start, @setting).after(@placements)))
+  claim @windows > windows_lit(readings(swiveled(@start, @setting)))
   // The town begins in the dark.
   claim windows_lit(readings(@start)) == 0
 
@@ -32,8 +31,8 @@ spec fn delivers_different_words(field: Field) -> Bool {
 
 pub fn readings(field: Field) -> List<Reading> { tower.read(shine(field)) }
 
-pub fn swiveled(field: Field, mirrors: [Cell]) -> Field {
-  field.after(mirrors.map(cell => Move.swivel(cell)))
+pub fn swiveled(field: Field, setting: Setting) -> Field {
+  field.after(setting.map(((cell, tilt)) => Move.swivel(cell, tilt)))
 }
 
 fn is_solved(field: Field) -> Bool {
@@ -43,23 +42,19 @@ fn is_solved(field: Field) -> Bool {
   found.size >= 2 and found.all(reading => reading.verdict == :accepted)
 }
 
-pub fn Puzzle.of(
-  take start: Field,
-  take swivels: List<Cell>,
-  take placements: List<Move>,
-) -> Puzzle? {
-  solved = swiveled(start, swivels)
+pub fn Puzzle.of(take start: Field, take setting: Setting, take placements: List<Move>) -> Puzzle? {
+  solved = swiveled(start, setting)
   brightest = solved.after(placements)
   if not is_solved(solved) or not is_solved(brightest) { return none }
   windows = windows_lit(readings(brightest))
   if windows_lit(readings(start)) != 0 or windows_lit(readings(solved)) >= windows { return none }
-  Puzzle { start, swivels, placements, windows }
+  Puzzle { start, setting, placements, windows }
 }
 
 pub fn Puzzle.solved(self) -> Field {
   claim delivers_different_words(result)
 
-  swiveled(@start, @swivels)
+  swiveled(@start, @setting)
 }
 
 pub fn Puzzle.brightest(self) -> Field {

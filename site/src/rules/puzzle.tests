@@ -3,7 +3,7 @@ import ./sketch { at, sketched }
 // With both mirrors swiveled, the beams deliver SUN and HAT, and there's room for the E of HEAT.
 fn dark() -> Field { sketched(`>SUN/ ....# ....T ....A >H..\`) }
 
-const both_mirrors = [at(4, 0), at(4, 4)]
+const both_mirrors: Setting = [(at(4, 0), :falling), (at(4, 4), :rising)]
 const place_e = Move.place(1, at(2, 4))
 
 test "the town has as many windows as the longer words light" {
@@ -14,7 +14,7 @@ test "the town has as many windows as the longer words light" {
 }
 
 test "a setting in which a beam goes astray is refused" {
-  expect Puzzle.of(dark(), [at(4, 4)], [place_e]) is none
+  expect Puzzle.of(dark(), [(at(4, 4), :rising)], [place_e]) is none
 }
 
 test "a setting in which two beams bring the same word is refused" {
@@ -28,5 +28,6 @@ test "spares that spoil a word, or add nothing, are refused" {
 }
 
 test "a field that starts with a word delivered is refused" {
-  expect Puzzle.of(swiveled(dark(), [at(4, 0)]), [at(4, 4)], [place_e]) is none
+  expect Puzzle.of(swiveled(dark(), [(at(4, 0), :falling)]), [(at(4, 4), :rising)], [place_e])
+    is none
 }

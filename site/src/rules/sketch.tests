@@ -23,6 +23,8 @@ fn tile_for(mark: u8) -> Tile {
   match mark {
     '.' => :ground
     '#' => :tower
+    '|' => :mirror(:upright)
+    '-' => :mirror(:level)
     '/' => :mirror(:rising)
     '\\' => :mirror(:falling)
     '^' | '>' | 'v' | '<' => :sun
