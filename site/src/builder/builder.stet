@@ -40,7 +40,7 @@ fn scramble(solved: Field, placements: [Move], edit rng: Rng) -> Puzzle? {
   setting = solved.board.setting()
   for _ in 0..scrambles_per_field {
     scrambled = setting.map(((cell, tilt)) => (cell, tilt.turned(rng.below(4))))
-    if Puzzle.of(puzzle.swiveled(solved, scrambled), setting, placements) is some(found) {
+    if Puzzle.of(puzzle.swiveled(solved, scrambled), copy setting, copy placements) is some(found) {
       return found
     }
   }

@@ -3,71 +3,74 @@
 import random { Rng }
 
 import ../rules/beam { follow }
-import ../rules/field { Board }
+import ../rules/field { Board, Side }
 import ../rules/grid { Cell, Heading, Ray, Tilt, opposite }
 import ./plan { Plan }
 
 pub data Layout { board: Board, suns: List<Ray> }
 
 // A beam that should reach one face of the tower, past this many cells of bare ground.
-data Approach { face: Heading, room: Int }
+data Approach { face: Ray, room: Int }
 
-const rounds = 500
+const rounds = 300
 
 // Returns none if it found no room for every word. Sun i has room for a word of lengths[i].
 pub fn lay_out(plan: Plan, lengths: [Int], edit rng: Rng) -> Layout? {
-  faces = rng.sample(Heading.all, lengths.size)
-  approaches = List.filled_by(lengths.size, i => Approach {
-    face: faces[i],
-    room: lengths[i] + plan.side / 2 - 1,
-  })
+  tower = Cell { column: middle_lane(plan.side, edit rng), row: middle_lane(plan.side, edit rng) }
+  faces = rng.sample(Heading.all, lengths.size).map(heading => Ray { cell: tower, heading })
+  approaches =
+    List.filled_by(lengths.size, i => Approach { face: faces[i], room: lengths[i] + plan.gaps })
 
-  var board = arrange_mirrors(plan, approaches, edit rng)
+  var board = with_lanes(plan.side)
+  board.put(tower, :tower)
+  for _ in 0..plan.mirrors { add_mirror(edit board, edit rng) }
+  improve(edit board, approaches, edit rng)
+
   trails = approaches.map(approach => trail(board, approach))
   if shortfall(board, approaches, trails) > 0 { return none }
-  suns = trails.map(rays => Ray {
-    cell: rays[rays.size - 1].cell,
-    heading: opposite(rays[rays.size - 1].heading),
-  })
-
+  suns = trails.map(rays => sun_for(rays))
   for sun in suns { board.put(sun.cell, :sun) }
 
   Layout { board, suns }
 }
 
-// Scatters the mirrors, and then moves one at a time, keeping each change that does no harm.
-fn arrange_mirrors(plan: Plan, approaches: [Approach], edit rng: Rng) -> Board {
-  var board = Board.bare(plan.side)
-  board.put(board.center(), :tower)
-  for _ in 0..plan.mirrors { add_mirror(edit board, edit rng) }
-
-  var best = merit(board, approaches)
-  for _ in 0..rounds {
-    var trial = board
-    if rng.choice(trial.mirrors()) is some(cell) { trial.put(cell, :ground) }
-    add_mirror(edit trial, edit rng)
-    score = merit(trial, approaches)
-    if score >= best { (board, best) = (trial, score) }
+// Every other row and column is a lane, and mirrors stand where lanes cross. So whichever way a
+// mirror is turned, there's usually another one ahead, with room for a letter in between.
+fn with_lanes(side: Side) -> Board {
+  var board = Board.bare(side)
+  for cell in board.cells() {
+    if cell.column % 2 == 1 and cell.row % 2 == 1 { board.put(cell, :scrub) }
   }
 
   board
 }
 
-// Mirrors never touch, so that there's room for a letter between any two. A crowded board may be
-// left as it is.
+fn middle_lane(side: Side, edit rng: Rng) -> Int { 2 * rng.between(side / 4, (side + 1) / 4) }
+
+// A plan always has fewer mirrors than crossings.
 fn add_mirror(edit board: Board, edit rng: Rng) {
-  for _ in 0..board.side * board.side * 4 {
-    cell = Cell { column: rng.below(board.side), row: rng.below(board.side) }
-    if board.at(cell) == :ground
-        and not Heading.all.any(way => board.has_mirror(cell.toward(way))) {
-      return board.put(cell, :mirror(Tilt.all[rng.below(4)]))
-    }
+  lanes = board.side / 2 + 1
+  loop {
+    cell = Cell { column: 2 * rng.below(lanes), row: 2 * rng.below(lanes) }
+    if board.at(cell) == :ground { return board.put(cell, :mirror(Tilt.all[rng.below(4)])) }
+  }
+}
+
+// Moves one mirror at a time, and keeps each change that does no harm.
+fn improve(edit board: Board, approaches: [Approach], edit rng: Rng) {
+  var best = merit(board, approaches)
+  for _ in 0..rounds {
+    var trial = copy board
+    if rng.choice(trial.mirrors()) is some(cell) { trial.put(cell, :ground) }
+    add_mirror(edit trial, edit rng)
+    score = merit(trial, approaches)
+    if score >= best { (board, best) = (trial, score) }
   }
 }
 
 // The way back from the tower, as far as the cell for the sun, unless it ends sooner.
 fn trail(board: Board, approach: Approach) -> List<Ray> {
-  var rays = follow(board, Ray { cell: board.center(), heading: approach.face }).path
+  rays = follow(board, approach.face).path
   var ground = 0
   for i in 0..rays.size {
     if board.at(rays[i].cell) == :ground { ground += 1 }
@@ -77,16 +80,21 @@ fn trail(board: Board, approach: Approach) -> List<Ray> {
   rays
 }
 
+fn sun_for(rays: [Ray]) -> Ray {
+  last = rays[rays.size - 1]
+  Ray { cell: last.cell, heading: opposite(last.heading) }
+}
+
 fn visits(trails: [List<Ray>], cell: Cell) -> Int {
   trails.sum(rays => rays.count(ray => ray.cell == cell))
 }
 
-// Counts the cells that the trails lack, and the suns that would stand in a beam's way.
+// Counts the cells that the trails lack, and a few more for a sun that stands in a beam's way.
 fn shortfall(board: Board, approaches: [Approach], trails: [List<Ray>]) -> Int {
   var total = 0
   for i, rays in trails {
     total += approaches[i].room + 1 - rays.count(ray => board.at(ray.cell) == :ground)
-    if visits(trails, rays[rays.size - 1].cell) > 1 { total += 1 }
+    if visits(trails, sun_for(rays).cell) > 1 { total += 3 }
   }
 
   total
@@ -97,9 +105,10 @@ fn merit(board: Board, approaches: [Approach]) -> Int {
   trails = approaches.map(approach => trail(board, approach))
   var total = -8 * shortfall(board, approaches, trails)
   for rays in trails {
-    turns = rays.filter(ray => board.has_mirror(ray.cell))
-    shared = turns.count(ray => visits(trails, ray.cell) > 1)
-    total += turns.size + 3 * min(shared, 3)
+    mirrors = rays.filter(ray => board.has_mirror(ray.cell))
+    shared =
+      mirrors.count(ray => visits(trails, ray.cell) > rays.count(own => own.cell == ray.cell))
+    total += mirrors.size + 2 * min(shared, 3)
   }
 
   total

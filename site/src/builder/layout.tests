@@ -1,7 +1,7 @@
 test "each sun's beam reaches the tower, with room for its word and a spare" {
   plan = each(Plan.all)
   var rng = random.new(1), built = 0
-  lengths = List.filled(plan.beams, plan.shortest + 1)
+  lengths = List.filled(plan.beams, plan.shortest)
   for _ in 0..12 {
     layout = lay_out(plan, lengths, edit rng) else continue
     built += 1

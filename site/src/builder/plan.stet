@@ -1,11 +1,12 @@
 // How large a field is, and how long its words are before the spares are placed.
 import ../rules/field { Side }
 
-// The tower has four faces, and a beam takes one of them.
-pub table Plan | title: Str | side: Side | beams: Int | mirrors: Int | shortest: Int
-    | longest: Int {
-  hamlet  | "Hamlets"  | 5 | 2 | 5  | 3 | 4
-  village | "Villages" | 7 | 3 | 11 | 3 | 5
-  town    | "Towns"    | 9 | 3 | 20 | 4 | 6
-  city    | "Cities"   | 9 | 4 | 22 | 4 | 6
+// The tower has four faces, and each beam takes one. `gaps` is how many cells of a beam's route
+// are left without a letter.
+pub table Plan | title: Str | side: Side | beams: Int | mirrors: Int | shortest: Int | longest: Int
+    | gaps: Int {
+  hamlet  | "Hamlets"  | 5 | 2 | 6  | 3 | 3 | 1
+  village | "Villages" | 7 | 3 | 13 | 3 | 4 | 1
+  town    | "Towns"    | 9 | 3 | 20 | 4 | 6 | 2
+  city    | "Cities"   | 9 | 4 | 20 | 4 | 7 | 2
 }

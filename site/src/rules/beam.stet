@@ -28,7 +28,7 @@ pub fn advance(board: Board, ray: Ray) -> Ray? {
   match try board.at(cell) {
     :tower => none
     :mirror(tilt) => Ray { cell, heading: reflect(tilt, ray.heading) }
-    :ground | :sun | :pane(_) => Ray { cell, heading: ray.heading }
+    :ground | :scrub | :sun | :pane(_) => Ray { cell, heading: ray.heading }
   }
 }
 

@@ -2,7 +2,9 @@
 import ./grid { Cell, Ray, Tilt }
 
 pub type Letter = u8 where 'A' <= it <= 'Z'
-pub type Tile = ground | tower | sun | mirror(Tilt) | pane(Letter)
+
+// Light would pass over scrub, but nothing can stand on it.
+pub type Tile = ground | scrub | tower | sun | mirror(Tilt) | pane(Letter)
 
 // With more cells than this along a side, they'd be too small for a finger on a phone.
 pub const max_side = 9
@@ -47,8 +49,6 @@ pub fn Board.put(edit self, cell: Cell, tile: Tile) {
 pub fn Board.cells(self) -> List<Cell> {
   List.filled_by(@side * @side, i => Cell { column: i % @side, row: i / @side })
 }
-
-pub fn Board.center(self) -> Cell { Cell { column: @side / 2, row: @side / 2 } }
 
 pub fn Board.has_mirror(self, cell: Cell) -> Bool { @at(cell) is some(:mirror(_)) }
 

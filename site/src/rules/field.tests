@@ -22,6 +22,10 @@ test "a spare can't stand on a sun, a pane, a mirror, the tower, the other spare
   expect field.after([:place(1, cell)]) == field
 }
 
+test "a spare can't stand on scrub" {
+  expect not sketched(`>.. .,. ..#`).allows(:place(0, at(1, 1)))
+}
+
 test "any play can be retold as moves from the start" (steps: List<(u8, SpareId, u8, Tilt)>) {
   var field = small()
   for (kind, spare, position, tilt) in steps {

@@ -1,4 +1,5 @@
-// Fields written as text, for tests. A sun is one of ^ > v <, the tower is #, and a dot is ground.
+// Fields written as text, for tests. A sun is one of ^ > v <, the tower is #, a dot is ground, and
+// a comma is scrub.
 import ./field { Board, Field, Tile }
 import ./grid { Cell, Heading, Ray }
 
@@ -22,6 +23,7 @@ pub fn sketched(sketch: Str, spares: Str = "SE") -> Field {
 fn tile_for(mark: u8) -> Tile {
   match mark {
     '.' => :ground
+    ',' => :scrub
     '#' => :tower
     '|' => :mirror(:upright)
     '-' => :mirror(:level)
