@@ -2,28 +2,51 @@
 import random { Rng }
 
 import ../rules/beam { follow }
-import ../rules/field { Field, Move }
+import ../rules/field { Board, Field, Move }
+import ../rules/grid { Cell, Ray }
+import ../rules/words { is_word }
+import ./routes { routes_to_tower }
 import ../rules/puzzle { Puzzle }
 import ./layout { Layout, lay_out }
 import ./lettering { Lettering }
 import ./plan { Plan }
 import ./spares { choose_spares }
 
+const candidates = 4
 const letterings_per_layout = 60
+const tries_per_detour = 6
 const scrambles_per_field = 10
 
+// Of a few candidates, this takes the one with the most words to be found.
 pub fn build(plan: Plan, seed: Int) -> Puzzle {
   var rng = random.new(seed)
+  built = List.filled_by(candidates, _ => candidate(plan, edit rng))
+  built.max_by(found => spellable(found.start).size) else panic("there's always a candidate")
+}
+
+// The words that some beam can deliver without a spare.
+fn spellable(field: Field) -> Set<Text> {
+  spellings = all_routes(field.board, field.suns).map(
+    route => route.filter_map(cell => field.letter_at(cell)).map(letter => u8(letter)).utf8_lossy()
+  )
+  Set.of(spellings.filter(text => is_word(text)))
+}
+
+fn all_routes(board: Board, suns: [Ray]) -> List<List<Cell>> {
+  suns.flat_map(sun => routes_to_tower(board, sun))
+}
+
+fn candidate(plan: Plan, edit rng: Rng) -> Puzzle {
   loop {
     lengths = List.filled_by(plan.beams, _ => rng.between(plan.shortest, plan.longest))
     layout = lay_out(plan, lengths, edit rng) else continue
     for _ in 0..letterings_per_layout {
-      if furnish(layout, lengths, edit rng) is some(puzzle) { return puzzle }
+      if furnish(plan, layout, lengths, edit rng) is some(puzzle) { return puzzle }
     }
   }
 }
 
-fn furnish(layout: Layout, lengths: [Int], edit rng: Rng) -> Puzzle? {
+fn furnish(plan: Plan, layout: Layout, lengths: [Int], edit rng: Rng) -> Puzzle? {
   var lettering = Lettering { board: layout.board }
   for i, sun in layout.suns {
     route = follow(layout.board, sun).path.map(ray => ray.cell)
@@ -32,8 +55,20 @@ fn furnish(layout: Layout, lengths: [Int], edit rng: Rng) -> Puzzle? {
 
   // The spares are still in the tray here, so any letters will do.
   (first, second) = try choose_spares(Field(lettering.board, layout.suns, ['A', 'A']), edit rng)
+  plant_detours(edit lettering, layout.suns, plan, edit rng)
   solved = Field(lettering.board, layout.suns, [first.letter, second.letter])
   scramble(solved, [:place(0, first.cell), :place(1, second.cell)], edit rng)
+}
+
+// Other ways to the tower spell words too, where one fits. They tempt the player to turn a mirror
+// that another beam needs.
+fn plant_detours(edit lettering: Lettering, suns: [Ray], plan: Plan, edit rng: Rng) {
+  for route in all_routes(lettering.board, suns).sorted_by(route => route.size) {
+    for _ in 0..tries_per_detour {
+      length = rng.between(words.shortest, plan.longest)
+      if lettering.plant(route, length, edit rng) is not none { break }
+    }
+  }
 }
 
 fn scramble(solved: Field, placements: [Move], edit rng: Rng) -> Puzzle? {

@@ -17,3 +17,8 @@ test "the seed decides the field" {
   expect build(:village, 7) == build(:village, 7)
   expect build(:village, 7) != build(:village, 8)
 }
+
+test "a large field has plenty of other words to find" {
+  built = build(each(Plan.city, Plan.capital), each(1..=3))
+  expect spellable(built.start).size >= 2 * built.start.suns.size
+}

@@ -6,7 +6,8 @@ import ../rules/field { Side }
 pub table Plan | title: Str | side: Side | beams: Int | mirrors: Int | shortest: Int | longest: Int
     | gaps: Int {
   hamlet  | "Hamlets"  | 5 | 2 | 6  | 3 | 3 | 1
-  village | "Villages" | 7 | 3 | 13 | 3 | 4 | 1
-  town    | "Towns"    | 9 | 3 | 20 | 4 | 6 | 2
-  city    | "Cities"   | 9 | 4 | 20 | 4 | 7 | 2
+  village | "Villages" | 7 | 2 | 12 | 4 | 5 | 2
+  town    | "Towns"    | 7 | 3 | 12 | 3 | 4 | 1
+  city    | "Cities"   | 9 | 3 | 20 | 4 | 6 | 2
+  capital | "Capitals" | 9 | 4 | 19 | 4 | 5 | 2
 }
