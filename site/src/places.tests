@@ -1,0 +1,30 @@
+import ./rules/beam { shine }
+
+test "a place is read back from its id" {
+  id = each("1", "20", "2027-01-08", "2028-02-29")
+  expect Place.from_id(id)?.id() == id
+}
+
+expect ["", "0", "21", "-1", "two", "2027-02-30"].all(id => Place.from_id(id) is none)
+
+expect Plan.all.flat_map(plan => stops_of(plan)).map(stop => Int(stop))
+  == List.filled_by(20, i => i + 1)
+
+expect Place.stop(19).next() == :stop(20) and Place.stop(20).next() is none
+
+test "every field of the journey can be built" {
+  plan = each(Plan.all)
+  expect Place.stop(each(stops_of(plan))).puzzle().start.suns.size == plan.beams
+}
+
+test "a daily field can be built for any date" {
+  id = each("0001-01-01", "1969-12-31", "2027-01-08", "2027-01-09", "9999-12-31")
+  expect Place.from_id(id)?.puzzle().start.suns.size == 3
+}
+
+// Any change to the builder or to the everyday words changes the fields that people have shared.
+test "the first and last fields stay as they are" {
+  expect shine(Place.stop(1).puzzle().brightest()).map(beam => beam.text()) == ["WILT", "RANG"]
+  expect shine(Place.stop(20).puzzle().brightest()).map(beam => beam.text())
+    == ["BROAD", "SWITCH", "RENEW", "STORE"]
+}
