@@ -1,0 +1,29 @@
+// Steps that the page tests share. Most of them play the first field, which starts like this:
+//
+//       A B C D E
+//     1 \ . \ . -
+//     2 .   T   I
+//     3 | G # . -
+//     4 .   .   W
+//     5 - A R < ^
+import test_tabs { BrowserTab, css, open_tab }
+
+pub fn open_field(id: Str) -> BrowserTab {
+  tab = open_tab("/?field={id}")
+  tab.set_frame_rate(10)
+  tab
+}
+
+pub fn square(name: Str) -> Text { css("#square-{name[0] - 'A'}-{name[1] - '1'}") }
+
+pub fn click_squares(tab: BrowserTab, names: Str) {
+  for name in names.words() { tab.click(square(name)) }
+}
+
+pub fn deliver_wit(tab: BrowserTab) { click_squares(tab, "E3 E3 E1 C1 C1") }
+
+pub fn deliver_rag(tab: BrowserTab) { click_squares(tab, "A5 A3") }
+
+pub fn spellings(tab: BrowserTab) -> List<Text> { tab.texts(css(".spelling")) }
+
+pub fn outcomes(tab: BrowserTab) -> List<Text> { tab.texts(css(".outcome")) }

@@ -1,0 +1,64 @@
+.beams {
+  display: grid;
+  gap: 0.4rem;
+  margin: 0;
+  padding: 0;
+  list-style: none;
+}
+
+.beam {
+  display: grid;
+  grid-template-columns: auto minmax(0, 1fr) auto;
+  align-items: center;
+  gap: 0.7rem;
+  padding: 0.45rem 0.5rem 0.35rem 0.7rem;
+  border: 1px solid #ffffff14;
+  border-radius: 0.8rem;
+  background: var(--panel);
+  transition: background 0.3s, border-color 0.3s;
+}
+
+.beam.accepted {
+  border-color: var(--tint);
+  background: color-mix(in srgb, var(--tint) 13%, var(--panel));
+}
+
+.sun {
+  width: 1.7rem;
+  border-radius: 50%;
+  background: var(--tint);
+  box-shadow: 0 0 0.9rem -0.1rem var(--tint);
+  color: var(--ink);
+  font: 700 0.95rem / 1.7rem var(--font-heading);
+  text-align: center;
+}
+
+p { margin: 0; }
+
+.spelling {
+  min-height: 1.8rem;
+  overflow-wrap: anywhere;
+}
+
+.spelling span {
+  display: inline-block;
+  width: 1.65rem;
+  margin: 0 0.15rem 0.15rem 0;
+  border-radius: 0.35rem;
+  background: color-mix(in srgb, var(--tint) 18%, transparent);
+  font: 700 1.05rem / 1.65rem var(--font-heading);
+  text-align: center;
+  transition: background 0.3s, color 0.3s;
+}
+
+.accepted .spelling span {
+  background: var(--tint);
+  color: var(--ink);
+}
+
+.outcome {
+  color: var(--faint);
+  font-size: 0.8rem;
+}
+
+.accepted .outcome { color: var(--tint); }

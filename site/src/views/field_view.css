@@ -1,0 +1,42 @@
+.field {
+  position: relative;
+  aspect-ratio: 1;
+  user-select: none;
+  -webkit-user-select: none;
+}
+
+canvas {
+  position: absolute;
+  width: 100%;
+  height: 100%;
+  border-radius: 1.25rem;
+  box-shadow: 0 0 0 1px #ffffff14, 0 1rem 3rem #0007;
+}
+
+.squares {
+  position: absolute;
+  display: grid;
+  grid-template: repeat(var(--side), 1fr) / repeat(var(--side), 1fr);
+}
+
+.square {
+  min-width: 0;
+  min-height: 0;
+  height: auto;
+  padding: 0;
+  border-radius: 22%;
+  background: none;
+  cursor: default;
+  outline-offset: -2px;
+  touch-action: manipulation;
+  -webkit-tap-highlight-color: transparent;
+}
+
+.mirror {
+  border-radius: 50%;
+  cursor: pointer;
+}
+
+@media (hover: hover) {
+  .mirror:hover { background: radial-gradient(closest-side, #ffffff26 80%, transparent); }
+}

@@ -1,0 +1,47 @@
+// What the page calls the things in a field.
+import ../rules/field { Field }
+import ../rules/grid { Cell, Tilt }
+import ../rules/tower { Reading }
+import ../rules/words
+
+// Squares are named as on a chessboard, but with A1 at the top left.
+pub fn square_name(cell: Cell) -> Text { "{Char(u8('A' + cell.column))}{cell.row + 1}" }
+
+pub fn square_label(field: Field, cell: Cell) -> Text {
+  "{square_name(cell)}: {contents(field, cell)}"
+}
+
+fn contents(field: Field, cell: Cell) -> Text {
+  if field.spare_at(cell) is some(spare) { return "spare {Char(field.spares[spare].letter)}" }
+  if field.suns.find_where(sun => sun.cell == cell) is some(i) {
+    return "sun {i + 1}, shining {field.suns[i].heading.name}"
+  }
+
+  match field.board.at(cell) else panic("only the board's own cells are labeled") {
+    :ground => "empty"
+    :scrub => "scrub"
+    :tower => "tower"
+    :sun => "sun"
+    :mirror(tilt) => "mirror, {bearing(tilt)}"
+    :pane(letter) => "pane {Char(letter)}"
+  }
+}
+
+table bearing(tilt: Tilt) -> Str {
+  :upright => "south to north"
+  :rising  => "southwest to northeast"
+  :level   => "west to east"
+  :falling => "northwest to southeast"
+}
+
+pub fn outcome(reading: Reading) -> Text {
+  match reading.verdict {
+    :accepted => "Lights {reading.windows} windows"
+    :repeated => "Already delivered"
+    :not_a_word if reading.beam.letters.size < words.shortest => "Too short for the tower"
+    :not_a_word if reading.beam.letters.size > words.longest => "Too long for the tower"
+    :not_a_word => "Not a word the tower knows"
+    :escaped => "Leaves the field"
+    :looped => "Loops forever"
+  }
+}
