@@ -1,10 +1,16 @@
-import test_tabs { css, wait }
+import test_tabs { TestColor, wait }
 
 import ./playing {
-  click_squares, deliver_rag, deliver_wit, open_field, outcomes, spellings, square,
+  click_squares, color_in, deliver_rag, deliver_wit, open_field, outcomes, spellings, square,
 }
 
 with test_tabs
+
+const gold = TestColor { r: 255, g: 200, b: 69, a: 255 }
+const coral = TestColor { r: 255, g: 128, b: 120, a: 255 }
+const white = TestColor { r: 255, g: 255, b: 255, a: 255 }
+const lane = TestColor { r: 29, g: 23, b: 48, a: 255 }
+const silver = TestColor { r: 147, g: 167, b: 208, a: 255 }
 
 test "each beam's letters and fate follow the mirrors" {
   tab = open_field("1")
@@ -24,4 +30,28 @@ test "a click turns a mirror clockwise, and a right click turns it back" {
   tab.right_click("A3: mirror, southwest to northeast")
   tab.right_click("A3: mirror, south to north")
   expect tab.is_visible("A3: mirror, northwest to southeast")
+}
+
+test "the canvas shows each beam where it goes, with a white core once it's accepted" {
+  tab = open_field("1")
+  tab.set_reduced_motion(true)
+  wait(300ms)
+  expect color_in(tab, "D3", right: 0.2) == lane and color_in(tab, "A2", down: 0.2) == lane
+  click_squares(tab, "E3 A5")
+  wait(300ms)
+  expect color_in(tab, "D3", right: 0.2) == gold and color_in(tab, "A2", down: 0.2) == coral
+  expect color_in(tab, "A4") == coral
+  click_squares(tab, "A3")
+  wait(300ms)
+  expect color_in(tab, "A2", down: 0.2) == lane and color_in(tab, "A4") == white
+}
+
+test "a mirror is drawn at the tilt that it has" {
+  tab = open_field("1")
+  for (right, down) in [(0.2, -0.2), (0.3, 0.0), (0.2, 0.2), (0.0, 0.3)] {
+    expect color_in(tab, "A3", right: right, down: down) != silver
+    click_squares(tab, "A3")
+    wait(600ms)
+    expect color_in(tab, "A3", right: right, down: down) == silver
+  }
 }

@@ -6,7 +6,7 @@
 //     3 | G # . -
 //     4 .   .   W
 //     5 - A R < ^
-import test_tabs { BrowserTab, css, open_tab }
+import test_tabs { BrowserTab, TestColor, css, open_tab }
 
 pub fn open_field(id: Str) -> BrowserTab {
   tab = open_tab("/?field={id}")
@@ -27,3 +27,12 @@ pub fn deliver_rag(tab: BrowserTab) { click_squares(tab, "A5 A3") }
 pub fn spellings(tab: BrowserTab) -> List<Text> { tab.texts(css(".spelling")) }
 
 pub fn outcomes(tab: BrowserTab) -> List<Text> { tab.texts(css(".outcome")) }
+
+// The canvas's color in a square, at an offset from its middle that's a share of its width.
+pub fn color_in(tab: BrowserTab, name: Str, right: F64 = 0.0, down: F64 = 0.0) -> TestColor {
+  canvas = tab.bounding_box(css("#field"))
+  box = tab.bounding_box(square(name))
+  x = box.x - canvas.x + box.width * (0.5 + right)
+  y = box.y - canvas.y + box.height * (0.5 + down)
+  tab.color_at(css("#field"), x, y)
+}

@@ -24,32 +24,21 @@ pub fn draw_ground(pen: Pen, board: Board) {
   pen.fill_style = sand
   pen.fill_rect(0, 0, size, size)
 
-  for lane in 0..board.side by 2 { draw_lanes(pen, lane, board.side - 1) }
-  for i in 0..board.side * 14 {
-    disc(pen, xy(scatter(i, 1), scatter(i, 2)) * size, 0.8 + scatter(i, 3) * 1.4, "#ffd9b014")
-  }
-
+  inside = size - 2.0 * margin - 14.0
+  slab(pen, xy(size, size) / 2.0, xy(inside, inside), 43.0, "#1d1730")
   for i, cell in board.cells() {
     if board.at(cell) == :scrub { draw_scrub(pen, center_of(cell), i) }
+    if board.at(cell) == :ground { disc(pen, center_of(cell), 4.0, "#3d345c") }
   }
-}
-
-fn draw_lanes(pen: Pen, lane: Int, last: Int) {
-  line(
-    pen,
-    [center_of(Cell { column: lane, row: 0 }), center_of(Cell { column: lane, row: last })],
-    84.0,
-    "#1d1730",
-  )
-  line(
-    pen,
-    [center_of(Cell { column: 0, row: lane }), center_of(Cell { column: last, row: lane })],
-    84.0,
-    "#1d1730",
-  )
 }
 
 fn draw_scrub(pen: Pen, center: Point, index: Int) {
+  slab(pen, center, xy(112.0, 112.0), 30.0, "#2e2240")
+  for pebble in 0..6 {
+    offset = xy(scatter(index, pebble) - 0.5, scatter(index, pebble + 6) - 0.5) * 88.0
+    disc(pen, center + offset, 1.6, "#ffd9b01a")
+  }
+
   foot = center + xy(scatter(index, 4) * 30.0 - 15.0, scatter(index, 5) * 16.0 + 10.0)
   slab(pen, foot + xy(6.0, 3.0), xy(46.0, 9.0), 4.5, "#00000024")
   match index / 2 % 3 {

@@ -1,18 +1,24 @@
 // Draws a whole field, from the ground up.
 import browser
 
+import ../rules/beam { Beam }
 import ../rules/field { Field }
 import ../rules/grid { Cell }
 import ../rules/tower { Reading }
 import ./ground { center_of, draw_ground, extent }
-import ./paint { Pen, Tint, color, line }
+import ./light
+import ./motion { Motion }
+import ./paint { Pen, Tint }
 import ./pieces
 import ./track { Track }
 
 // `power` is the share of the town that's lit.
 pub data Scene { field: Field, readings: List<Reading>, power: F64 }
 
-pub fn Scene.draw(self, pen: Pen) {
+pub fn Scene.beams(self) -> List<Beam> { @readings.map(reading => reading.beam) }
+
+// The motion has to have been advanced with this scene. Without a clock, nothing travels.
+pub fn Scene.draw(self, pen: Pen, motion: Motion, clock: F64?) {
   board = @field.board
   paint.start_frame(pen)
   scale = F64(pen.canvas.width) / extent(board)
@@ -20,29 +26,41 @@ pub fn Scene.draw(self, pen: Pen) {
   draw_ground(pen, board)
   for cell in board.mirrors() { pieces.draw_turntable(pen, center_of(cell)) }
 
-  beams = @readings.map(reading => reading.beam)
-  for i in 0..beams.size {
-    line(pen, Track.of(beams, i).points, 6.0, color(Tint.all[i].rgb))
+  beams = @beams()
+  tracks = List.filled_by(beams.size, i => Track.of(beams, i))
+  for i, track in tracks {
+    light.draw_beam(pen, track, motion.fronts[i].reach, Tint.all[i], @is_delivering(i, motion))
+    if clock is some(now) { light.draw_sparks(pen, track, motion.fronts[i].reach, now) }
   }
 
   for i, sun in @field.suns {
     pieces.draw_sun(pen, center_of(sun.cell), sun.heading, Tint.all[i])
   }
 
-  for cell in board.cells() { @draw_piece(pen, cell) }
+  for cell in board.cells() { @draw_piece(pen, cell, motion) }
+
+  for i, track in tracks {
+    if clock is some(now) and @is_delivering(i, motion) {
+      light.draw_banner(pen, track, @field, beams[i].path, Tint.all[i], now)
+    }
+  }
 }
 
-fn Scene.draw_piece(self, pen: Pen, cell: Cell) {
+fn Scene.is_delivering(self, beam: Int, motion: Motion) -> Bool {
+  @readings[beam].verdict == :accepted and motion.fronts[beam].has_finished()
+}
+
+fn Scene.draw_piece(self, pen: Pen, cell: Cell, motion: Motion) {
   center = center_of(cell)
   if @field.letter_at(cell) is some(letter) {
-    pieces.draw_pane(pen, center, letter, @tint_at(cell), @field.spare_at(cell) is not none)
-  } else if @field.board.tilt_at(cell) is some(tilt) {
-    pieces.draw_mirror(pen, center, pieces.angle_of(tilt))
+    pieces.draw_pane(pen, center, letter, tint_at(cell, motion), @field.spare_at(cell) is not none)
+  } else if motion.angles.get(cell) is some(angle) {
+    pieces.draw_mirror(pen, center, angle)
   } else if @field.board.at(cell) == :tower {
     pieces.draw_tower(pen, center, @power)
   }
 }
 
-fn Scene.tint_at(self, cell: Cell) -> Tint? {
-  Tint.all[try @readings.find_where(reading => reading.beam.path.any(ray => ray.cell == cell))]
+fn tint_at(cell: Cell, motion: Motion) -> Tint? {
+  Tint.all[try motion.fronts.find_where(front => front.lit().any(ray => ray.cell == cell))]
 }

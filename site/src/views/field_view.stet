@@ -6,6 +6,8 @@ import ../game
 import ../picture/ground
 import ../picture/scene { Scene }
 import ../rules/grid { Cell }
+import ../picture/motion { Motion }
+import ./frames
 import ./wording
 
 live scene = Scene {
@@ -16,9 +18,14 @@ live scene = Scene {
 
 fn animate(canvas: HTMLCanvasElement) {
   pen = canvas.get_context("2d") else return
+  var motion = Motion {}
+  var before = await Window.next_frame()
   loop {
-    @scene.draw(pen)
-    _ = await Window.next_frame()
+    now = await Window.next_frame()
+    frame = frames.between(before, now)
+    before = now
+    motion.advance(@scene.field.board, @scene.beams(), frame.seconds)
+    @scene.draw(pen, motion, frame.clock)
   }
 }
 
