@@ -30,6 +30,27 @@ html, body { background: var(--night); }
   background: var(--night);
 }
 
+.sky {
+  position: relative;
+  height: var(--sky-height);
+  padding: 0 1rem;
+}
+
+.sky hgroup {
+  position: relative;
+  max-width: calc(var(--field-size) + var(--aside-width) + 1.5rem);
+  margin: 0 auto;
+  padding-top: calc(var(--sky-height) * 0.36 - 1.8rem);
+  text-shadow: 0 1px 0.6rem #231a52;
+}
+
+.sky h1 {
+  color: #fff3d6;
+  font-size: 2rem;
+}
+
+.sky p { color: #f6dbe0; }
+
 main {
   display: grid;
   grid-template-columns: minmax(0, var(--field-size)) var(--aside-width);
@@ -45,6 +66,16 @@ aside {
 }
 
 @media (max-width: 50rem) {
+  :root { --sky-height: 7.5rem; }
+
+  .sky hgroup {
+    padding-top: 0.4rem;
+    text-align: center;
+  }
+
+  .sky h1 { font-size: 1.3rem; }
+  .sky p { display: none; }
+
   main {
     grid-template-columns: minmax(0, 36rem);
     gap: 0.75rem;

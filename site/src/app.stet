@@ -1,12 +1,19 @@
 import ./views/beam_list { BeamList }
 import ./views/field_view { FieldView }
+import ./views/town_view { Score, TownView }
 
 view Page() {
   <div class="page dark">
-    <header><h1>"Spelling With Sunbeams"</h1></header>
+    <header class="sky">
+      <TownView/>
+      <hgroup>
+        <h1>"Spelling With Sunbeams"</h1>
+        <p>"Swivel the mirrors. Spell with light. Wake the town."</p>
+      </hgroup>
+    </header>
     <main>
       <FieldView/>
-      <aside><BeamList/></aside>
+      <aside><Score/><BeamList/></aside>
     </main>
   </div>
 }

@@ -36,3 +36,5 @@ pub fn color_in(tab: BrowserTab, name: Str, right: F64 = 0.0, down: F64 = 0.0) -
   y = box.y - canvas.y + box.height * (0.5 + down)
   tab.color_at(css("#field"), x, y)
 }
+
+pub fn tally(tab: BrowserTab) -> Text { tab.texts(css(".tally")).join("") }

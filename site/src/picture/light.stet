@@ -16,8 +16,8 @@ pub fn draw_beam(pen: Pen, track: Track, reach: F64, tint: Tint, is_accepted: Bo
   points = track.up_to(reach)
   weight = if is_accepted { 1.6 } else { 1.0 }
   pen.global_composite_operation = :lighter
-  for width in [28.0, 19.0, 11.0] {
-    line(pen, points, width * weight, color(tint.rgb, opacity: 0.07 * weight))
+  for layer in 1..=7 {
+    line(pen, points, (4.0 + 3.2 * F64(layer)) * weight, color(tint.rgb, opacity: 0.03 * weight))
   }
 
   pen.global_composite_operation = :source_over

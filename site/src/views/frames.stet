@@ -9,5 +9,5 @@ pub fn between(before_ms: F64, now_ms: F64) -> Frame {
     return Frame { seconds: 60.0, clock: none }
   }
 
-  Frame { seconds: (now_ms - before_ms) / 1000.0, clock: now_ms / 1000.0 }
+  Frame { seconds: max(now_ms - before_ms, 0.0) / 1000.0, clock: now_ms / 1000.0 }
 }
