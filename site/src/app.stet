@@ -1,3 +1,6 @@
+import widgets/toasts
+
+import ./views/tray { Tray }
 import ./views/beam_list { BeamList }
 import ./views/field_view { FieldView }
 import ./views/town_view { Score, TownView }
@@ -13,7 +16,8 @@ view Page() {
     </header>
     <main>
       <FieldView/>
-      <aside><Score/><BeamList/></aside>
+      <aside><Score/><BeamList/><Tray/></aside>
     </main>
+    <toasts.ToastList/>
   </div>
 }

@@ -20,6 +20,7 @@ canvas {
 }
 
 .square {
+  position: relative;
   min-width: 0;
   min-height: 0;
   height: auto;
@@ -37,6 +38,23 @@ canvas {
   cursor: pointer;
 }
 
+.spare {
+  cursor: grab;
+  touch-action: none;
+}
+
+.free { cursor: pointer; }
+
+.free::after {
+  content: "";
+  position: absolute;
+  inset: 19%;
+  border: 2px dashed var(--brass);
+  border-radius: 18%;
+  background: #e0b2661a;
+}
+
 @media (hover: hover) {
+  .free:hover::after { background: #e0b26655; }
   .mirror:hover { background: radial-gradient(closest-side, #ffffff26 80%, transparent); }
 }

@@ -3,6 +3,7 @@
 import browser
 
 import ../game
+import ../hand
 import ../picture/ground
 import ../picture/scene { Scene }
 import ../rules/grid { Cell }
@@ -35,6 +36,7 @@ pub view FieldView() {
   <div class="field">
     <canvas id="field" aria-hidden="true" on.mount={await animate(element)}></canvas>
     <div
+      id="squares"
       class="squares"
       role="group"
       aria-label="The field"
@@ -46,13 +48,35 @@ pub view FieldView() {
   </div>
 }
 
+fn use_square(cell: Cell, steps: Int) {
+  if game.field.board.has_mirror(cell) {
+    game.turn_mirror(cell, steps)
+  } else if game.field.spare_at(cell) is some(spare) {
+    hand.pick_up_or_put_back(spare)
+  } else if hand.held is some(spare) {
+    hand.put_down(spare, cell)
+  }
+}
+
 view Square(cell: Cell) {
+  live spare = game.field.spare_at(cell)
+
   <button
     id="square-{cell.column}-{cell.row}"
     class="plain square"
     class.mirror={game.field.board.has_mirror(cell)}
+    class.spare={@spare is not none}
+    class.free={hand.carried is some(carried) and game.field.allows(:place(carried, cell))}
     aria-label={wording.square_label(game.field, cell)}
-    on.click={game.turn_mirror(cell, if event.shift { -1 } else { 1 })}
+    on.click={
+      if hand.is_real_click(event) {
+        use_square(cell, if event.shift { -1 } else { 1 })
+      }
+    }
     on.contextmenu.prevent={game.turn_mirror(cell, -1)}
+    on.pointerdown={if @spare is some(spare) { hand.start_drag(spare, event) }}
+    on.pointermove={hand.move_drag(event)}
+    on.pointerup={hand.end_drag(event)}
+    on.pointercancel={hand.cancel_drag()}
   ></button>
 }

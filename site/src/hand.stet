@@ -1,0 +1,80 @@
+// The spare pane that the player is holding. A click picks one up until the next click puts it
+// down, and a drag carries it until it's let go.
+import page
+import widgets/toasts
+
+import ./game
+import ./rules/field { SpareId }
+import ./rules/grid { Cell }
+
+// `x` and `y` are the pointer's place in the window.
+pub data Drag { spare: SpareId, pointer: Int, x: F64, y: F64, has_moved: Bool = false }
+
+const slack_pixels = 6.0
+
+pub var held: SpareId? = none
+pub var drag: Drag? = none
+
+pub live carried: SpareId? = if @drag is some(drag) and drag.has_moved { drag.spare } else { @held }
+
+pub fn empty() {
+  @held = none
+  @drag = none
+}
+
+pub fn pick_up_or_put_back(spare: SpareId) {
+  game.play(:lift(spare))
+  @held = if @held == spare { none } else { spare }
+}
+
+pub fn put_down(spare: SpareId, cell: Cell) {
+  if not game.field.allows(:place(spare, cell)) {
+    return toasts.show("A spare pane needs an empty spot on a lane.", duration: 3s)
+  }
+
+  game.play(:place(spare, cell))
+  @held = none
+}
+
+pub fn start_drag(spare: SpareId, event: PointerEvent) {
+  if event.button != 0 { return }
+  @drag = Drag { spare, pointer: event.id, x: event.client_x, y: event.client_y }
+}
+
+pub fn move_drag(event: PointerEvent) {
+  current = @drag else return
+  distance = (event.client_x - current.x).abs() + (event.client_y - current.y).abs()
+  if event.id == current.pointer and (current.has_moved or distance > slack_pixels) {
+    @drag = Drag { ..current, x: event.client_x, y: event.client_y, has_moved: true }
+  }
+}
+
+// A pane that's let go outside the field goes back to the tray.
+pub fn end_drag(event: PointerEvent) {
+  Drag { spare, pointer, .. } = @drag else return
+  if event.id != pointer { return }
+  @drag = none
+  if is_over_element(event) { return }
+  @held = none
+  if cell_under(event) is some(cell) { put_down(spare, cell) } else { game.play(:lift(spare)) }
+}
+
+pub fn cancel_drag() { @drag = none }
+
+// The end of a drag also sends a click to the element where it began, wherever the pointer is.
+pub fn is_real_click(event: PointerEvent) -> Bool {
+  event.click_count == 0 or is_over_element(event)
+}
+
+fn is_over_element(event: PointerEvent) -> Bool {
+  0.0 <= event.x <= event.width and 0.0 <= event.y <= event.height
+}
+
+fn cell_under(event: PointerEvent) -> Cell? {
+  squares = try page.rect("#squares")
+  board = game.field.board
+  column = (event.client_x - squares.x) / squares.width * F64(board.side)
+  row = (event.client_y - squares.y) / squares.height * F64(board.side)
+  cell = Cell { column: try column.floor().to_int(), row: try row.floor().to_int() }
+  if board.has(cell) { cell } else { none }
+}

@@ -1,0 +1,72 @@
+import test_tabs { BrowserTab, css }
+
+import ./playing {
+  click_squares, deliver_rag, deliver_wit, open_field, outcomes, spellings, square, tally,
+}
+
+with test_tabs
+
+fn begin_dragging_n(tab: BrowserTab) {
+  tab.point_at("Spare N", 20.0, 20.0)
+  tab.pointer_down()
+  tab.point_at(square("A4"), 40.0, 40.0)
+  expect tab.texts(css(".dragged")) == ["N"]
+}
+
+test "spares are placed by clicking or by dragging, and light the whole town" {
+  tab = open_field("1")
+  deliver_wit(tab)
+  deliver_rag(tab)
+  tab.click("Spare L")
+  expect tab.count(css(".free")) == 6
+  click_squares(tab, "D1")
+  expect spellings(tab) == ["WILT", "RAG"] and tally(tab) == "9 of 12 windows lit"
+  begin_dragging_n(tab)
+  tab.pointer_up()
+  expect spellings(tab) == ["WILT", "RANG"] and tally(tab) == "12 of 12 windows lit"
+  expect outcomes(tab) == ["Lights 6 windows", "Lights 6 windows"]
+  expect tab.count(css(".met")) == 3 and tab.count(css(".free")) == 0
+}
+
+test "a spare is refused by a square that's taken, and stays in the hand" {
+  tab = open_field("1")
+  tab.click("Spare L")
+  click_squares(tab, "C2 B2 C3 E5")
+  expect tab.is_visible("A spare pane needs an empty spot on a lane.")
+  click_squares(tab, "B1")
+  expect tab.is_visible("B1: spare L") and tab.is_visible("C2: pane T")
+}
+
+test "a placed spare is dragged to another spot, but not onto a mirror or the other spare" {
+  tab = open_field("1")
+  tab.drag("Spare L", square("B1"))
+  tab.drag("Spare N", square("A2"))
+  tab.drag(square("A2"), square("A4"))
+  tab.drag(square("A4"), square("A3"))
+  tab.drag(square("A4"), square("B1"))
+  for label in ["A2: empty", "A4: spare N", "B1: spare L", "A3: mirror, south to north"] {
+    expect tab.is_visible(label)
+  }
+}
+
+test "a spare leaves the field when it's dragged off it, or clicked" {
+  tab = open_field("1")
+  tab.drag("Spare N", square("A4"))
+  tab.drag(square("A4"), css("h1"))
+  expect tab.is_visible("A4: empty") and tab.count(css(".free")) == 0
+  tab.drag("Spare N", square("A4"))
+  click_squares(tab, "A4")
+  expect tab.is_visible("A4: empty") and tab.is_visible("Put N on an outlined spot.")
+}
+
+test "a finger drags a spare, unless the touch is interrupted" {
+  tab = open_field("1")
+  tab.finger_down("Spare N", 20.0, 20.0)
+  tab.finger_move(square("A4"), 40.0, 40.0)
+  tab.cancel_touch()
+  expect tab.is_visible("A4: empty") and tab.count(css(".dragged")) == 0
+  tab.finger_down("Spare N", 20.0, 20.0)
+  tab.finger_move(square("A4"), 40.0, 40.0)
+  tab.finger_up()
+  expect tab.is_visible("A4: spare N")
+}
