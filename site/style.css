@@ -65,6 +65,12 @@ aside {
   gap: 0.75rem;
 }
 
+.found {
+  margin: 0;
+  color: var(--faint);
+  font-size: 0.85rem;
+}
+
 @media (max-width: 50rem) {
   :root { --sky-height: 7.5rem; }
 

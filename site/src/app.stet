@@ -1,5 +1,6 @@
 import widgets/toasts
 
+import ./views/found_words { FoundWords }
 import ./views/tray { Tray }
 import ./views/beam_list { BeamList }
 import ./views/field_view { FieldView }
@@ -16,7 +17,7 @@ view Page() {
     </header>
     <main>
       <FieldView/>
-      <aside><Score/><BeamList/><Tray/></aside>
+      <aside><Score/><BeamList/><Tray/><FoundWords/></aside>
     </main>
     <toasts.ToastList/>
   </div>

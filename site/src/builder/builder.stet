@@ -26,9 +26,7 @@ pub fn build(plan: Plan, seed: Int) -> Puzzle {
 
 // The words that some beam can deliver without a spare.
 fn spellable(field: Field) -> Set<Text> {
-  spellings = all_routes(field.board, field.suns).map(
-    route => route.filter_map(cell => field.letter_at(cell)).map(letter => u8(letter)).utf8_lossy()
-  )
+  spellings = all_routes(field.board, field.suns).map(route => field.letters_along(route))
   Set.of(spellings.filter(text => is_word(text)))
 }
 

@@ -39,7 +39,7 @@ pub fn draw_sparks(pen: Pen, track: Track, reach: F64, clock: F64) {
 pub fn draw_banner(pen: Pen, track: Track, field: Field, path: [Ray], tint: Tint, clock: F64) {
   distance = (clock * banner_speed + 4.0 * F64(Int(tint))) % (track.length() + banner_gap)
   passed = path[..(distance + 1.0).floor().to_int_clamped(0, path.size)]
-  text = passed.filter_map(ray => "{Char(try field.letter_at(ray.cell))}").join("")
+  text = field.letters_along(passed.map(ray => ray.cell))
   if text.is_empty() or distance >= track.length() { return }
 
   center = track.point_at(distance)

@@ -1,4 +1,6 @@
 // A field as it stands, and the moves that a player can make on it.
+import json { Json }
+
 import ./grid { Cell, Ray, Tilt }
 
 pub type Letter = u8 where 'A' <= it <= 'Z'
@@ -19,6 +21,7 @@ pub type Move =
   | swivel(cell: Cell, tilt: Tilt)
   | place(spare: SpareId, cell: Cell)
   | lift(spare: SpareId)
+pub Move is Json
 
 // The tilt of each mirror.
 pub type Setting = List<(Cell, Tilt)>
@@ -94,6 +97,10 @@ pub fn Field.letter_at(self, cell: Cell) -> Letter? {
 
   if @spare_at(cell) is some(spare) { return @spares[spare].letter }
   if @board.at(cell) is some(:pane(letter)) { letter } else { none }
+}
+
+pub fn Field.letters_along(self, cells: [Cell]) -> Text {
+  cells.filter_map(cell => "{Char(try @letter_at(cell))}").join("")
 }
 
 pub fn Field.allows(self, move: Move) -> Bool {

@@ -1,7 +1,8 @@
 // Squares, directions, and what a mirror does to light.
+import json { Json }
 
 // Columns count from the west, and rows from the north.
-pub data Cell { column: Int, row: Int }
+pub data Cell is Json { column: Int, row: Int }
 
 pub table Heading | across: Int | down: Int {
   north           | 0           | -1
@@ -12,6 +13,7 @@ pub table Heading | across: Int | down: Int {
 
 // Seen from above, these look like | / - and \, which is their clockwise order.
 pub type Tilt = upright | rising | level | falling
+pub Tilt is Json
 
 // Light as it leaves a cell.
 pub data Ray { cell: Cell, heading: Heading }

@@ -1,0 +1,41 @@
+import test_tabs { css }
+
+import ./playing { click_squares, deliver_rag, deliver_wit, open_field, spellings, square, tally }
+
+with test_tabs
+
+test "the mirrors, the spares and the words found outlast a reload" {
+  tab = open_field("1")
+  deliver_rag(tab)
+  tab.drag("Spare N", square("A4"))
+  tab.reload()
+  expect spellings(tab) == ["WW", "RANG"] and tally(tab) == "6 of 12 windows lit"
+  expect tab.texts(css(".found")) == ["Words found: RANG, RAG"]
+}
+
+test "two tabs play on the same field without undoing each other" {
+  first = open_field("1")
+  second = open_field("1")
+  click_squares(first, "A5")
+  deliver_wit(second)
+  click_squares(first, "A3")
+  expect spellings(first) == ["WIT", "RAG"] and spellings(second) == ["WIT", "RAG"]
+}
+
+test "the game can be played when nothing can be saved" {
+  tab = open_field("1")
+  tab.set_storage_full(true)
+  deliver_rag(tab)
+  expect spellings(tab) == ["WW", "RAG"]
+}
+
+test "a save that's damaged, or is of another field, is left aside" {
+  other =
+    `{"records":{"1":{"letters":"XYZ","moves":[{"swivel":[{"column":4,"row":2},"upright"]}]}}}`
+  tab = open_field("1")
+  tab.store(:local, "progress", other.replace("XYZ", "TIGWAR"))
+  expect spellings(tab) == ["WIIW", "RA"]
+  tab.store(:local, "progress", each(other, "\{nonsense"))
+  tab.reload()
+  expect spellings(tab) == ["WW", "RA"]
+}
