@@ -65,6 +65,30 @@ aside {
   gap: 0.75rem;
 }
 
+.signpost {
+  display: flex;
+  align-items: center;
+  gap: 0.3rem;
+}
+
+.signpost hgroup { flex: 1; }
+.signpost h2 { font-size: 1.3rem; }
+
+.signpost p {
+  margin: 0;
+  color: var(--faint);
+  font-size: 0.8rem;
+}
+
+dialog { background: var(--panel); }
+
+button:not(.plain, .ghost, .primary) {
+  border-color: #ffffff24;
+  background: #2c2348;
+}
+
+button:not(.plain, .primary):enabled:hover { background: #3a2f5c; }
+
 .found {
   margin: 0;
   color: var(--faint);

@@ -17,6 +17,12 @@ pub var drag: Drag? = none
 
 pub live carried: SpareId? = if @drag is some(drag) and drag.has_moved { drag.spare } else { @held }
 
+task arrive_empty_handed {
+  restart on game.place
+
+  empty()
+}
+
 pub fn empty() {
   @held = none
   @drag = none

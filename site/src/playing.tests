@@ -8,9 +8,12 @@
 //     5 - A R < ^
 import test_tabs { BrowserTab, TestColor, css, open_tab }
 
+import ./places { Place }
+import ./views/wording { square_name }
+
 pub fn open_field(id: Str) -> BrowserTab {
   tab = open_tab("/?field={id}")
-  tab.set_frame_rate(10)
+  tab.set_frame_rate(5)
   tab
 }
 
@@ -38,3 +41,17 @@ pub fn color_in(tab: BrowserTab, name: Str, right: F64 = 0.0, down: F64 = 0.0) -
 }
 
 pub fn tally(tab: BrowserTab) -> Text { tab.texts(css(".tally")).join("") }
+
+// Plays the setting that the field was built around, and then its spares.
+pub fn solve(tab: BrowserTab, place: Place) {
+  puzzle = place.puzzle()
+  for (cell, wanted) in puzzle.setting {
+    tilt = puzzle.start.board.tilt_at(cell) else panic("a setting only names mirrors")
+    for _ in 0..(Int(wanted) - Int(tilt)).floor_mod(4) { click_squares(tab, square_name(cell)) }
+  }
+
+  for i, spare in puzzle.brightest().spares {
+    tab.click(css(".tray button:nth-child({i + 1})"))
+    click_squares(tab, square_name(spare.cell else panic("both spares are used")))
+  }
+}

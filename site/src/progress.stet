@@ -23,7 +23,11 @@ pub data Progress is Json { records: Map<Text, Record> = Map(), last_played: Tex
 // and then the old record doesn't apply.
 pub fn Progress.record(self, id: Str, puzzle: Puzzle) -> Record {
   letters = puzzle.start.letters_along(puzzle.start.board.cells())
-  if @records.get(id) is some(found) and found.letters == letters { found } else { Record { letters } }
+  if @records.get(id) is some(found) and found.letters == letters {
+    found
+  } else {
+    Record { letters }
+  }
 }
 
 pub fn Progress.stars(self, id: Str) -> Stars { @records.get(id)?.stars else 0 }

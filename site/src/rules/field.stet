@@ -21,6 +21,7 @@ pub type Move =
   | swivel(cell: Cell, tilt: Tilt)
   | place(spare: SpareId, cell: Cell)
   | lift(spare: SpareId)
+
 pub Move is Json
 
 // The tilt of each mirror.
