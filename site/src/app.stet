@@ -1,19 +1,29 @@
 import icons { Icon }
 import widgets/toasts
+import widgets/tooltips
 
 import ./game
 import ./views/beam_list { BeamList }
 import ./views/field_view { FieldView }
 import ./views/found_words { FoundWords }
+import ./views/commands
+import ./views/help { Help }
+import ./views/toolbar { Toolbar }
 import ./views/picker { Picker }
 import ./views/town_view { Score, TownView }
 import ./views/tray { Tray }
 import ./views/victory { Victory }
 
 var is_picking = false
+var is_reading_help = false
+
+fn press_key(event: KeyEvent) {
+  commands.press(event)
+  field_view.move_cursor(event)
+}
 
 view Page() {
-  <div class="page dark">
+  <div class="page dark" on.keydown={press_key(event)}>
     <header class="sky">
       <TownView key={game.place.id()}/>
       <hgroup>
@@ -29,11 +39,14 @@ view Page() {
         if game.is_won { <Victory on.browse={@is_picking = true}/> }
         <BeamList/>
         <Tray/>
+        <Toolbar/>
         <FoundWords/>
       </aside>
     </main>
     if @is_picking { <Picker on.close={@is_picking = false}/> }
+    if @is_reading_help { <Help on.close={@is_reading_help = false}/> }
     <toasts.ToastList/>
+    <tooltips.Tooltips/>
   </div>
 }
 
@@ -43,6 +56,9 @@ view Signpost() {
       <h2>{game.place.town()}</h2>
       <p>{game.place.caption()}</p>
     </hgroup>
+    <button class="ghost icon" aria-label="How to play" data-tip="How to play" on.click={@is_reading_help = true}>
+      <Icon name={icons.circle_question_mark}/>
+    </button>
     <button on.click={@is_picking = true}><Icon name={icons.map}/>"Fields"</button>
   </header>
 }

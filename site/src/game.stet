@@ -1,4 +1,5 @@
 // The field that's being played.
+import extra/undo
 import router
 import storage
 
@@ -10,7 +11,11 @@ import ./rules/grid { Cell }
 import ./rules/puzzle as puzzles
 import ./rules/tower
 
-live saved = storage.slot("progress", Progress {})
+var history = undo.History<Field>.new()
+pub live can_undo = @history.can_undo()
+pub live can_redo = @history.can_redo()
+
+live saved = storage.slot("progress", Progress {}, on.outside_change: @history.clear())
 pub live progress = @saved.value
 
 live linked_place = Place.from_id(router.query("field") else "")
@@ -31,6 +36,12 @@ task name_place_in_address {
   router.replace("?field={@place.id()}")
 }
 
+task forget_last_field {
+  restart on @place
+
+  @history.clear()
+}
+
 fn save(record: Record) {
   id = @place.id()
   @saved.change(it => {
@@ -45,8 +56,26 @@ fn arrange(field: Field) {
   save(noted)
 }
 
-pub fn play(move: Move) { arrange(@field.after([move])) }
+fn step_to(field: Field) {
+  if field == @field { return }
+  @history.record(@field)
+  arrange(field)
+}
+
+pub fn play(move: Move) { step_to(@field.after([move])) }
+
+pub fn start_over() { step_to(@puzzle.start) }
 
 pub fn turn_mirror(cell: Cell, steps: Int) {
   if @field.board.tilt_at(cell) is some(tilt) { play(:swivel(cell, tilt.turned(steps))) }
+}
+
+pub fn undo_move() {
+  var earlier = copy @field
+  if @history.undo(edit earlier) { arrange(earlier) }
+}
+
+pub fn redo_move() {
+  var later = copy @field
+  if @history.redo(edit later) { arrange(later) }
 }

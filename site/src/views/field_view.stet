@@ -6,10 +6,14 @@ import ../game
 import ../hand
 import ../picture/ground
 import ../picture/scene { Scene }
-import ../rules/grid { Cell }
+import ../rules/grid { Cell, Heading }
 import ../picture/motion { Motion }
 import ./frames
 import ./wording
+
+// The field is one stop for the Tab key, at this square, and the arrow keys move within it.
+var cursor = Cell { column: 0, row: 0 }
+live tab_stop = if game.field.board.has(@cursor) { @cursor } else { Cell { column: 0, row: 0 } }
 
 live scene = Scene {
   field: game.field,
@@ -48,6 +52,23 @@ pub view FieldView() {
   </div>
 }
 
+fn square_id(cell: Cell) -> HtmlName { "square-{cell.column}-{cell.row}" }
+
+table arrow_heading(key: Str) -> Heading? {
+  "ArrowUp" => :north
+  "ArrowRight" => :east
+  "ArrowDown" => :south
+  "ArrowLeft" => :west
+  else => none
+}
+
+pub fn move_cursor(event: KeyEvent) {
+  if event.alt or event.ctrl or event.meta { return }
+  next = @tab_stop.toward(arrow_heading(event.key) else return)
+  event.prevent_default()
+  Window.focus(square_id(if game.field.board.has(next) { next } else { @tab_stop }))
+}
+
 fn use_square(cell: Cell, steps: Int) {
   if game.field.board.has_mirror(cell) {
     game.turn_mirror(cell, steps)
@@ -62,7 +83,8 @@ view Square(cell: Cell) {
   live spare = game.field.spare_at(cell)
 
   <button
-    id="square-{cell.column}-{cell.row}"
+    id={square_id(cell)}
+    tabindex={if cell == @tab_stop { 0 } else { -1 }}
     class="plain square"
     class.mirror={game.field.board.has_mirror(cell)}
     class.spare={@spare is not none}
@@ -73,6 +95,7 @@ view Square(cell: Cell) {
         use_square(cell, if event.shift { -1 } else { 1 })
       }
     }
+    on.focus={@cursor = cell}
     on.contextmenu.prevent={game.turn_mirror(cell, -1)}
     on.pointerdown={if @spare is some(spare) { hand.start_drag(spare, event) }}
     on.pointermove={hand.move_drag(event)}

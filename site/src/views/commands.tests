@@ -1,0 +1,63 @@
+import test_tabs { css }
+
+import ../playing { deliver_rag, open_field, spellings, square }
+
+with test_tabs
+
+test "a word can be delivered and lengthened with the keys alone" {
+  tab = open_field("1")
+  for key in "left down down down down down enter up up space down".words() { tab.press(key) }
+
+  expect spellings(tab) == ["WW", "RAG"] and tab.is_focused(square("A4"))
+  for key in ["2", "escape", "enter"] { tab.press(key) }
+
+  expect tab.is_visible("A4: empty")
+  for key in ["1", "enter"] { tab.press(key) }
+
+  expect spellings(tab) == ["WW", "RANG"]
+  tab.press("ctrl+z")
+  expect spellings(tab) == ["WW", "RAG"]
+  tab.press("ctrl+shift+z")
+  expect spellings(tab) == ["WW", "RANG"]
+  tab.press_in(square("A5"), "shift+enter")
+  expect tab.is_visible("A5: mirror, west to east")
+}
+
+test "Escape abandons a drag" {
+  tab = open_field("1")
+  tab.point_at("Spare N", 20.0, 20.0)
+  tab.pointer_down()
+  tab.point_at(square("A4"), 40.0, 40.0)
+  tab.press("escape")
+  tab.pointer_up()
+  expect tab.is_visible("A4: empty") and tab.count(css(".free")) == 0
+}
+
+test "starting over can be undone, but not from another field" {
+  tab = open_field("1")
+  expect tab.is_disabled("Undo") and tab.is_disabled("Start over")
+  deliver_rag(tab)
+  tab.click("Start over")
+  expect spellings(tab) == ["WW", "RA"]
+  tab.click("Undo")
+  expect spellings(tab) == ["WW", "RAG"]
+  tab.click("Fields")
+  tab.click("Wick End, 0 stars")
+  expect tab.is_disabled("Undo") and tab.is_disabled("Redo")
+}
+
+test "Undo can't erase what another tab has played" {
+  tab = open_field("1")
+  tab.click(square("E1"))
+  expect tab.is_enabled("Undo")
+  deliver_rag(open_field("1"))
+  expect tab.is_disabled("Undo")
+}
+
+test "the help says what each length of word is worth" {
+  tab = open_field("1")
+  tab.click(css("button[aria-label='How to play']"))
+  expect tab.texts(css(".scale dd")) == ["3", "6", "10", "15", "21", "28"]
+  tab.click("Back to the field")
+  expect tab.count(css("dialog")) == 0
+}

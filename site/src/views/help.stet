@@ -1,0 +1,32 @@
+// The dialog that explains the game.
+import widgets/dialog
+import widgets/shortcuts
+
+import ../rules/tower { windows_for }
+import ../rules/words
+import ./commands
+
+pub view Help(on.close) {
+  <dialog.Dialog class="help" aria-label="How to play" on.close={on.close()}>
+    <h2 tabindex="-1" autofocus>"How to play"</h2>
+    <p>"Each sunbeam collects the glass letters that it passes through. Bring every beam to the tower spelling a different word."</p>
+    <ul>
+      <li><b>"Click a mirror"</b>" to swivel it. A right click, or Shift, turns it the other way."</li>
+      <li><b>"Both faces reflect."</b>" Light slips past a mirror's edge, and comes straight back from one that it meets head on."</li>
+      <li><b>"A pane crossed twice counts twice."</b>" A beam that loops or leaves the field earns nothing."</li>
+      <li><b>"Your two spare panes"</b>" go on any empty spot in a lane. Mirrors alone can make every beam deliver, and the spares can then light the rest of the town."</li>
+    </ul>
+    <h3>"Longer words light more windows"</h3>
+    <dl class="scale">
+      for length in words.shortest..=words.longest {
+        <div><dt>"{length} letters"</dt><dd>"{windows_for(length)}"</dd></div>
+      }
+    </dl>
+    <details>
+      <summary>"Keyboard"</summary>
+      <p>"The arrow keys move around the field, and Enter or Space clicks a square."</p>
+      <shortcuts.Sheet commands={commands.all}/>
+    </details>
+    <footer><button class="primary" on.click={on.close()}>"Back to the field"</button></footer>
+  </dialog.Dialog>
+}
