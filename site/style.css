@@ -89,6 +89,13 @@ button:not(.plain, .ghost, .primary) {
 
 button:not(.plain, .primary):enabled:hover { background: #3a2f5c; }
 
+.coach {
+  margin: 0;
+  padding: 0.7rem 0.9rem;
+  border-radius: 0.8rem;
+  background: linear-gradient(100deg, #3b2466, #5a2c66);
+}
+
 .found {
   margin: 0;
   color: var(--faint);
@@ -108,7 +115,14 @@ button:not(.plain, .primary):enabled:hover { background: #3a2f5c; }
 
   main {
     grid-template-columns: minmax(0, 36rem);
-    gap: 0.75rem;
-    padding: 0.25rem 0.5rem 1rem;
+    gap: 0.5rem;
+    padding: 0 0.5rem 1rem;
   }
+
+  /* The field goes between the town's name and the spares, which have to be within a drag of it. */
+  aside { display: contents; }
+  .signpost { order: -4; }
+  .field { order: -3; }
+  .coach, .victory { order: -2; }
+  .tray { order: -1; }
 }

@@ -6,6 +6,7 @@ import ./game
 import ./views/beam_list { BeamList }
 import ./views/field_view { FieldView }
 import ./views/found_words { FoundWords }
+import ./views/coach { Coach }
 import ./views/commands
 import ./views/help { Help }
 import ./views/toolbar { Toolbar }
@@ -36,7 +37,7 @@ view Page() {
       <aside>
         <Signpost/>
         <Score/>
-        if game.is_won { <Victory on.browse={@is_picking = true}/> }
+        if game.is_won { <Victory on.browse={@is_picking = true}/> } else { <Coach/> }
         <BeamList/>
         <Tray/>
         <Toolbar/>

@@ -36,6 +36,15 @@ pub fn draw_mirror(pen: Pen, center: Point, angle: F64) {
   outline(pen, 1.5, "#6b4a22")
 }
 
+pub fn draw_mark(pen: Pen, center: Point, tilt: Tilt, tint: Tint) {
+  along = xy(angle_of(tilt).sin(), -angle_of(tilt).cos())
+  for from in [-45.0, -27.0, 18.0, 36.0] {
+    dash = [center + along * from, center + along * (from + 9.0)]
+    line(pen, dash, 10.0, ink)
+    line(pen, dash, 6.0, color(tint.rgb))
+  }
+}
+
 // A pane takes the tint of a beam that's passing through it. A spare has a brass frame.
 pub fn draw_pane(pen: Pen, center: Point, letter: Letter, tint: Tint?, is_spare: Bool) {
   size = xy(64.0, 64.0)

@@ -3,7 +3,7 @@ import browser
 
 import ../rules/beam { Beam }
 import ../rules/field { Field }
-import ../rules/grid { Cell }
+import ../rules/grid { Cell, Tilt }
 import ../rules/tower { Reading }
 import ./ground { center_of, draw_ground, extent }
 import ./light
@@ -12,8 +12,11 @@ import ./paint { Pen, Tint }
 import ./pieces
 import ./track { Track }
 
+// A hint's mark shows the tilt that a mirror should have.
+pub data Mark { cell: Cell, tilt: Tilt, tint: Tint }
+
 // `power` is the share of the town that's lit.
-pub data Scene { field: Field, readings: List<Reading>, power: F64 }
+pub data Scene { field: Field, readings: List<Reading>, marks: List<Mark>, power: F64 }
 
 pub fn Scene.beams(self) -> List<Beam> { @readings.map(reading => reading.beam) }
 
@@ -38,6 +41,7 @@ pub fn Scene.draw(self, pen: Pen, motion: Motion, clock: F64?) {
   }
 
   for cell in board.cells() { @draw_piece(pen, cell, motion) }
+  for mark in @marks { pieces.draw_mark(pen, center_of(mark.cell), mark.tilt, mark.tint) }
 
   for i, track in tracks {
     if clock is some(now) and @is_delivering(i, motion) {

@@ -62,3 +62,39 @@ p { margin: 0; }
 }
 
 .accepted .outcome { color: var(--tint); }
+
+.hint { font-size: 0.8rem; }
+
+button, small { color: var(--faint); }
+
+/* On a phone each beam takes one line, so that all of them show beneath the field. */
+@media (max-width: 50rem) {
+  .beams { gap: 0.25rem; }
+
+  .beam {
+    gap: 0.5rem;
+    padding: 0 0 0 0.4rem;
+  }
+
+  .beam div {
+    display: flex;
+    flex-wrap: wrap;
+    align-items: center;
+    justify-content: space-between;
+  }
+
+  .spelling {
+    min-height: 0;
+    padding-top: 0.15rem;
+  }
+
+  .spelling span {
+    width: 1.3rem;
+    font-size: 0.95rem;
+  }
+
+  .hint {
+    width: 100%;
+    padding-bottom: 0.2rem;
+  }
+}

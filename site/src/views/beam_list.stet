@@ -1,5 +1,8 @@
 // What each beam spells, and what the tower makes of it.
+import icons { Icon }
+
 import ../game
+import ../guide
 import ../picture/paint { Tint }
 import ../rules/tower { Reading }
 import ./wording
@@ -23,6 +26,17 @@ view BeamRow(index: Int, reading: Reading) {
         if reading.beam.letters.is_empty() { <small>"No letters"</small> }
       </p>
       <p class="outcome">{wording.outcome(reading)}</p>
+      if guide.text_for(index) is some(text) { <p class="hint">{text}</p> }
     </div>
+    <HintButton beam={index}/>
   </li>
+}
+
+view HintButton(beam: Int) {
+  live is_last = guide.shown.get(beam) == :spare
+  live label = "{if @is_last { "Hide the hint" } else { "Hint" }} for beam {beam + 1}"
+
+  <button class="ghost icon" aria-label={@label} data-tip={@label} on.click={guide.ask(beam)}>
+    <Icon name={if @is_last { icons.lightbulb_off } else { icons.lightbulb }}/>
+  </button>
 }

@@ -3,6 +3,7 @@
 import browser
 
 import ../game
+import ../guide
 import ../hand
 import ../picture/ground
 import ../picture/scene { Scene }
@@ -18,6 +19,7 @@ live tab_stop = if game.field.board.has(@cursor) { @cursor } else { Cell { colum
 live scene = Scene {
   field: game.field,
   readings: game.readings,
+  marks: guide.marks,
   power: min(F64(game.windows_lit) / F64(game.puzzle.windows), 1.0),
 }
 

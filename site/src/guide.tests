@@ -1,0 +1,48 @@
+import test_tabs { TestColor, css, wait }
+
+import ./playing { click_squares, color_in, deliver_rag, deliver_wit, open_field }
+
+with test_tabs
+
+test "a beam's hints say a little more each time, and are left behind with their field" {
+  tab = open_field("1")
+  for text in [
+    "Try 3 letters, starting with R.",
+    "Try RAG. Dashes mark the mirrors to turn.",
+    "A spare turns RAG into RANG.",
+  ] {
+    tab.click("Hint for beam 2")
+    expect tab.texts(css(".hint")) == [text]
+  }
+
+  tab.click("Hide the hint for beam 2")
+  deliver_wit(tab)
+  tab.click("Hint for beam 1")
+  expect tab.texts(css(".hint")) == ["A spare turns WIT into WILT."]
+  tab.click("Fields")
+  tab.click("Wick End, 0 stars")
+  expect tab.texts(css(".hint")) == []
+}
+
+test "a hinted mirror is marked with the tilt that it needs, until it has it" {
+  coral = TestColor { r: 255, g: 128, b: 120, a: 255 }
+  tab = open_field("1")
+  for is_marked in [false, true] {
+    tab.click("Hint for beam 2")
+    wait(600ms)
+    expect (color_in(tab, "A3", right: 0.29, down: -0.29) == coral) == is_marked
+  }
+
+  click_squares(tab, "A3")
+  wait(600ms)
+  expect color_in(tab, "A3", right: 0.29, down: -0.29) != coral
+}
+
+test "the first field's advice follows the player" {
+  tab = open_field("1")
+  expect tab.has_text(css(".coach"), "Click a mirror")
+  deliver_rag(tab)
+  expect tab.has_text(css(".coach"), "the other beam")
+  deliver_wit(tab)
+  expect tab.has_text(css(".coach"), "spare panes")
+}
