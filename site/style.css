@@ -38,6 +38,7 @@ html, body { background: var(--night); }
 
 .sky hgroup {
   position: relative;
+  container-type: inline-size;
   max-width: calc(var(--field-size) + var(--aside-width) + 1.5rem);
   margin: 0 auto;
   padding-top: calc(var(--sky-height) * 0.36 - 1.8rem);
@@ -46,10 +47,16 @@ html, body { background: var(--night); }
 
 .sky h1 {
   color: #fff3d6;
-  font-size: 2rem;
+  /* This keeps the title to the left of the tower. */
+  font-size: 3.1cqw;
 }
 
-.sky p { color: #f6dbe0; }
+.sky p {
+  color: #f6dbe0;
+  font-size: max(0.8rem, 1.5cqw);
+}
+
+h2 { font-family: var(--font-heading); }
 
 main {
   display: grid;
@@ -119,10 +126,10 @@ button:not(.plain, .primary):enabled:hover { background: #3a2f5c; }
     padding: 0 0.5rem 1rem;
   }
 
-  /* The field goes between the town's name and the spares, which have to be within a drag of it. */
+  /* What changes with each move goes right beneath the field, with the spares within a drag of it. */
   aside { display: contents; }
   .signpost { order: -4; }
   .field { order: -3; }
   .coach, .victory { order: -2; }
-  .tray { order: -1; }
+  .beams, .tray { order: -1; }
 }

@@ -57,7 +57,12 @@ view Signpost() {
       <h2>{game.place.town()}</h2>
       <p>{game.place.caption()}</p>
     </hgroup>
-    <button class="ghost icon" aria-label="How to play" data-tip="How to play" on.click={@is_reading_help = true}>
+    <button
+      class="ghost icon"
+      aria-label="How to play"
+      data-tip="How to play"
+      on.click={@is_reading_help = true}
+    >
       <Icon name={icons.circle_question_mark}/>
     </button>
     <button on.click={@is_picking = true}><Icon name={icons.map}/>"Fields"</button>

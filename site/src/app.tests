@@ -1,4 +1,4 @@
-import test_tabs { TestColor, wait }
+import test_tabs { TestColor, css, wait }
 
 import ./playing {
   click_squares, color_in, deliver_rag, deliver_wit, open_field, outcomes, spellings, square,
@@ -54,4 +54,12 @@ test "a mirror is drawn at the tilt that it has" {
     wait(600ms)
     expect color_in(tab, "A3", right: right, down: down) == silver
   }
+}
+
+test "the largest field, its beams and its spares fit a phone together" {
+  tab = open_field("20")
+  tab.resize(360, 800)
+  expect not tab.overflows_horizontally(css("html"))
+  tray = tab.bounding_box(css(".tray"))
+  expect tray.y + tray.height <= 800.0
 }

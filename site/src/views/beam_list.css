@@ -63,6 +63,7 @@ p { margin: 0; }
 
 .accepted .outcome { color: var(--tint); }
 
+.spelling small { line-height: 1.8rem; }
 .hint { font-size: 0.8rem; }
 
 button, small { color: var(--faint); }

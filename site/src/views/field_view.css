@@ -10,7 +10,7 @@ canvas {
   width: 100%;
   height: 100%;
   border-radius: 1.25rem;
-  box-shadow: 0 0 0 1px #ffffff14, 0 1rem 3rem #0007;
+  box-shadow: 0 0 0 1px #ffffff14;
 }
 
 .squares {

@@ -4,6 +4,7 @@
 }
 
 h2 { outline: none; }
+li { margin-bottom: 0.45rem; }
 b { color: var(--lamp); }
 
 .scale {

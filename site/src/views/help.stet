@@ -14,7 +14,7 @@ pub view Help(on.close) {
       <li><b>"Click a mirror"</b>" to swivel it. A right click, or Shift, turns it the other way."</li>
       <li><b>"Both faces reflect."</b>" Light slips past a mirror's edge, and comes straight back from one that it meets head on."</li>
       <li><b>"A pane crossed twice counts twice."</b>" A beam that loops or leaves the field earns nothing."</li>
-      <li><b>"Your two spare panes"</b>" go on any empty spot in a lane. Mirrors alone can make every beam deliver, and the spares can then light the rest of the town."</li>
+      <li><b>"Your two spare panes"</b>" go on any empty spot in a lane. With the right words, they can always light the whole town."</li>
     </ul>
     <h3>"Longer words light more windows"</h3>
     <dl class="scale">

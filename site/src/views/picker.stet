@@ -25,7 +25,7 @@ pub view Picker(on.close) {
     }
     for plan in Plan.all {
       <section>
-        <h3>{plan.title} <small>"{plan.beams} beams, {plan.mirrors} mirrors"</small></h3>
+        <h3>{plan.title} <small>"{plan.beams} beams, {plan.side} × {plan.side}"</small></h3>
         for stop in stops_of(plan) { <PlaceLink place={:stop(stop)} on.choose={on.close()}/> }
       </section>
     }
