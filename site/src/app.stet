@@ -3,6 +3,7 @@ import widgets/toasts
 import widgets/tooltips
 
 import ./game
+import ./sound
 import ./views/beam_list { BeamList }
 import ./views/field_view { FieldView }
 import ./views/found_words { FoundWords }
@@ -52,11 +53,21 @@ view Page() {
 }
 
 view Signpost() {
+  live sound_label = if sound.is_on { "Mute" } else { "Unmute" }
+
   <header class="signpost">
     <hgroup>
       <h2>{game.place.town()}</h2>
       <p>{game.place.caption()}</p>
     </hgroup>
+    <button
+      class="ghost icon"
+      aria-label={@sound_label}
+      data-tip={@sound_label}
+      on.click={sound.toggle()}
+    >
+      <Icon name={if sound.is_on { icons.volume_2 } else { icons.volume_x }}/>
+    </button>
     <button
       class="ghost icon"
       aria-label="How to play"

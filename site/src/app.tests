@@ -63,3 +63,10 @@ test "the largest field, its beams and its spares fit a phone together" {
   tray = tab.bounding_box(css(".tray"))
   expect tray.y + tray.height <= 800.0
 }
+
+test "muting is remembered" {
+  tab = open_field("1")
+  tab.click("Mute")
+  tab.reload()
+  expect tab.is_visible("Unmute")
+}

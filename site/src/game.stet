@@ -10,6 +10,7 @@ import ./rules/goals { Goal }
 import ./rules/grid { Cell }
 import ./rules/puzzle as puzzles
 import ./rules/tower
+import ./sound
 
 var history = undo.History<Field>.new()
 pub live can_undo = @history.can_undo()
@@ -25,6 +26,7 @@ pub live record = @progress.record(@place.id(), @puzzle)
 
 pub live field: Field = @puzzle.start.after(@record.moves)
 pub live readings = puzzles.readings(@field)
+live delivered = tower.accepted_words(@readings)
 pub live windows_lit = tower.windows_lit(@readings)
 pub live goals_met = goals.goals_met(@readings, @puzzle.windows)
 pub live is_won = @goals_met.size == Goal.all.size
@@ -58,8 +60,15 @@ fn arrange(field: Field) {
 
 fn step_to(field: Field) {
   if field == @field { return }
+  delivered_before = copy @delivered
   @history.record(@field)
   arrange(field)
+
+  sound.tick()
+  if @delivered.first_where(word => not delivered_before.has(word)) is some(word) {
+    sound.chime(word.size)
+    if @is_won { sound.fanfare() }
+  }
 }
 
 pub fn play(move: Move) { step_to(@field.after([move])) }

@@ -4,6 +4,7 @@ import json { Json }
 import ./rules/field { Field, Move }
 import ./rules/goals { goals_met }
 import ./rules/puzzle { Puzzle, readings }
+import ./rules/tower { accepted_words }
 
 pub type Stars = Int where 0 <= it <= 3
 
@@ -40,8 +41,7 @@ pub fn Record.note(edit self, puzzle: Puzzle, field: Field) {
   found = readings(field)
   @moves = field.moves_from(puzzle.start)
   @stars = max(@stars, goals_met(found, puzzle.windows).size)
-  for reading in found {
-    word = reading.beam.text()
-    if reading.verdict == :accepted and not @words.has(word) { @words.push(word) }
+  for word in accepted_words(found) {
+    if not @words.has(word) { @words.push(word) }
   }
 }

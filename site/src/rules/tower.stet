@@ -56,3 +56,7 @@ pub fn read(beams: [Beam]) -> List<Reading> {
 }
 
 pub fn windows_lit(readings: [Reading]) -> Int { readings.sum(reading => reading.windows) }
+
+pub fn accepted_words(readings: [Reading]) -> List<Text> {
+  readings.filter(reading => reading.verdict == :accepted).map(reading => reading.beam.text())
+}
