@@ -12,9 +12,13 @@ expect Plan.all.flat_map(plan => stops_of(plan)).map(stop => Int(stop))
 
 expect Place.stop(19).next() == :stop(20) and Place.stop(20).next() is none
 
-test "every field of the journey can be built" {
+test "every field of the journey can be built, with mirrors that two beams depend on" {
   plan = each(Plan.all)
-  expect Place.stop(each(stops_of(plan))).puzzle().start.suns.size == plan.beams
+  solved = Place.stop(each(stops_of(plan))).puzzle().solved()
+  beams = shine(solved)
+  shared = solved.board.mirrors()
+    .count(cell => beams.count(beam => beam.path.any(ray => ray.cell == cell)) == 2)
+  expect beams.size == plan.beams and shared >= plan.shared
 }
 
 test "a daily field can be built for any date" {

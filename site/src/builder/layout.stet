@@ -14,7 +14,7 @@ data Approach { face: Ray, room: Int }
 
 const rounds = 300
 
-// Returns none if it found no room for every word. Sun i has room for a word of lengths[i].
+// Returns none if it fell short of the plan. Sun i has room for a word of lengths[i].
 pub fn lay_out(plan: Plan, lengths: [Int], edit rng: Rng) -> Layout? {
   tower = Cell { column: middle_lane(plan.side, edit rng), row: middle_lane(plan.side, edit rng) }
   faces = rng.sample(Heading.all, lengths.size).map(heading => Ray { cell: tower, heading })
@@ -28,6 +28,7 @@ pub fn lay_out(plan: Plan, lengths: [Int], edit rng: Rng) -> Layout? {
 
   trails = approaches.map(approach => trail(board, approach))
   if shortfall(board, approaches, trails) > 0 { return none }
+  if board.mirrors().count(cell => is_shared(trails, cell)) < plan.shared { return none }
   suns = trails.map(rays => sun_for(rays))
   for sun in suns { board.put(sun.cell, :sun) }
 
@@ -89,6 +90,10 @@ fn visits(trails: [List<Ray>], cell: Cell) -> Int {
   trails.sum(rays => rays.count(ray => ray.cell == cell))
 }
 
+fn is_shared(trails: [List<Ray>], cell: Cell) -> Bool {
+  trails.count(rays => rays.any(ray => ray.cell == cell)) > 1
+}
+
 // Counts the cells that the trails lack, and a few more for a sun that stands in a beam's way.
 fn shortfall(board: Board, approaches: [Approach], trails: [List<Ray>]) -> Int {
   var total = 0
@@ -106,8 +111,7 @@ fn merit(board: Board, approaches: [Approach]) -> Int {
   var total = -8 * shortfall(board, approaches, trails)
   for rays in trails {
     mirrors = rays.filter(ray => board.has_mirror(ray.cell))
-    shared =
-      mirrors.count(ray => visits(trails, ray.cell) > rays.count(own => own.cell == ray.cell))
+    shared = mirrors.count(ray => is_shared(trails, ray.cell))
     total += mirrors.size + 2 * min(shared, 3)
   }
 
