@@ -70,3 +70,8 @@ test "muting is remembered" {
   tab.reload()
   expect tab.is_visible("Unmute")
 }
+
+test "random play never breaks the page" {
+  set_time_limit(120s)
+  open_field("6").run_random_steps(40)
+}

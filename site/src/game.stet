@@ -1,7 +1,7 @@
 // The field that's being played.
-import extra/undo
 import router
 import storage
+import extra/undo
 
 import ./places { Place }
 import ./progress as records { Progress, Record }

@@ -41,7 +41,9 @@ pub fn Scene.draw(self, pen: Pen, motion: Motion, clock: F64?) {
   }
 
   for cell in board.cells() { @draw_piece(pen, cell, motion) }
-  for mark in @marks { pieces.draw_mark(pen, center_of(mark.cell), mark.tilt, mark.tint) }
+  for mark in @marks {
+    pieces.draw_mark(pen, center_of(mark.cell), mark.tilt, mark.tint)
+  }
 
   for i, track in tracks {
     if clock is some(now) and @is_delivering(i, motion) {

@@ -99,4 +99,9 @@ pub fn Beam.text(self) -> Text {
 }
 
 // One beam for each of the field's suns, in their order.
-pub fn shine(field: Field) -> List<Beam> { field.suns.map(sun => trace(field, sun)) }
+pub fn shine(field: Field) -> List<Beam> {
+  claim result.size == field.suns.size
+  claim every i in 0..result.size { result[i] == trace(field, field.suns[i]) }
+
+  field.suns.map(sun => trace(field, sun))
+}

@@ -115,6 +115,7 @@ pub fn Field.allows(self, move: Move) -> Bool {
 // A move that isn't allowed changes nothing.
 pub fn Field.play(edit self, move: Move) {
   claim if not (old self).allows(move) { identical(self, old self) }
+  claim if move is :place(spare, cell) and (old self).allows(move) { @spares[spare].cell == cell }
 
   // No move alters a letter or a sun, or anything on the board but the mirror that it swivels.
   claim @suns == old @suns

@@ -26,5 +26,8 @@ pub fn hint_text(puzzle: Puzzle, beam: Int, hint: Hint) -> Text {
 // The mirrors on the beam's way to its word that are still wrong, with the tilts that they need.
 pub fn mirrors_to_turn(puzzle: Puzzle, beam: Int, field: Field) -> Setting {
   beams = shine(puzzle.solved())
-  puzzle.setting.filter(((cell, tilt)) => field.board.tilt_at(cell) != tilt and beams[beam].path.any(ray => ray.cell == cell))
+  puzzle.setting.filter(
+    ((cell, tilt)) => field.board.tilt_at(cell) != tilt
+      and beams[beam].path.any(ray => ray.cell == cell)
+  )
 }

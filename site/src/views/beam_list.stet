@@ -36,7 +36,13 @@ view HintButton(beam: Int) {
   live is_last = guide.shown.get(beam) == :spare
   live label = "{if @is_last { "Hide the hint" } else { "Hint" }} for beam {beam + 1}"
 
-  <button class="ghost icon" aria-label={@label} data-tip={@label} data-tip-side="top" on.click={guide.ask(beam)}>
+  <button
+    class="ghost icon"
+    aria-label={@label}
+    data-tip={@label}
+    data-tip-side="top"
+    on.click={guide.ask(beam)}
+  >
     <Icon name={if @is_last { icons.lightbulb_off } else { icons.lightbulb }}/>
   </button>
 }

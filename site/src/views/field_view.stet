@@ -57,11 +57,11 @@ pub view FieldView() {
 fn square_id(cell: Cell) -> HtmlName { "square-{cell.column}-{cell.row}" }
 
 table arrow_heading(key: Str) -> Heading? {
-  "ArrowUp" => :north
+  "ArrowUp"    => :north
   "ArrowRight" => :east
-  "ArrowDown" => :south
-  "ArrowLeft" => :west
-  else => none
+  "ArrowDown"  => :south
+  "ArrowLeft"  => :west
+  else         => none
 }
 
 pub fn move_cursor(event: KeyEvent) {

@@ -9,12 +9,25 @@ import ./commands
 pub view Help(on.close) {
   <dialog.Dialog class="help" aria-label="How to play" on.close={on.close()}>
     <h2 tabindex="-1" autofocus>"How to play"</h2>
-    <p>"Each sunbeam collects the glass letters that it passes through. Bring every beam to the tower spelling a different word."</p>
+    <p>
+      "Each sunbeam collects the glass letters that it passes through. Bring every beam to the tower spelling a different word."
+    </p>
     <ul>
-      <li><b>"Click a mirror"</b>" to swivel it. A right click, or Shift, turns it the other way."</li>
-      <li><b>"Both faces reflect."</b>" Light slips past a mirror's edge, and comes straight back from one that it meets head on."</li>
-      <li><b>"A pane crossed twice counts twice."</b>" A beam that loops or leaves the field earns nothing."</li>
-      <li><b>"Your two spare panes"</b>" go on any empty spot in a lane. With the right words, they can always light the whole town."</li>
+      <li>
+        <b>"Click a mirror"</b>" to swivel it. A right click, or Shift, turns it the other way."
+      </li>
+      <li>
+        <b>"Both faces reflect."</b>
+        " Light slips past a mirror's edge, and comes straight back from one that it meets head on."
+      </li>
+      <li>
+        <b>"A pane crossed twice counts twice."</b>
+        " A beam that loops or leaves the field earns nothing."
+      </li>
+      <li>
+        <b>"Your two spare panes"</b>
+        " go on any empty spot in a lane. With the right words, they can always light the whole town."
+      </li>
     </ul>
     <h3>"Longer words light more windows"</h3>
     <dl class="scale">

@@ -17,7 +17,11 @@ pub view Toolbar() {
     <button class="ghost small" disabled={not game.can_redo} on.click={game.redo_move()}>
       <Icon name={icons.redo_2}/>"Redo"
     </button>
-    <button class="ghost small end" disabled={game.field == game.puzzle.start} on.click={start_over()}>
+    <button
+      class="ghost small end"
+      disabled={game.field == game.puzzle.start}
+      on.click={start_over()}
+    >
       <Icon name={icons.rotate_ccw}/>"Start over"
     </button>
   </div>

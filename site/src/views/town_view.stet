@@ -6,12 +6,12 @@ import ../game
 import ../picture/town { Town }
 import ../rules/goals { Goal }
 import ./frames
+import ./wording
 
 const windows_per_second = 14.0
 
 live shown_lit = min(game.windows_lit, game.puzzle.windows)
-live surplus = game.windows_lit - @shown_lit
-live tally = "{@shown_lit} of {game.puzzle.windows} windows lit"
+live tally = wording.tally(game.windows_lit, game.puzzle.windows)
 
 fn animate(canvas: HTMLCanvasElement) {
   pen = canvas.get_context("2d") else return
@@ -38,10 +38,7 @@ pub view TownView() {
 
 pub view Score() {
   <section class="score" aria-label="Score">
-    <p class="tally" role="status">
-      {@tally}
-      if @surplus > 0 { ", and light for {@surplus} more" }
-    </p>
+    <p class="tally" role="status">{@tally}</p>
     <div class="meter"><div style.width="{100 * @shown_lit / game.puzzle.windows}%"></div></div>
     <ul class="goals">
       for goal in Goal.all {

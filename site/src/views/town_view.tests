@@ -31,4 +31,5 @@ test "the town lights as many windows as the tally says, and darkens when a word
   click_squares(tab, "A5")
   expect tally(tab) == "3 of 12 windows lit" and lit_windows(tab) == 3
   expect tab.texts(css(".met")) == ["One word"]
+  expect tab.bounding_box(css(".meter div")).width * 4.0 == tab.bounding_box(css(".meter")).width
 }

@@ -45,3 +45,9 @@ pub fn outcome(reading: Reading) -> Text {
     :looped => "Loops forever"
   }
 }
+
+// A player may find better words than those that the town was sized for.
+pub fn tally(lit: Int, windows: Int) -> Text {
+  surplus = if lit > windows { ", and light for {lit - windows} more" } else { "" }
+  "{min(lit, windows)} of {windows} windows lit{surplus}"
+}
