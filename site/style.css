@@ -119,7 +119,9 @@ button:not(.plain, .primary):enabled:hover { background: #3a2f5c; }
 
   .sky h1 { font-size: 1.3rem; }
   .sky p { display: none; }
+}
 
+@media (max-width: 50rem), (orientation: portrait) {
   main {
     grid-template-columns: minmax(0, 36rem);
     gap: 0.5rem;

@@ -1,7 +1,7 @@
 // Builds a puzzle from a seed. The same seed always gives the same one.
 import random { Rng }
 
-import ../rules/beam { follow }
+import ../rules/beam { follow, shine }
 import ../rules/field { Board, Field, Move }
 import ../rules/grid { Cell, Ray }
 import ../rules/words { is_word }
@@ -15,13 +15,34 @@ import ./spares { choose_spares }
 const candidates = 4
 const letterings_per_layout = 60
 const tries_per_detour = 6
-const scrambles_per_field = 10
+const tries_per_scramble = 10
+const starts_per_field = 40
 
 // Of a few candidates, this takes the one with the most words to be found.
 pub fn build(plan: Plan, seed: Int) -> Puzzle {
   var rng = random.new(seed)
   built = List.filled_by(candidates, _ => candidate(plan, edit rng))
-  built.max_by(found => spellable(found.start).size) else panic("there's always a candidate")
+  best = built.max_by(found => spellable(found.start).size) else panic("there's always a candidate")
+
+  // A hamlet is so small that spreading its beams out would all but solve it.
+  if plan == :hamlet { best } else { spread_out(best, edit rng) }
+}
+
+// Scrambles the mirrors again, for a start in which the beams cross the field and aren't in a knot.
+fn spread_out(built: Puzzle, edit rng: Rng) -> Puzzle {
+  var best = built
+  for _ in 0..starts_per_field {
+    other = scramble(built.solved(), built.placements, edit rng) else continue
+    if spread(other.start) > spread(best.start) { best = other }
+  }
+
+  best
+}
+
+fn spread(field: Field) -> Int {
+  visited = shine(field).flat_map(beam => beam.path.map(ray => ray.cell))
+  repeats = visited.size - Set.of(visited).size
+  visited.size - 3 * repeats
 }
 
 // The words that some beam can deliver without a spare.
@@ -71,7 +92,7 @@ fn plant_detours(edit lettering: Lettering, suns: [Ray], plan: Plan, edit rng: R
 
 fn scramble(solved: Field, placements: [Move], edit rng: Rng) -> Puzzle? {
   setting = solved.board.setting()
-  for _ in 0..scrambles_per_field {
+  for _ in 0..tries_per_scramble {
     scrambled = setting.map(((cell, tilt)) => (cell, tilt.turned(rng.below(4))))
     if Puzzle.of(puzzle.swiveled(solved, scrambled), copy setting, copy placements) is some(found) {
       return found

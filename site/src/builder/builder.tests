@@ -1,6 +1,3 @@
-import ../rules/beam { shine }
-import ../rules/words
-
 test "a field follows its plan, and is built around everyday words" {
   plan = each(Plan.all)
   built = build(plan, each(1..=3))

@@ -11,9 +11,9 @@ pub data Track { points: List<Point> }
 pub fn Track.of(beams: [Beam], index: Int) -> Track {
   path = beams[index].path
   shift = sideways_shift(beams, index)
-  var points = List<Point>()
-  for i, ray in path {
-    points.push(center_of(ray.cell) + corner(path[max(i - 1, 0)].heading, ray.heading) * shift)
+  var points: List<Point> = [center_of(path[0].cell)]
+  for i in 1..path.size {
+    points.push(center_of(path[i].cell) + corner(path[i - 1].heading, path[i].heading) * shift)
   }
 
   last = path[path.size - 1]

@@ -69,7 +69,7 @@ p { margin: 0; }
 button, small { color: var(--faint); }
 
 /* On a phone each beam takes one line, so that all of them show beneath the field. */
-@media (max-width: 50rem) {
+@media (max-width: 50rem), (orientation: portrait) {
   .beams { gap: 0.25rem; }
 
   .beam {
