@@ -70,3 +70,19 @@ test "a finger drags a spare, unless the touch is interrupted" {
   tab.finger_up()
   expect tab.is_visible("A4: spare N")
 }
+
+test "a second finger doesn't drop the spare that the first is dragging" {
+  tab = open_field("1")
+  tab.finger_down("Spare N", 20.0, 20.0)
+  tab.finger_move(square("A4"), 40.0, 40.0)
+  tab.finger_down(square("B1"), 40.0, 40.0, finger: 2)
+  tab.finger_up(finger: 2)
+  tab.finger_up()
+  expect tab.is_visible("A4: spare N") and tab.is_visible("B1: empty")
+}
+
+test "a press that slides off a mirror doesn't turn it" {
+  tab = open_field("1")
+  tab.drag(square("A3"), square("B1"))
+  expect tab.is_visible("A3: mirror, south to north")
+}
