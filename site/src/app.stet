@@ -5,13 +5,13 @@ import widgets/tooltips
 import ./game
 import ./sound
 import ./views/beam_list { BeamList }
-import ./views/field_view { FieldView }
-import ./views/found_words { FoundWords }
 import ./views/coach { Coach }
 import ./views/commands
+import ./views/field_view { FieldView }
+import ./views/found_words { FoundWords }
 import ./views/help { Help }
-import ./views/toolbar { Toolbar }
 import ./views/picker { Picker }
+import ./views/toolbar { Toolbar }
 import ./views/town_view { Score, TownView }
 import ./views/tray { Tray }
 import ./views/victory { Victory }

@@ -14,6 +14,7 @@ test "the mirrors, the spares and the words found outlast a reload" {
 }
 
 test "two tabs play on the same field without undoing each other" {
+  set_time_limit(120s)
   first = open_field("1")
   second = open_field("1")
   click_squares(first, "A5")

@@ -4,12 +4,12 @@ import random { Rng }
 import ../rules/beam { follow, shine }
 import ../rules/field { Board, Field, Move }
 import ../rules/grid { Cell, Ray }
-import ../rules/words { is_word }
-import ./routes { routes_to_tower }
 import ../rules/puzzle { Puzzle }
+import ../rules/words { is_word }
 import ./layout { Layout, lay_out }
 import ./lettering { Lettering }
 import ./plan { Plan }
+import ./routes { routes_to_tower }
 import ./spares { choose_spares }
 
 const candidates = 4

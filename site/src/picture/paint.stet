@@ -10,11 +10,11 @@ pub Point is vector
 pub const origin = Point {}
 
 // Each beam has the tint at its own index. style.css has the same colors.
-pub table Tint | label: Str | rgb: Str {
-  gold         | "Gold"     | "255 200 69"
-  coral        | "Coral"    | "255 128 120"
-  mint         | "Mint"     | "95 230 184"
-  sky          | "Sky"      | "128 192 255"
+pub table Tint | rgb: Str {
+  gold         | "255 200 69"
+  coral        | "255 128 120"
+  mint         | "95 230 184"
+  sky          | "128 192 255"
 }
 
 pub const lamplight = "255 214 120"

@@ -47,6 +47,7 @@ spec fn is_unbroken(board: Board, path: [Ray]) -> Bool {
   every i in 1..path.size { advance(board, path[i - 1]) == path[i] }
 }
 
+// Each ray that a board can hold has a slot of its own.
 fn slot(ray: Ray) -> Int {
   (ray.cell.row * max_side + ray.cell.column) * 4 + Int(ray.heading)
 }

@@ -7,7 +7,7 @@ pub type Verdict = accepted | repeated | not_a_word | escaped | looped
 
 pub data Reading { beam: Beam, verdict: Verdict, windows: Int }
 
-// Each letter adds as many windows as there are letters before it: 3, 6, 10, 15, 21 and 28.
+// Each letter adds as many windows as there are letters before it, so three light 3 and eight 28.
 pub fn windows_for(length: Size) -> Int { length * (length - 1) / 2 }
 
 pub proof fn longer_words_light_more(shorter: Size, longer: Size) {

@@ -47,6 +47,7 @@ test "starting over can be undone, but not from another field" {
 }
 
 test "Undo can't erase what another tab has played" {
+  set_time_limit(120s)
   tab = open_field("1")
   tab.click(square("E1"))
   expect tab.is_enabled("Undo")

@@ -6,9 +6,9 @@ import ../game
 import ../guide
 import ../hand
 import ../picture/ground
+import ../picture/motion { Motion }
 import ../picture/scene { Scene }
 import ../rules/grid { Cell, Heading }
-import ../picture/motion { Motion }
 import ./frames
 import ./wording
 

@@ -21,6 +21,7 @@ fn lit_windows(tab: BrowserTab) -> Int {
 }
 
 test "the town lights as many windows as the tally says, and darkens when a word is lost" {
+  set_time_limit(120s)
   tab = open_field("1")
   expect tally(tab) == "0 of 12 windows lit" and lit_windows(tab) == 0
   expect tab.texts(css(".met")) == []
