@@ -10,3 +10,14 @@ expect met(`>SUN\ ....# ....T ....A >H..\`, 6) == [:one_word]
 expect met(`>SUN\ ....# ....T ....A >H../`, 7) == [:one_word, :every_beam]
 expect met(`>SUN\ ....# ....T ....A >H../`, 6) == [:one_word, :every_beam, :every_window]
 expect met(`>SUN/ ....# ....T ....A >CHE/`, 9) == [:one_word, :every_window]
+
+test "a word that two beams bring counts toward the stars once" {
+  twins = `>SUN# ....N ....U ....S ....^`
+  expect met(twins, 6) == [:one_word]
+  expect met(twins, 3) == [:one_word, :every_window]
+}
+
+test "a beam that arrives without a word, or loops with one, keeps back a star" {
+  expect met(`>SUN# ....U ....N ....S ....^`, 6) == [:one_word]
+  expect met(`>SUN# ..... />\.. N.S.. \U/..`, 6) == [:one_word]
+}

@@ -58,5 +58,49 @@ pub fn read(beams: [Beam]) -> List<Reading> {
 pub fn windows_lit(readings: [Reading]) -> Int { readings.sum(reading => reading.windows) }
 
 pub fn accepted_words(readings: [Reading]) -> List<Text> {
+  claim result.size == readings.count(reading => reading.verdict == :accepted)
+  claim every reading in readings {
+    if reading.verdict == :accepted { result.has(reading.beam.text()) }
+  }
+
+  claim every word in result {
+    any reading in readings { reading.verdict == :accepted and reading.beam.text() == word }
+  }
+
   readings.filter(reading => reading.verdict == :accepted).map(reading => reading.beam.text())
+}
+
+// The brief's own terms, which know nothing of verdicts.
+pub spec fn delivers(beam: Beam) -> Bool { beam.fate == :arrived and is_word(beam.text()) }
+
+pub spec fn all_deliver_different_words(beams: [Beam]) -> Bool {
+  every i in 0..beams.size {
+    delivers(beams[i]) and every j in 0..i { beams[j].letters != beams[i].letters }
+  }
+}
+
+pub proof fn each_word_lights_its_windows_once(beams: [Beam]) {
+  claim windows_lit(read(beams)) == range_list(0, beams.size).sum(i => worth(beams, i))
+}
+
+spec fn worth(beams: [Beam], i: Int) -> Int {
+  beam = beams.get(i) else return 0
+  is_new = every j in 0..i { not delivers(beams[j]) or beams[j].letters != beam.letters }
+  if delivers(beam) and is_new { windows_for(beam.letters.size) } else { 0 }
+}
+
+pub proof fn the_town_is_dark_just_when_no_word_is_delivered(beams: [Beam]) {
+  claim windows_lit(read(beams)) >= 0
+  claim (windows_lit(read(beams)) > 0) == any beam in beams { delivers(beam) }
+}
+
+pub proof fn the_accepted_words_are_those_delivered(beams: [Beam]) {
+  spec accepted = accepted_words(read(beams))
+  claim every beam in beams {
+    if delivers(beam) { accepted.has(beam.text()) }
+  }
+
+  claim every word in accepted {
+    any beam in beams { delivers(beam) and beam.text() == word }
+  }
 }

@@ -26,3 +26,9 @@ test "a word that went astray doesn't stop another beam from bringing it" {
 test "the windows of different words add up" {
   expect windows_lit(read(shine(sketched(`>SUN# ....T ....A ..... >HE./`)))) == 9
 }
+
+test "the accepted words leave out a repeat, a word that went astray and a jumble" {
+  readings = read(shine(sketched(`>HEN. >NSU\ >SUN# >SUN/ .....`)))
+  expect readings.map(reading => reading.verdict) == [:escaped, :not_a_word, :accepted, :repeated]
+  expect accepted_words(readings) == ["SUN"]
+}
