@@ -105,6 +105,15 @@ pub fn Field.letters_along(self, cells: [Cell]) -> Text {
 }
 
 pub fn Field.allows(self, move: Move) -> Bool {
+  claim if move is :swivel(cell, _) { result == (@board.tilt_at(cell) is not none) }
+  claim if move is :place(spare, cell) {
+    result
+      == (@board.at(cell) == :ground
+        and every other in 0..2 { other == spare or @spares[other].cell != cell })
+  }
+
+  claim if move is :lift(_) { result }
+
   match move {
     :swivel(cell, _) => @board.has_mirror(cell)
     :place(spare, cell) => @board.at(cell) == :ground and @spares[1 - spare].cell != cell
@@ -116,6 +125,13 @@ pub fn Field.allows(self, move: Move) -> Bool {
 pub fn Field.play(edit self, move: Move) {
   claim if not (old self).allows(move) { identical(self, old self) }
   claim if move is :place(spare, cell) and (old self).allows(move) { @spares[spare].cell == cell }
+  claim if move is :lift(spare) { @spares[spare].cell is none }
+
+  // A spare stays where it is unless the move names it.
+  claim every spare in 0..2 {
+    (move is :place(moved, _) | :lift(moved) and moved == spare)
+      or @spares[spare] == (old @spares)[spare]
+  }
 
   // No move alters a letter or a sun, or anything on the board but the mirror that it swivels.
   claim @suns == old @suns

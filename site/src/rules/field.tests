@@ -16,6 +16,13 @@ test "a spare can be placed, moved and lifted" {
   expect moved.after([:lift(1)]) == small()
 }
 
+test "a move leaves the other spare where it is" {
+  (moved, other) = each((0, 1), (1, 0))
+  both = small().after([:place(moved, at(0, 1)), :place(other, at(0, 2))])
+  move = each(Move.lift(moved), Move.place(moved, at(2, 2)), Move.swivel(at(2, 0), :level))
+  expect both.after([move]) != both and both.after([move]).spares[other].cell == at(0, 2)
+}
+
 test "a spare can't stand on a sun, a pane, a mirror, the tower, the other spare or outside" {
   field = small().after([:place(0, at(0, 2))])
   cell = each(at(0, 0), at(1, 0), at(2, 0), at(1, 1), at(0, 2), at(3, 0), at(-1, 2))
