@@ -152,7 +152,21 @@ pub fn Field.play(edit self, move: Move) {
   }
 }
 
+// Says that the two differ at most in how their mirrors tilt and where their spares are.
+pub spec fn have_same_pieces(a: Field, b: Field) -> Bool {
+  a.board.side == b.board.side
+    and a.suns == b.suns
+    and (every spare in 0..2 { a.spares[spare].letter == b.spares[spare].letter })
+    and every cell: Cell {
+      a.board.at(cell) == b.board.at(cell) or (a.board.has_mirror(cell) and b.board.has_mirror(cell))
+    }
+}
+
 pub fn Field.after(self, moves: [Move]) -> Field {
+  claim have_same_pieces(result, self)
+  claim if moves.all(move => move is :swivel(_, _)) { result.spares == @spares }
+  claim if moves.all(move => move is not :swivel(_, _)) { result.board == @board }
+
   var field = self
   for move in moves { field.play(move) }
 

@@ -1,9 +1,8 @@
 // A field to play, with the setting that it was built around. Whatever builds one only proposes
 // it, and the check here decides.
 import ./beam { shine }
-import ./field { Field, Move, Setting }
-import ./tower { Reading, windows_lit }
-import ./words { is_word }
+import ./field { Field, Move, Setting, have_same_pieces }
+import ./tower { Reading, all_deliver_different_words, windows_lit }
 
 pub type Puzzle {
   pub readonly start: Field,
@@ -11,6 +10,9 @@ pub type Puzzle {
   pub readonly placements: List<Move>,
   pub readonly windows: Int,
 }
+  // The spares start in the tray, and the placements do nothing but place them.
+  claim every spare in 0..2 { @start.spares[spare].cell is none }
+  claim every move in @placements { move is :place(_, _) }
   // Swiveling alone can make every beam deliver a different word.
   claim delivers_different_words(swiveled(@start, @setting))
   // Placing the spares then keeps that true, and lights exactly the whole town.
@@ -22,11 +24,7 @@ pub type Puzzle {
 
 spec fn delivers_different_words(field: Field) -> Bool {
   beams = shine(field)
-  beams.size >= 2 and every i in 0..beams.size {
-    beams[i].fate == :arrived
-      and is_word(beams[i].text())
-      and every j in 0..i { beams[j].letters != beams[i].letters }
-  }
+  beams.size >= 2 and all_deliver_different_words(beams)
 }
 
 pub fn readings(field: Field) -> List<Reading> { tower.read(shine(field)) }
@@ -43,6 +41,24 @@ fn is_solved(field: Field) -> Bool {
 }
 
 pub fn Puzzle.of(take start: Field, take setting: Setting, take placements: List<Move>) -> Puzzle? {
+  spec plain = swiveled(old start, old setting)
+  spec lengthened = plain.after(old placements)
+  claim (result is not none)
+    == ((every spare in 0..2 { (old start).spares[spare].cell is none })
+      and (every move in old placements { move is :place(_, _) })
+      and delivers_different_words(plain)
+      and delivers_different_words(lengthened)
+      and windows_lit(readings(lengthened)) > windows_lit(readings(plain))
+      and windows_lit(readings(old start)) == 0)
+
+  claim if result is some(puzzle) {
+    puzzle.start == old start
+      and puzzle.setting == old setting
+      and puzzle.placements == old placements
+  }
+
+  if start.spares.any(spare => spare.cell is not none) { return none }
+  if placements.any(move => move is not :place(_, _)) { return none }
   solved = swiveled(start, setting)
   brightest = solved.after(placements)
   if not is_solved(solved) or not is_solved(brightest) { return none }
@@ -54,11 +70,18 @@ pub fn Puzzle.of(take start: Field, take setting: Setting, take placements: List
 pub fn Puzzle.solved(self) -> Field {
   claim delivers_different_words(result)
 
+  // It takes mirrors alone to get here from the start.
+  claim have_same_pieces(result, @start)
+  claim every spare in 0..2 { result.spares[spare].cell is none }
+
   swiveled(@start, @setting)
 }
 
 pub fn Puzzle.brightest(self) -> Field {
   claim delivers_different_words(result) and windows_lit(readings(result)) == @windows
+
+  // It takes spares alone to get here from the solved field.
+  claim have_same_pieces(result, @start) and result.board == @solved().board
 
   @solved().after(@placements)
 }

@@ -31,3 +31,12 @@ test "a field that starts with a word delivered is refused" {
   expect Puzzle.of(swiveled(dark(), [(at(4, 0), :falling)]), [(at(4, 4), :rising)], [place_e])
     is none
 }
+
+test "a field that starts with a spare out of the tray is refused" {
+  expect Puzzle.of(dark().after([:place(each(0, 1), at(1, 2))]), both_mirrors, [place_e]) is none
+}
+
+test "placements that swivel a mirror or lift a spare are refused" {
+  stray = each(Move.swivel(at(4, 0), :falling), Move.lift(0))
+  expect Puzzle.of(dark(), both_mirrors, [place_e, stray]) is none
+}
