@@ -32,19 +32,26 @@ pub fn advance(board: Board, ray: Ray) -> Ray? {
   }
 }
 
-// Says that the path is the whole of the light's journey from `start`, and how that ends.
+// Says that the path is the whole of the light's journey from `start`, and how that ends. No
+// part of it is gone over again, so a loop is one lap that stops just short of its start.
 spec fn is_journey(board: Board, start: Ray, path: [Ray], fate: Fate) -> Bool {
   last = path.last() else return false
   ahead = last.cell.toward(last.heading)
-  path[0] == start and is_unbroken(board, path) and match fate {
+  path[0] == start and is_unbroken(board, path) and never_repeats(path) and match fate {
     :arrived => board.at(ahead) == :tower
     :escaped => not board.has(ahead)
-    :looped => advance(board, last) is some(next) and path.has(next)
+    :looped => advance(board, last) == start
   }
 }
 
 spec fn is_unbroken(board: Board, path: [Ray]) -> Bool {
   every i in 1..path.size { advance(board, path[i - 1]) == path[i] }
+}
+
+spec fn never_repeats(path: [Ray]) -> Bool {
+  every i in 0..path.size {
+    every j in 0..i { path[j] != path[i] }
+  }
 }
 
 // Each ray that a board can hold has a slot of its own.
@@ -63,6 +70,7 @@ pub fn follow(board: Board, start: Ray) -> Course {
       if board.has(ray.cell) and is_seen[slot(ray)] { path.has(ray) }
     }
 
+    invariant every i in 1..path.size { board.has(path[i].cell) and is_seen[slot(path[i])] }
     decreases is_seen.count(seen => not seen)
 
     last = path[path.size - 1]
