@@ -42,6 +42,20 @@ pub fn Board.at(self, cell: Cell) -> Tile? {
   if @has(cell) { @rows[cell.row][cell.column] } else { none }
 }
 
+proof fn boards_are_their_tiles(a: Board, b: Board) {
+  require a.side == b.side and every cell: Cell { a.at(cell) == b.at(cell) }
+  claim a == b
+
+  prove every row in 0..a.side { a.rows[row] == b.rows[row] } by {
+    prove every column in 0..a.side { a.rows[row][column] == b.rows[row][column] } by {
+      spec cell = Cell { column, row }
+      prove a.has(cell) and b.has(cell)
+      prove a.at(cell) == a.rows[row][column] and b.at(cell) == b.rows[row][column]
+      prove a.at(cell) == b.at(cell)
+    }
+  }
+}
+
 pub fn Board.put(edit self, cell: Cell, tile: Tile) {
   require @has(cell)
   claim @side == old @side and @at(cell) == tile
@@ -51,7 +65,16 @@ pub fn Board.put(edit self, cell: Cell, tile: Tile) {
 }
 
 pub fn Board.cells(self) -> List<Cell> {
-  List.filled_by(@side * @side, i => Cell { column: i % @side, row: i / @side })
+  claim every cell: Cell { result.has(cell) == @has(cell) }
+
+  cells = List.filled_by(@side * @side, i => Cell { column: i % @side, row: i / @side })
+  prove every cell: Cell {
+    if @has(cell) { cells.get(cell.row * @side + cell.column) == cell }
+  } by {
+    cases @side
+  }
+
+  cells
 }
 
 pub fn Board.has_mirror(self, cell: Cell) -> Bool { @at(cell) is some(:mirror(_)) }
@@ -62,7 +85,13 @@ pub fn Board.tilt_at(self, cell: Cell) -> Tilt? {
   if @at(cell) is some(:mirror(tilt)) { tilt } else { none }
 }
 
-pub fn Board.setting(self) -> Setting { @cells().filter_map(cell => (cell, try @tilt_at(cell))) }
+pub fn Board.setting(self) -> Setting {
+  claim every cell: Cell {
+    every tilt: Tilt { result.has((cell, tilt)) == (@tilt_at(cell) == tilt) }
+  }
+
+  @cells().filter_map(cell => (cell, try @tilt_at(cell)))
+}
 
 // Each of the suns is where one beam starts.
 pub type Field {
@@ -158,14 +187,50 @@ pub spec fn have_same_pieces(a: Field, b: Field) -> Bool {
     and a.suns == b.suns
     and (every spare in 0..2 { a.spares[spare].letter == b.spares[spare].letter })
     and every cell: Cell {
-      a.board.at(cell) == b.board.at(cell) or (a.board.has_mirror(cell) and b.board.has_mirror(cell))
+      a.board.at(cell) == b.board.at(cell)
+        or (a.board.has_mirror(cell) and b.board.has_mirror(cell))
     }
+}
+
+pub spec fn Field.has_full_tray(self) -> Bool {
+  @spares[0].cell is none and @spares[1].cell is none
+}
+
+spec fn agrees_with(move: Move, goal: Field) -> Bool {
+  match move {
+    :swivel(cell, tilt) => goal.board.tilt_at(cell) == tilt
+    :place(spare, cell) => goal.spares[spare].cell == cell
+    :lift(spare) => goal.spares[spare].cell is none
+  }
 }
 
 pub fn Field.after(self, moves: [Move]) -> Field {
   claim have_same_pieces(result, self)
   claim if moves.all(move => move is :swivel(_, _)) { result.spares == @spares }
   claim if moves.all(move => move is not :swivel(_, _)) { result.board == @board }
+
+  // A mirror ends at a tilt that a move gave it, unless no move names it.
+  claim every cell: Cell {
+    if result.board.tilt_at(cell) is some(tilt) and not moves.has(:swivel(cell, tilt)) {
+      @board.tilt_at(cell) == tilt and every other: Tilt { not moves.has(:swivel(cell, other)) }
+    }
+  }
+
+  // Spares that go straight from the tray to their spots in some field never block each other.
+  claim every goal: Field {
+    if @has_full_tray()
+        and have_same_pieces(goal, self)
+        and every move in moves { agrees_with(move, goal) } {
+      every spare in 0..2 {
+        result.spares[spare].cell
+          == if goal.spares[spare].cell is some(cell) and moves.has(:place(spare, cell)) {
+            some(cell)
+          } else {
+            none
+          }
+      }
+    }
+  }
 
   var field = self
   for move in moves { field.play(move) }
@@ -175,10 +240,36 @@ pub fn Field.after(self, moves: [Move]) -> Field {
 
 // The fewest moves that lead here from `start`, which is this field with its spares in the tray.
 pub fn Field.moves_from(self, start: Field) -> List<Move> {
+  claim if have_same_pieces(self, start) and start.has_full_tray() { start.after(result) == self }
+
   turned = @board.setting().filter(((cell, tilt)) => start.board.tilt_at(cell) != tilt)
   var moves = turned.map(((cell, tilt)) => Move.swivel(cell, tilt))
+  spec swivels = moves
   for spare in 0..2 {
+    invariant every move in moves { agrees_with(move, self) }
+    invariant every move in swivels { moves.has(move) }
+    invariant every done in 0..spare {
+      if @spares[done].cell is some(cell) { moves.has(:place(done, cell)) }
+    }
+
     if @spares[spare].cell is some(cell) { moves.push(:place(spare, cell)) }
+  }
+
+  prove if have_same_pieces(self, start) and start.has_full_tray() {
+    start.after(moves) == self
+  } by {
+    prove every cell: Cell {
+      if @board.tilt_at(cell) is some(tilt) and start.board.tilt_at(cell) != tilt {
+        turned.has((cell, tilt)) and moves.has(:swivel(cell, tilt))
+      }
+    }
+
+    prove start.after(moves).spares[0] == @spares[0] and start.after(moves).spares[1] == @spares[1]
+    prove every cell: Cell {
+      start.after(moves).board.tilt_at(cell) == @board.tilt_at(cell)
+    }
+
+    boards_are_their_tiles(start.after(moves).board, @board)
   }
 
   moves

@@ -11,7 +11,7 @@ pub type Puzzle {
   pub readonly windows: Int,
 }
   // The spares start in the tray, and the placements do nothing but place them.
-  claim every spare in 0..2 { @start.spares[spare].cell is none }
+  claim @start.has_full_tray()
   claim every move in @placements { move is :place(_, _) }
   // Swiveling alone can make every beam deliver a different word.
   claim delivers_different_words(swiveled(@start, @setting))
@@ -44,7 +44,7 @@ pub fn Puzzle.of(take start: Field, take setting: Setting, take placements: List
   spec plain = swiveled(old start, old setting)
   spec lengthened = plain.after(old placements)
   claim (result is not none)
-    == ((every spare in 0..2 { (old start).spares[spare].cell is none })
+    == ((old start).has_full_tray()
       and (every move in old placements { move is :place(_, _) })
       and delivers_different_words(plain)
       and delivers_different_words(lengthened)
@@ -71,8 +71,7 @@ pub fn Puzzle.solved(self) -> Field {
   claim delivers_different_words(result)
 
   // It takes mirrors alone to get here from the start.
-  claim have_same_pieces(result, @start)
-  claim every spare in 0..2 { result.spares[spare].cell is none }
+  claim have_same_pieces(result, @start) and result.has_full_tray()
 
   swiveled(@start, @setting)
 }
