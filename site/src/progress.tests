@@ -1,0 +1,30 @@
+import ./rules/sketch { at, sketched }
+
+const deliver_sun = Move.swivel(at(4, 0), :falling)
+const deliver_hat = Move.swivel(at(4, 4), :rising)
+const make_heat = Move.place(1, at(2, 4))
+
+fn sun_and_hat() -> Puzzle {
+  start = sketched(`>SUN/ ....# ....T ....A >H..\`)
+  Puzzle.of(start, [(at(4, 0), :falling), (at(4, 4), :rising)], [make_heat])
+    else panic("it was refused")
+}
+
+test "a record keeps the most stars that it has had, and each word once" {
+  puzzle = sun_and_hat()
+  steps: List<(List<Move>, Int, Text)> = [
+    ([], 0, ""),
+    ([deliver_hat], 1, "HAT"),
+    ([deliver_sun], 1, "HAT SUN"),
+    ([deliver_hat, :place(0, at(2, 4))], 1, "HAT SUN"),
+    ([deliver_sun, deliver_hat], 2, "HAT SUN"),
+    ([deliver_sun, deliver_hat, make_heat], 3, "HAT SUN HEAT"),
+    ([], 3, "HAT SUN HEAT"),
+  ]
+
+  var record = Record {}
+  for (moves, stars, words) in steps {
+    record.note(puzzle, puzzle.start.after(moves))
+    expect record.stars == stars and record.words.join(" ") == words and record.moves == moves
+  }
+}
