@@ -16,6 +16,9 @@ import ./views/town_view { Score, TownView }
 import ./views/tray { Tray }
 import ./views/victory { Victory }
 
+// Nothing is saved but a move or the sound's switch.
+claim never uses Storage.set except [game.save, sound.toggle]
+
 var is_picking = false
 var is_reading_help = false
 

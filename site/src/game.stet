@@ -4,7 +4,7 @@ import storage
 import extra/undo
 
 import ./places { Place }
-import ./progress as records { Progress, Record }
+import ./progress as records { Progress }
 import ./rules/field { Field, Move }
 import ./rules/goals { Goal }
 import ./rules/grid { Cell }
@@ -16,7 +16,7 @@ var history = undo.History<Field>.new()
 pub live can_undo = @history.can_undo()
 pub live can_redo = @history.can_redo()
 
-live saved = storage.slot("progress", Progress {}, on.outside_change: @history.clear())
+live saved = storage.slot("progress", Progress(), on.outside_change: @history.clear())
 pub live progress = @saved.value
 
 live linked_place = Place.from_id(router.query("field") else "")
@@ -44,25 +44,19 @@ task forget_last_field {
   @history.clear()
 }
 
-fn save(record: Record) {
+// The record is read inside the change, since another tab may have saved stars or words that this
+// one hasn't heard of yet.
+fn save(field: Field) {
   id = @place.id()
-  @saved.change(it => {
-    it.records[id] = copy record
-    it.last_played = copy id
-  })
-}
-
-fn arrange(field: Field) {
-  var noted = copy @record
-  noted.note(@puzzle, field)
-  save(noted)
+  played = @puzzle
+  @saved.change(it => it.note(id, played, field))
 }
 
 fn step_to(field: Field) {
   if field == @field { return }
   delivered_before = copy @delivered
   @history.record(@field)
-  arrange(field)
+  save(field)
 
   sound.tick()
   if @delivered.first_where(word => not delivered_before.has(word)) is some(word) {
@@ -81,10 +75,10 @@ pub fn turn_mirror(cell: Cell, steps: Int) {
 
 pub fn undo_move() {
   var earlier = copy @field
-  if @history.undo(edit earlier) { arrange(earlier) }
+  if @history.undo(edit earlier) { save(earlier) }
 }
 
 pub fn redo_move() {
   var later = copy @field
-  if @history.redo(edit later) { arrange(later) }
+  if @history.redo(edit later) { save(later) }
 }

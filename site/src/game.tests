@@ -1,3 +1,4 @@
+import json { Json }
 import test_tabs { css }
 
 import ./playing { click_squares, deliver_rag, deliver_wit, open_field, spellings, square, tally }
@@ -39,4 +40,40 @@ test "a save that's damaged, or is of another field, is left aside" {
   tab.store(:local, "progress", each(other, "\{nonsense"))
   tab.reload()
   expect spellings(tab) == ["WW", "RA"]
+}
+
+test "a move keeps the stars and words that another tab has only just saved" {
+  tab = open_field("1")
+  theirs = `{"records":{"1":{"letters":"TIGWAR","stars":2,"words":["WIT","RAG"]},"2":{"stars":3}}}`
+  tab.store(:local, "progress", theirs, is_heard: false)
+  click_squares(tab, "A1")
+  expect tab.texts(css(".found")) == ["Words found: WIT, RAG"]
+  tab.click("Fields")
+  expect tab.is_visible("Firstlight, 2 stars") and tab.is_visible("Wick End, 3 stars")
+}
+
+data Stored is Json { records: Map<Text, records.Record> = Map(), last_played: Text = "" }
+
+test "play on one field keeps what's saved for all the others" {
+  var others = Stored {}
+  for number in 2..=20 {
+    for id in ["{number}", "2027-01-{number.zero_pad(2)}"] {
+      others.records[id] = records.Record {
+        letters: id,
+        moves: [:lift(0)],
+        stars: number % 4,
+        words: ["SUN"],
+      }
+    }
+  }
+
+  tab = open_field("1")
+  tab.store(:local, "progress", json.encode(others))
+  deliver_rag(tab)
+  for button in ["Undo", "Redo", "Start over", "Mute"] { tab.click(button) }
+
+  var stored = json.decode<Stored>(tab.stored(:local, "progress") else "")
+  expect stored.records.swap_remove("1")
+    == records.Record { letters: "TIGWAR", stars: 1, words: ["RAG"] }
+  expect stored.records == others.records
 }

@@ -17,8 +17,20 @@ pub data Record is Json {
   words: List<Text> = [],
 }
 
-// Places are named by their ids.
-pub data Progress is Json { records: Map<Text, Record> = Map(), last_played: Text = "" }
+// Places are named by their ids. The records are private, so that only the methods here can change
+// them.
+pub type Progress { records: Map<Text, Record> = Map(), pub readonly last_played: Text = "" }
+  claim every method { keeps_other_fields(old self, self) }
+
+pub Progress is Json
+
+spec fn keeps_other_fields(was: Progress, now: Progress) -> Bool {
+  every id: Text {
+    id == now.last_played or now.records.get(id) == was.records.get(id)
+  }
+}
+
+pub fn Progress.new() -> Progress { Progress {} }
 
 // A later version of the page may build another field for the same place. Its letters will differ,
 // and then the old record doesn't apply.
@@ -33,30 +45,38 @@ pub fn Progress.record(self, id: Str, puzzle: Puzzle) -> Record {
 
 pub fn Progress.stars(self, id: Str) -> Stars { @records.get(id)?.stars else 0 }
 
-pub fn Record.note(edit self, puzzle: Puzzle, field: Field) {
+pub fn Progress.note(edit self, id: Str, puzzle: Puzzle, field: Field) {
+  spec was = (old self).record(id, puzzle)
   spec earned = goals_met(readings(field), puzzle.windows).size
   spec accepted = accepted_words(readings(field))
 
+  claim @last_played == id
+
   // Experimenting never costs a star or a word.
-  claim @stars >= old @stars
-  claim every word in old @words { @words.has(word) }
+  claim @stars(id) >= was.stars
+  claim every word in was.words { @record(id, puzzle).words.has(word) }
 
   // All that the field earns is gained, and nothing else is.
-  claim @stars >= earned and (@stars == earned or @stars == old @stars)
-  claim every word in accepted { @words.has(word) }
-  claim every word in @words { accepted.has(word) or (old @words).has(word) }
-  claim if has_no_repeats(old @words) { has_no_repeats(@words) }
+  claim @stars(id) >= earned and (@stars(id) == earned or @stars(id) == was.stars)
+  claim every word in accepted { @record(id, puzzle).words.has(word) }
+  claim every word in @record(id, puzzle).words { accepted.has(word) or was.words.has(word) }
+  claim if has_no_repeats(was.words) { has_no_repeats(@record(id, puzzle).words) }
 
   // The field is there to come back to.
-  claim @letters == old @letters
-  claim if have_same_pieces(field, puzzle.start) { puzzle.start.after(@moves) == field }
-
-  found = readings(field)
-  @moves = field.moves_from(puzzle.start)
-  @stars = max(@stars, goals_met(found, puzzle.windows).size)
-  for word in accepted_words(found) {
-    if not @words.has(word) { @words.push(word) }
+  claim if have_same_pieces(field, puzzle.start) {
+    puzzle.start.after(@record(id, puzzle).moves) == field
   }
+
+  var record = @record(id, puzzle)
+  found = readings(field)
+  record.moves = field.moves_from(puzzle.start)
+  record.stars = max(record.stars, goals_met(found, puzzle.windows).size)
+  for word in accepted_words(found) {
+    if not record.words.has(word) { record.words.push(word) }
+  }
+
+  @records[id] = record
+  @last_played = id
 }
 
 spec fn has_no_repeats(words: [Text]) -> Bool {

@@ -22,9 +22,10 @@ test "a record keeps the most stars that it has had, and each word once" {
     ([], 3, "HAT SUN HEAT"),
   ]
 
-  var record = Record {}
+  var progress = Progress {}
   for (moves, stars, words) in steps {
-    record.note(puzzle, puzzle.start.after(moves))
+    progress.note("1", puzzle, puzzle.start.after(moves))
+    record = progress.record("1", puzzle)
     expect record.stars == stars and record.words.join(" ") == words and record.moves == moves
   }
 }
