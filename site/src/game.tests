@@ -77,3 +77,14 @@ test "play on one field keeps what's saved for all the others" {
     == records.Record { letters: "TIGWAR", stars: 1, words: ["RAG"] }
   expect stored.records == others.records
 }
+
+test "a field that has been rebuilt with other letters keeps its stars, but not its words" {
+  tab = open_field("1")
+  tab.store(:local, "progress", `{"records":{"1":{"letters":"XYZ","stars":3,"words":["SUN"]}}}`)
+  for _ in 0..2 {
+    expect tab.texts(css(".found")) == []
+    tab.click("Fields")
+    tab.click("Firstlight, 3 stars")
+    click_squares(tab, "A1")
+  }
+}

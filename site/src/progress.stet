@@ -33,13 +33,21 @@ spec fn keeps_other_fields(was: Progress, now: Progress) -> Bool {
 pub fn Progress.new() -> Progress { Progress {} }
 
 // A later version of the page may build another field for the same place. Its letters will differ,
-// and then the old record doesn't apply.
+// and then the old moves and words don't apply. The stars stay, since the list of fields shows them
+// without building anything.
 pub fn Progress.record(self, id: Str, puzzle: Puzzle) -> Record {
+  claim result.stars == @stars(id)
+  claim if @records.get(id) is some(found) and found.letters == result.letters {
+    result == found
+  } else {
+    result.moves.is_empty() and result.words.is_empty()
+  }
+
   letters = puzzle.start.letters_along(puzzle.start.board.cells())
   if @records.get(id) is some(found) and found.letters == letters {
     found
   } else {
-    Record { letters }
+    Record { letters, stars: @stars(id) }
   }
 }
 
@@ -53,11 +61,11 @@ pub fn Progress.note(edit self, id: Str, puzzle: Puzzle, field: Field) {
   claim @last_played == id
 
   // Experimenting never costs a star or a word.
-  claim @stars(id) >= was.stars
+  claim @stars(id) >= (old self).stars(id)
   claim every word in was.words { @record(id, puzzle).words.has(word) }
 
   // All that the field earns is gained, and nothing else is.
-  claim @stars(id) >= earned and (@stars(id) == earned or @stars(id) == was.stars)
+  claim @stars(id) >= earned and (@stars(id) == earned or @stars(id) == (old self).stars(id))
   claim every word in accepted { @record(id, puzzle).words.has(word) }
   claim every word in @record(id, puzzle).words { accepted.has(word) or was.words.has(word) }
   claim if has_no_repeats(was.words) { has_no_repeats(@record(id, puzzle).words) }
