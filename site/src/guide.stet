@@ -21,7 +21,9 @@ pub fn ask(beam: Int) {
   }
 }
 
-pub fn text_for(beam: Int) -> Text? { hint_text(game.puzzle, beam, try @shown.get(beam)) }
+pub fn text_for(beam: Int) -> Text? {
+  hint_text(game.puzzle, beam, try @shown.get(beam), game.field)
+}
 
 fn marks_for(beam: Int) -> List<Mark> {
   if @shown.get(beam) is not some(:word | :spare) { return [] }

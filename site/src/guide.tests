@@ -1,6 +1,6 @@
 import test_tabs { TestColor, css, wait }
 
-import ./playing { click_squares, color_in, deliver_rag, deliver_wit, open_field }
+import ./playing { click_squares, color_in, deliver_rag, deliver_wit, open_field, square }
 
 with test_tabs
 
@@ -45,4 +45,15 @@ test "the first field's advice follows the player" {
   expect tab.has_text(css(".coach"), "the other beam")
   deliver_wit(tab)
   expect tab.has_text(css(".coach"), "spare panes")
+}
+
+test "a hint follows the spare that's in its word's way" {
+  tab = open_field("1")
+  tab.drag("Spare L", square("A4"))
+  for _ in 0..2 { tab.click("Hint for beam 2") }
+
+  expect tab.texts(css(".hint"))
+    == ["Try RAG. Dashes mark the mirrors to turn. Then take the spare L out of the beam."]
+  click_squares(tab, "A4")
+  expect tab.texts(css(".hint")) == ["Try RAG. Dashes mark the mirrors to turn."]
 }

@@ -1,5 +1,11 @@
+import random { Rng }
+
 import ../places { Place }
-import ./puzzle { swiveled }
+import ./field { Move, SpareId }
+import ./grid { Tilt }
+import ./sketch { at }
+import ./puzzle { readings, swiveled }
+import ./tower { accepted_words }
 
 test "turning just the marked mirrors delivers the word that the hint names" {
   built = Place.stop(each(1, 6, 11, 15, 20)).puzzle()
@@ -7,9 +13,83 @@ test "turning just the marked mirrors delivers the word that the hint names" {
     field = swiveled(built.start, mirrors_to_turn(built, beam, built.start))
     beams = shine(field)
     expect beams[beam].fate == :arrived
-    expect hint_text(built, beam, :word).starts_with("Try {beams[beam].text()}.")
+    expect hint_text(built, beam, :word, built.start).starts_with("Try {beams[beam].text()}.")
     expect mirrors_to_turn(built, beam, field) == []
   }
 }
 
-expect hint_text(Place.stop(20).puzzle(), 2, :spare) == "RENEW needs no spare."
+test "a word that no spare lengthens is said to need none" {
+  built = Place.stop(20).puzzle()
+  expect hint_text(built, 2, :spare, built.start) == "RENEW needs no spare."
+}
+
+test "a hint names the spares that would spoil its word, and allows for one that lengthens it" {
+  built = Place.stop(1).puzzle()
+  (n, l) = (0, 1)
+  dashes = "Dashes mark the mirrors to turn."
+  cases: List<(List<Move>, Text)> = [
+    ([:place(l, at(0, 3))], "Try WIT. {dashes}"),
+    ([:place(l, at(3, 0))], "Try WILT. {dashes}"),
+    ([:place(n, at(3, 0))], "Try WIT. {dashes} Then take the spare N out of the beam."),
+  ]
+
+  for (moves, text) in cases {
+    expect hint_text(built, 0, :word, built.start.after(moves)) == text
+  }
+}
+
+test "the hints that a beam's spelling has outrun are skipped" {
+  built = Place.stop(1).puzzle()
+  expect ["RA", "RAG", "RANG"].map(spelling => next_hint(built, 1, none, spelling))
+    == [some(Hint.first_letter), some(Hint.spare), some(Hint.spare)]
+}
+
+// Any tilt for each mirror. Each spare is in the tray, on some beam's way to its word, or anywhere.
+fn drawn_position(built: Puzzle, edit rng: Rng) -> Field {
+  board = built.start.board
+  ground = board.cells().filter(cell => board.at(cell) == :ground)
+  on_routes = shine(built.solved())
+    .flat_map(beam => beam.path.map(ray => ray.cell))
+    .filter(cell => ground.has(cell))
+  var moves = board.mirrors().map(cell => Move.swivel(cell, Tilt.all[rng.below(4)]))
+  for spare in 0..2 {
+    spots = [List<Cell>(), on_routes, ground]
+    if rng.choice(spots[rng.below(3)]) is some(cell) { moves.push(:place(spare, cell)) }
+  }
+
+  built.start.after(moves)
+}
+
+// Does what the hint's words and dashes tell a player to do, and returns the word that it named.
+fn obey(built: Puzzle, beam: Int, edit field: Field) -> Text {
+  text = hint_text(built, beam, :word, field)
+  sentences = text.split_text(". ").list()
+  field = swiveled(field, mirrors_to_turn(built, beam, field))
+  if sentences.get(2)?.strip_prefix("Then take the spare ") is some(letters) {
+    beams = shine(field)
+    for ray in beams[beam].path {
+      spare = field.spare_at(ray.cell) else continue
+      if letters.bytes.has(field.spares[spare].letter) { field.play(:lift(spare)) }
+    }
+  }
+
+  sentences[0].strip_prefix("Try ") else panic("the hint names no word")
+}
+
+test "from the middle of play, each hint leads to its word, and together they deliver every beam" {
+  set_time_limit(120s)
+  id = each(List.filled_by(20, i => "{i + 1}") + ["2027-01-08", "2028-02-29"])
+  built = Place.from_id(id)?.puzzle() else panic("there's no such place")
+  var rng = random.new(1)
+  for _ in 0..100 {
+    var field = drawn_position(built, edit rng), named = List<Text>()
+    for beam in 0..built.start.suns.size {
+      named.push(obey(built, beam, edit field))
+      beams = shine(field)
+      expect beams[beam].fate == :arrived and beams[beam].text() == named[beam]
+      expect mirrors_to_turn(built, beam, field) == []
+    }
+
+    expect accepted_words(readings(field)) == named
+  }
+}
