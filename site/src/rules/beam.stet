@@ -1,5 +1,5 @@
 // Where a beam goes, and what it spells on the way.
-import ./field { Board, Field, Letter, max_side }
+import ./field { Board, Field, Letter, have_same_pieces, max_side }
 import ./grid { Ray, reflect }
 
 pub type Fate = arrived | escaped | looped
@@ -113,4 +113,44 @@ pub fn shine(field: Field) -> List<Beam> {
   claim every i in 0..result.size { result[i] == trace(field, field.suns[i]) }
 
   field.suns.map(sun => trace(field, sun))
+}
+
+spec fn are_alike_along(path: [Ray], a: Field, b: Field) -> Bool {
+  have_same_pieces(a, b) and every ray in path {
+    b.board.tilt_at(ray.cell) == a.board.tilt_at(ray.cell)
+      and b.letter_at(ray.cell) == a.letter_at(ray.cell)
+  }
+}
+
+pub proof fn a_beam_depends_only_on_what_it_meets(a: Field, b: Field, sun: Ray) {
+  require are_alike_along(trace(a, sun).path, a, b)
+  claim trace(b, sun) == trace(a, sun)
+
+  spec first = trace(a, sun).path
+  spec second = trace(b, sun).path
+  spec end = first.size - 1
+  paths_agree_up_to(end, a, b, sun)
+  prove advance(b.board, first[end]) == advance(a.board, first[end])
+  prove if second.size > first.size {
+    advance(b.board, second[end]) == second[end + 1] and second[0] != second[end + 1]
+  }
+
+  prove second == first
+}
+
+proof fn paths_agree_up_to(step: Int, a: Field, b: Field, sun: Ray) {
+  spec first = trace(a, sun).path
+  spec second = trace(b, sun).path
+
+  require are_alike_along(first, a, b) and 0 <= step < first.size
+
+  claim step < second.size and every i in 0..=step { second[i] == first[i] }
+
+  if step > 0 {
+    paths_agree_up_to(step - 1, a, b, sun)
+    prove advance(a.board, first[step - 1]) == first[step]
+    prove advance(b.board, second[step - 1]) == first[step]
+    prove first[0] != first[step]
+    prove step < second.size
+  }
 }

@@ -3,6 +3,7 @@
 import ./beam { shine }
 import ./field { Field, Move, Setting, have_same_pieces }
 import ./tower { Reading, all_deliver_different_words, windows_lit }
+import ./grid { Cell, Tilt }
 
 pub type Puzzle {
   pub readonly start: Field,
@@ -30,6 +31,14 @@ spec fn delivers_different_words(field: Field) -> Bool {
 pub fn readings(field: Field) -> List<Reading> { tower.read(shine(field)) }
 
 pub fn swiveled(field: Field, setting: Setting) -> Field {
+  claim have_same_pieces(result, field) and result.spares == field.spares
+  claim every cell: Cell {
+    if result.board.tilt_at(cell) is some(tilt) and not setting.has((cell, tilt)) {
+      field.board.tilt_at(cell) == tilt
+        and every other: Tilt { not setting.has((cell, other)) }
+    }
+  }
+
   field.after(setting.map(((cell, tilt)) => Move.swivel(cell, tilt)))
 }
 
