@@ -6,7 +6,7 @@ import extra/undo
 import ./places { Place }
 import ./progress as records { Progress }
 import ./rules/field { Field, Move }
-import ./rules/goals { Goal }
+import ./rules/goals
 import ./rules/grid { Cell }
 import ./rules/puzzle as puzzles
 import ./rules/tower
@@ -29,7 +29,7 @@ pub live readings = puzzles.readings(@field)
 live delivered = tower.accepted_words(@readings)
 pub live windows_lit = tower.windows_lit(@readings)
 pub live goals_met = goals.goals_met(@readings, @puzzle.windows)
-pub live is_won = @goals_met.size == Goal.all.size
+pub live is_won = goals.is_won(@readings, @puzzle.windows)
 
 // Once the address names the place, it can be shared, and play in another tab can't change it.
 task name_place_in_address {

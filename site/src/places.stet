@@ -34,6 +34,9 @@ pub fn Place.from_id(id: Str) -> Place? {
   if Date.parse(id) is some(date) { :daily(date) } else { :stop(try Stop.of(try id.to_int())) }
 }
 
+// Otherwise a link could open the wrong field, or two fields could share a record.
+pub proof fn an_id_names_one_place(place: Place) { claim Place.from_id(place.id()) == place }
+
 pub fn Place.town(self) -> Str {
   match self {
     :stop(number) => names[number - 1]

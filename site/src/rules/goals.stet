@@ -23,6 +23,16 @@ pub fn goals_met(readings: [Reading], town_windows: Int) -> List<Goal> {
   })
 }
 
+pub fn is_won(readings: [Reading], town_windows: Int) -> Bool {
+  claim if not readings.is_empty() {
+    result
+      == (windows_lit(readings) >= town_windows
+        and every reading in readings { reading.verdict == :accepted })
+  }
+
+  goals_met(readings, town_windows).size == Goal.all.size
+}
+
 // So a word that two beams bring never earns "Every beam".
 pub proof fn stars_are_for_different_words(beams: [Beam], town_windows: Int) {
   spec met = goals_met(tower.read(beams), town_windows)

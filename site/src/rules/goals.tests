@@ -21,3 +21,9 @@ test "a beam that arrives without a word, or loops with one, keeps back a star" 
   expect met(`>SUN# ....U ....N ....S ....^`, 6) == [:one_word]
   expect met(`>SUN# ..... />\.. N.S.. \U/..`, 6) == [:one_word]
 }
+
+test "a win takes every beam as well as every window" {
+  both = puzzle.readings(sketched(`>SUN\ ....# ....T ....A >H../`))
+  expect is_won(both, 6) and not is_won(both, 7)
+  expect not is_won(puzzle.readings(sketched(`>SUN/ ....# ....T ....A >CHE/`)), 9)
+}

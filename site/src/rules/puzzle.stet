@@ -34,8 +34,7 @@ pub fn swiveled(field: Field, setting: Setting) -> Field {
   claim have_same_pieces(result, field) and result.spares == field.spares
   claim every cell: Cell {
     if result.board.tilt_at(cell) is some(tilt) and not setting.has((cell, tilt)) {
-      field.board.tilt_at(cell) == tilt
-        and every other: Tilt { not setting.has((cell, other)) }
+      field.board.tilt_at(cell) == tilt and every other: Tilt { not setting.has((cell, other)) }
     }
   }
 

@@ -23,14 +23,21 @@ pub fn sketched(sketch: Str, spares: Str = "SE") -> Field {
 // The rows of a field's sketch, in which a spare is a small letter.
 pub fn sketch_of(field: Field) -> List<Text> {
   side = field.board.side
-  List.filled_by(side, row => List.filled_by(side, column => mark_at(field, at(column, row))).utf8_lossy())
+  List.filled_by(
+    side,
+    row => List.filled_by(side, column => mark_at(field, at(column, row))).utf8_lossy(),
+  )
 }
 
 fn mark_at(field: Field, cell: Cell) -> u8 {
   if field.spare_at(cell) is some(spare) { return field.spares[spare].letter - 'A' + 'a' }
   if field.letter_at(cell) is some(letter) { return letter }
-  if field.suns.first_where(sun => sun.cell == cell) is some(sun) { return arrows[Int(sun.heading)] }
-  `.,#|-/\`.bytes.first_where(mark => field.board.at(cell) == tile_for(mark)) else panic("every tile has a mark")
+  if field.suns.first_where(sun => sun.cell == cell) is some(sun) {
+    return arrows[Int(sun.heading)]
+  }
+
+  `.,#|-/\`.bytes.first_where(mark => field.board.at(cell) == tile_for(mark))
+    else panic("every tile has a mark")
 }
 
 fn tile_for(mark: u8) -> Tile {
