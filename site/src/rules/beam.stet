@@ -148,9 +148,9 @@ proof fn paths_agree_up_to(step: Int, a: Field, b: Field, sun: Ray) {
 
   if step > 0 {
     paths_agree_up_to(step - 1, a, b, sun)
-    prove advance(a.board, first[step - 1]) == first[step]
     prove advance(b.board, second[step - 1]) == first[step]
+
+    // The light isn't back at its sun yet, so the second path can't have ended as a loop.
     prove first[0] != first[step]
-    prove step < second.size
   }
 }

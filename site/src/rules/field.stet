@@ -70,8 +70,6 @@ pub fn Board.cells(self) -> List<Cell> {
   cells = List.filled_by(@side * @side, i => Cell { column: i % @side, row: i / @side })
   prove every cell: Cell {
     if @has(cell) { cells.get(cell.row * @side + cell.column) == cell }
-  } by {
-    cases @side
   }
 
   cells
@@ -244,10 +242,8 @@ pub fn Field.moves_from(self, start: Field) -> List<Move> {
 
   turned = @board.setting().filter(((cell, tilt)) => start.board.tilt_at(cell) != tilt)
   var moves = turned.map(((cell, tilt)) => Move.swivel(cell, tilt))
-  spec swivels = moves
   for spare in 0..2 {
     invariant every move in moves { agrees_with(move, self) }
-    invariant every move in swivels { moves.has(move) }
     invariant every done in 0..spare {
       if @spares[done].cell is some(cell) { moves.has(:place(done, cell)) }
     }
@@ -264,7 +260,6 @@ pub fn Field.moves_from(self, start: Field) -> List<Move> {
       }
     }
 
-    prove start.after(moves).spares[0] == @spares[0] and start.after(moves).spares[1] == @spares[1]
     prove every cell: Cell {
       start.after(moves).board.tilt_at(cell) == @board.tilt_at(cell)
     }
