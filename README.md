@@ -24,34 +24,56 @@ It's written in Stet, whose pages are experimental. It has been tried only in Ch
 
 ## The rules that it keeps
 
-These are proved:
+### Proved
 
 - Mirrors obey the law of reflection on both faces. So light that meets one head on comes straight
   back, and light that meets its edge goes past.
-- A beam is followed cell by cell until it reaches the tower, leaves the field or repeats itself,
-  and following it always ends.
+- A beam is followed cell by cell until it reaches the tower, leaves the field or has made exactly
+  one lap of a loop, and following it always ends.
 - A beam's text is exactly the panes that it crosses, in order, including the spares and any pane
   that's crossed twice.
 - The tower accepts a beam just when it arrives spelling a word that no earlier beam has brought.
-  Any other beam earns nothing. Looking a word up in the built-in list is only tested.
-- A longer word lights more windows than a shorter one.
-- A spare stands only on empty ground, and no move changes a letter, a sun or another mirror.
-- A move never lowers a field's stars or loses a word that was found there.
+  Any other beam earns nothing.
+- Each different word lights its windows once, and a longer word lights more than a shorter one.
+- "One word" is earned just when some beam delivers a word, "Every beam" just when they all deliver
+  different words, and "Every window" just when the whole town is lit. A win takes all three.
+- Any mirror can be swiveled, and a spare can stand on any empty ground and nowhere else. A lift
+  returns its spare to the tray. No move changes a letter, a sun, another mirror or another spare.
+- Recording a move keeps every other field's record. It never lowers the field's own stars or loses
+  a word that's listed there. It adds the stars and the words that the position earns, and no
+  others, and lists no word twice.
+- A field's record leads back to exactly the position that was recorded, and its id to that field.
+- From any position, turning just the mirrors that a hint marks brings that beam to the tower with
+  its word, provided that no spare is in its way.
 - A town's houses have exactly as many windows as they were asked for.
 
-These are checked each time a field is built, and it's proved that no field gets past the check:
+The compiler also checks that only a move or the sound's switch can write to the browser's storage.
 
-- With mirrors alone, every beam can deliver a different word.
-- The spares can then light the whole town, with every beam still delivering a different word.
-- The town starts dark.
+The proofs are about the rules' functions, and not about what the page passes to them or draws from
+them. They take the word list's answers on trust, and don't rule out a panic. They stop at the
+record in memory, and so don't cover storing it or reading it back.
 
-These are only tested:
+### Checked as each field is built
 
+The builder proposes a field with its solution. It's proved that the check passes them just when:
+
+- The spares start in the tray, and the town starts dark.
+- It has at least two beams, and with mirrors alone, every one can deliver a different word.
+- Placing the spares, with no mirror turned, then lights more windows, with every beam still
+  delivering a different word. Those are the whole town.
+
+### Only tested
+
+- Looking a word up in the built-in list.
 - That the builder, which tries until a field passes, finds one. The tests build all twenty fields
-  and a few daily ones.
+  and about fifty daily ones.
 - That fields are built around everyday words, and that after the first four, their solutions have
   mirrors that two beams share.
-- Which stars are earned, and that the hints lead to their words.
+- That fields stay as they are. `pinned_fields.txt` has all twenty and four daily ones, square for
+  square, and a browser has to find each of them won in a save that won it. Digests pin 46 more days
+  and both word lists. If one of these tests fails, players' links and saves are affected.
+- What the hints say, and their order. Doing as they say is tried from 100 drawn positions, spares
+  included, on each of the twenty fields and two daily ones.
 - Everything on the page: the drawings, the figures, dragging, the keys, undo, saving and two tabs
   at once. No test listens to the sound.
 
@@ -66,8 +88,13 @@ These are only tested:
 - The tower knows about 17,000 words. The list was written for this game, with regular endings added
   by rule, so it lacks some real words and has a few odd ones. Fields are built around the 3,700 in
   `everyday.txt`.
-- Fields come from seeds, so a change to the builder or to either word list can change them. A saved
-  setting is set aside if its field's letters have changed.
+- Fields come from seeds, so a change to the builder or to either word list can change them. If a
+  field's letters have changed, its saved setting and words are set aside, and its stars are kept.
+- A hint says when a spare has to come out of the beam. If the spare already makes the solution's
+  longer word, the hint names that word.
+- If a tab moves before it has heard of another tab's move on that field, its position replaces the
+  other's, and the stars and words of both are kept.
+- A save that can't be read is set aside whole, and every field starts afresh.
 
 ## The code
 
