@@ -97,3 +97,44 @@ test "one damaged record doesn't cost the other fields their stars" {
   tab.click("Fields")
   expect tab.is_visible("Wick End, 3 stars") and tab.is_visible("Glimmer, 0 stars")
 }
+
+test "whichever part of a save is damaged, that part alone is lost" {
+  set_time_limit(120s)
+  kept = records.Record { letters: "KEPT", moves: [:lift(0)], stars: 3, words: ["SUN"] }
+  hit = records.Record { letters: "HIT", moves: [:lift(1)], stars: 2, words: ["HAT"] }
+  whole = with_records([kept, hit, kept])
+  parts_and_remains: List<(Text, Stored)> = [
+    (`"letters":"HIT"`, with_records([kept, records.Record { ..hit, letters: "" }, kept])),
+    (
+      `"moves":` + json.encode(hit.moves),
+      with_records([kept, records.Record { ..hit, moves: [] }, kept]),
+    ),
+    (`"stars":2`, with_records([kept, records.Record { ..hit, stars: 0 }, kept])),
+    (`"words":["HAT"]`, with_records([kept, records.Record { ..hit, words: [] }, kept])),
+    (`"3":` + json.encode(hit), with_records([kept, records.Record {}, kept])),
+    (`"last_played":"1"`, whole),
+    (`"records":` + json.encode(whole.records), with_records([])),
+  ]
+
+  tab = open_field("1")
+  for (part, remains) in parts_and_remains {
+    for junk in ["-1", "1e99", "true", `[{"polish":[0]}]`] {
+      damaged = json.encode(whole).replace(part, "{part.cut(':').0}:{junk}")
+      expect json.try_decode<Stored>(damaged) is none
+      tab.store(:local, "progress", damaged)
+      click_squares(tab, "A1")
+
+      var stored = json.decode<Stored>(tab.stored(:local, "progress") else "")
+      expect stored.records.swap_remove("1") is not none
+      expect stored == remains
+    }
+  }
+}
+
+// The records are those of field 2 and onward.
+fn with_records(list: [records.Record]) -> Stored {
+  var stored = Stored { last_played: "1" }
+  for i, found in list { stored.records["{i + 2}"] = found }
+
+  stored
+}
