@@ -16,7 +16,13 @@ var history = undo.History<Field>.new()
 pub live can_undo = @history.can_undo()
 pub live can_redo = @history.can_redo()
 
-live saved = storage.slot("progress", Progress(), on.outside_change: @history.clear())
+live saved = storage.slot(
+  "progress",
+  Progress(),
+  from_text: Progress.from_text,
+  on.outside_change: @history.clear(),
+)
+
 pub live progress = @saved.value
 
 live linked_place = Place.from_id(router.query("field") else "")

@@ -91,11 +91,13 @@ test "a field that has been rebuilt with other letters keeps its stars, but not 
 
 test "one damaged record doesn't cost the other fields their stars" {
   tab = open_field("1")
-  tab.store(:local, "progress", `{"records":{"2":{"stars":3},"3":{"stars":4}}}`)
+  damaged = `{"records":{"2":{"stars":3},"3":{"stars":4}}}`
+  tab.store(:local, "progress", damaged)
   tab.reload()
   click_squares(tab, "A1")
   tab.click("Fields")
   expect tab.is_visible("Wick End, 3 stars") and tab.is_visible("Glimmer, 0 stars")
+  expect tab.stored(:local, "progress.replaced") == damaged
 }
 
 test "whichever part of a save is damaged, that part alone is lost" {

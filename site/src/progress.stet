@@ -22,7 +22,7 @@ pub data Record is Json {
 pub type Progress { records: Map<Text, Record> = Map(), pub readonly last_played: Text = "" }
   claim every method { keeps_other_fields(old self, self) }
 
-pub Progress is Json
+pub Progress is Json { is_saved = true }
 
 spec fn keeps_other_fields(was: Progress, now: Progress) -> Bool {
   every id: Text {
@@ -31,6 +31,28 @@ spec fn keeps_other_fields(was: Progress, now: Progress) -> Bool {
 }
 
 pub fn Progress.new() -> Progress { Progress {} }
+
+// A save may have been damaged, or written by another version of the page. Only the parts of it
+// that can't be read are left out. Returns none if it isn't JSON at all.
+pub fn Progress.from_text(text: Str) -> Progress? {
+  if json.try_decode<Progress>(text) is some(whole) { return whole }
+  save = json.parse(text) catch _ { return none }
+  var records = Map<Text, Record>()
+  for member in save.at("records").as_object() else json.no_members {
+    records[member.name] = readable_parts(member.value)
+  }
+
+  Progress { records, last_played: save.at("last_played").as_text() else "" }
+}
+
+fn readable_parts(record: json.Node) -> Record {
+  Record {
+    letters: record.at("letters").as_text() else "",
+    moves: record.at("moves").decode<List<Move>>() catch _ { [] },
+    stars: record.at("stars").decode<Stars>() catch _ { 0 },
+    words: record.at("words").decode<List<Text>>() catch _ { [] },
+  }
+}
 
 // A later version of the page may build another field for the same place. Its letters will differ,
 // and then the old moves and words don't apply. The stars stay, since the list of fields shows them
