@@ -55,6 +55,17 @@ test "Undo can't erase what another tab has played" {
   expect tab.is_disabled("Undo")
 }
 
+test "starting over can be undone after another tab has played a different field" {
+  set_time_limit(120s)
+  tab = open_field("1")
+  deliver_rag(tab)
+  tab.click("Start over")
+  open_field("2").click(square("C1"))
+  expect tab.is_enabled("Undo")
+  tab.click("Undo")
+  expect spellings(tab) == ["WW", "RAG"]
+}
+
 test "the help says what each length of word is worth" {
   tab = open_field("1")
   tab.click(css("button[aria-label='How to play']"))
