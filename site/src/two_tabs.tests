@@ -1,0 +1,84 @@
+// Plays the first field while another tab plays too, and compares it with a plain model.
+import json
+import random
+import test_tabs { BrowserTab }
+
+import ./places { Place }
+import ./playing { open_field, square }
+import ./progress { Progress }
+import ./rules/field { Field }
+import ./rules/grid { Cell }
+import ./rules/puzzle { Puzzle }
+import ./rules/sketch { at }
+import ./views/wording { square_name }
+
+type Step = turn | undo | redo | start_over | other_tab_here | other_tab_elsewhere
+
+data Model { field: Field, past: List<Field> = [], future: List<Field> = [] }
+
+fn Model.step_to(edit self, field: Field) {
+  if field != @field { self = Model { field, past: @past + [@field] } }
+}
+
+fn Model.undo(edit self) {
+  if @past.pop() is some(earlier) { @future.push(replace(edit @field, earlier)) }
+}
+
+fn Model.redo(edit self) {
+  if @future.pop() is some(later) { @past.push(replace(edit @field, later)) }
+}
+
+fn turned(field: Field, mirror: Cell) -> Field {
+  tilt = field.board.tilt_at(mirror) else panic("there's no mirror there")
+  field.after([:swivel(mirror, tilt.turned(1))])
+}
+
+fn stored(tab: BrowserTab) -> Progress {
+  json.decode<Progress>(tab.stored(:local, "progress") else `{}`)
+}
+
+fn stored_field(tab: BrowserTab, id: Str, puzzle: Puzzle) -> Field {
+  puzzle.start.after(stored(tab).record(id, puzzle).moves)
+}
+
+// The other tab keeps to the mirror at C1.
+fn play_in_other_tab(tab: BrowserTab, id: Str, puzzle: Puzzle) {
+  var theirs = stored(tab)
+  theirs.note(id, puzzle, turned(stored_field(tab, id, puzzle), at(2, 0)))
+  tab.store(:local, "progress", json.encode(theirs))
+}
+
+test "a tab can undo its own moves, until another tab moves on the same field" with test_tabs {
+  set_time_limit(240s)
+  (here, elsewhere) = (Place.stop(1).puzzle(), Place.stop(2).puzzle())
+  tab = open_field("1")
+  var model = Model { field: here.start }, rng = random.new(1)
+  for _ in 0..120 {
+    match Step.all[rng.below(Step.all.size)] {
+      :turn => {
+        mirror = at(0, 2 * rng.below(3))
+        tab.click(square(square_name(mirror)))
+        model.step_to(turned(model.field, mirror))
+      }
+      :undo => {
+        tab.press("ctrl+z")
+        model.undo()
+      }
+      :redo => {
+        tab.press("ctrl+shift+z")
+        model.redo()
+      }
+      :start_over => if tab.is_enabled("Start over") {
+        tab.click("Start over")
+        model.step_to(here.start)
+      }
+      :other_tab_here => {
+        play_in_other_tab(tab, "1", here)
+        model = Model { field: turned(model.field, at(2, 0)) }
+      }
+      :other_tab_elsewhere => play_in_other_tab(tab, "2", elsewhere)
+    }
+
+    expect stored(tab).record("1", here).moves == model.field.moves_from(here.start)
+  }
+}
