@@ -16,11 +16,14 @@ var history = undo.History<Field>.new()
 pub live can_undo = @history.can_undo()
 pub live can_redo = @history.can_redo()
 
+// The position that this tab saved last, which is the one that its history leads to.
+var own_position: Field? = none
+
 live saved = storage.slot(
   "progress",
   Progress(),
   from_text: Progress.from_text,
-  on.outside_change: @history.clear(),
+  on.outside_change: forget_overtaken_moves(),
 )
 
 pub live progress = @saved.value
@@ -50,12 +53,18 @@ task forget_last_field {
   @history.clear()
 }
 
+// Once another tab has moved on this field, Undo would erase that move.
+fn forget_overtaken_moves() {
+  if @field != @own_position { @history.clear() }
+}
+
 // The record is read inside the change, since another tab may have saved stars or words that this
 // one hasn't heard of yet.
 fn save(field: Field) {
   id = @place.id()
   played = @puzzle
   @saved.change(it => it.note(id, played, field))
+  @own_position = field
 }
 
 fn step_to(field: Field) {
