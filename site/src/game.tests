@@ -52,6 +52,17 @@ test "a move keeps the stars and words that another tab has only just saved" {
   expect tab.is_visible("Firstlight, 2 stars") and tab.is_visible("Wick End, 3 stars")
 }
 
+test "neither a move nor Undo erases a position that another tab has only just saved" {
+  tab = open_field("1")
+  deliver_wit(tab)
+  theirs = tab.stored(:local, "progress")
+  tab.click("Start over")
+  click_squares(tab, "A1")
+  tab.store(:local, "progress", theirs, is_heard: false)
+  tab.click(each(square("A1"), "Undo"))
+  expect spellings(tab) == ["WIT", "RA"]
+}
+
 data Stored is Json { records: Map<Text, records.Record> = Map(), last_played: Text = "" }
 
 test "play on one field keeps what's saved for all the others" {
