@@ -42,10 +42,10 @@ fn stored_field(tab: BrowserTab, id: Str, puzzle: Puzzle) -> Field {
 }
 
 // The other tab keeps to the mirror at C1.
-fn play_in_other_tab(tab: BrowserTab, id: Str, puzzle: Puzzle) {
+fn play_in_other_tab(tab: BrowserTab, id: Str, puzzle: Puzzle, is_heard: Bool) {
   var theirs = stored(tab)
   theirs.note(id, puzzle, turned(stored_field(tab, id, puzzle), at(2, 0)))
-  tab.store(:local, "progress", json.encode(theirs))
+  tab.store(:local, "progress", json.encode(theirs), is_heard: is_heard)
 }
 
 test "a tab can undo its own moves, until another tab moves on the same field" with test_tabs {
@@ -54,6 +54,7 @@ test "a tab can undo its own moves, until another tab moves on the same field" w
   tab = open_field("1")
   var model = Model { field: here.start }, rng = random.new(1)
   for _ in 0..120 {
+    is_heard = rng.below(2) == 0
     match Step.all[rng.below(Step.all.size)] {
       :turn => {
         mirror = at(0, 2 * rng.below(3))
@@ -73,10 +74,10 @@ test "a tab can undo its own moves, until another tab moves on the same field" w
         model.step_to(here.start)
       }
       :other_tab_here => {
-        play_in_other_tab(tab, "1", here)
+        play_in_other_tab(tab, "1", here, is_heard)
         model = Model { field: turned(model.field, at(2, 0)) }
       }
-      :other_tab_elsewhere => play_in_other_tab(tab, "2", elsewhere)
+      :other_tab_elsewhere => play_in_other_tab(tab, "2", elsewhere, is_heard)
     }
 
     expect stored(tab).record("1", here).moves == model.field.moves_from(here.start)
