@@ -80,20 +80,31 @@ fn step_to(field: Field) {
   }
 }
 
-pub fn play(move: Move) { step_to(@field.after([move])) }
+// A tab that was frozen may have missed another's moves, so each change begins with this.
+fn catch_up() { @saved.read_again() }
 
-pub fn start_over() { step_to(@puzzle.start) }
+pub fn play(move: Move) {
+  catch_up()
+  step_to(@field.after([move]))
+}
+
+pub fn start_over() {
+  catch_up()
+  step_to(@puzzle.start)
+}
 
 pub fn turn_mirror(cell: Cell, steps: Int) {
   if @field.board.tilt_at(cell) is some(tilt) { play(:swivel(cell, tilt.turned(steps))) }
 }
 
 pub fn undo_move() {
+  catch_up()
   var earlier = copy @field
   if @history.undo(edit earlier) { save(earlier) }
 }
 
 pub fn redo_move() {
+  catch_up()
   var later = copy @field
   if @history.redo(edit later) { save(later) }
 }

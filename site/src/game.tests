@@ -31,6 +31,19 @@ test "the game can be played when nothing can be saved" {
   expect spellings(tab) == ["WW", "RAG"]
 }
 
+test "moves that couldn't be saved over older ones are saved once there's room" {
+  tab = open_field("1")
+  deliver_wit(tab)
+  tab.set_storage_full(true)
+  deliver_rag(tab)
+  for button in ["Undo", "Redo"] { tab.click(button) }
+
+  tab.set_storage_full(false)
+  click_squares(tab, "A1")
+  tab.reload()
+  expect spellings(tab) == ["WIT", "RAG"]
+}
+
 test "a save that's damaged, or is of another field, is left aside" {
   other =
     `{"records":{"1":{"letters":"XYZ","moves":[{"swivel":[{"column":4,"row":2},"upright"]}]}}}`
