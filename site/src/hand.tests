@@ -86,3 +86,14 @@ test "a press that slides off a mirror doesn't turn it" {
   tab.drag(square("A3"), square("B1"))
   expect tab.is_visible("A3: mirror, south to north")
 }
+
+test "a spare that's dragged away and back stays on its spot" {
+  tab = open_field("1")
+  tab.drag("Spare N", square("A4"))
+  tab.point_at(square("A4"), 40.0, 40.0)
+  tab.pointer_down()
+  for name in ["B1", "A4"] { tab.point_at(square(name), 40.0, 40.0) }
+
+  tab.pointer_up()
+  expect tab.is_visible("A4: spare N")
+}
