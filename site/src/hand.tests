@@ -97,3 +97,53 @@ test "a spare that's dragged away and back stays on its spot" {
   tab.pointer_up()
   expect tab.is_visible("A4: spare N")
 }
+
+type Pointer = mouse | finger
+
+// Presses on the first stop, passes over the others, and lets go on the last.
+fn travel(tab: BrowserTab, pointer: Pointer, stops: [Text]) {
+  if pointer == :mouse {
+    tab.point_at(stops[0], 20.0, 20.0)
+    tab.pointer_down()
+    for stop in stops { tab.point_at(stop, 28.0, 20.0) }
+
+    tab.pointer_up()
+  } else {
+    tab.finger_down(stops[0], 20.0, 20.0)
+    for stop in stops { tab.finger_move(stop, 28.0, 20.0) }
+
+    tab.finger_up()
+  }
+}
+
+test "a drag leaves its spare where it's let go, wherever it began, unless that square is taken" {
+  set_time_limit(240s)
+  pointer = each(Pointer.all)
+  (tray, outside, taken) = (css(".tray button:first-child"), css("h1"), square("A3"))
+  tab = open_field("1")
+  for from in [tray, square("A4")] {
+    for to in [tray, outside, taken, square("A4"), square("A2")] {
+      // Two clicks pick the spare up and put it where the drag begins.
+      tab.click(tray)
+      tab.click(from)
+      travel(tab, pointer, [from, square("B1"), to])
+
+      end = if to == taken { from } else if to == outside { tray } else { to }
+      expect tab.count(css(".square.spare")) == if end == tray { 0 } else { 1 }
+      expect end == tray or tab.name_of(end).ends_with("spare N")
+      expect tab.count(css(".free, .dragged")) == 0
+    }
+  }
+
+  expect tab.is_visible("A3: mirror, south to north")
+}
+
+test "a press that wobbles without leaving its spare picks it up" {
+  tab = open_field("1")
+  pointer = each(Pointer.all)
+  for target in [css(".tray button:first-child"), square("A4")] {
+    travel(tab, pointer, [target])
+    expect tab.is_visible("Put N on an outlined spot.")
+    click_squares(tab, "A4")
+  }
+}
