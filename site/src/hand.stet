@@ -15,6 +15,9 @@ const slack_pixels = 6.0
 pub var held: SpareId? = none
 pub var drag: Drag? = none
 
+// Whether the latest press has carried a spare off the element where it began.
+var has_left_element = false
+
 pub live carried: SpareId? = if @drag is some(drag) and drag.has_moved { drag.spare } else { @held }
 
 task arrive_empty_handed {
@@ -42,15 +45,20 @@ pub fn put_down(spare: SpareId, cell: Cell) {
   @held = none
 }
 
-pub fn start_drag(spare: SpareId, event: PointerEvent) {
+// A press on a spare starts to drag it.
+pub fn press(pressed: SpareId?, event: PointerEvent) {
   if event.button != 0 { return }
+  @has_left_element = false
+  spare = pressed else return
   @drag = Drag { spare, pointer: event.id, x: event.client_x, y: event.client_y }
 }
 
 pub fn move_drag(event: PointerEvent) {
   current = @drag else return
+  if event.id != current.pointer { return }
+  if not is_over_element(event) { @has_left_element = true }
   distance = (event.client_x - current.x).abs() + (event.client_y - current.y).abs()
-  if event.id == current.pointer and (current.has_moved or distance > slack_pixels) {
+  if current.has_moved or distance > slack_pixels {
     @drag = Drag { ..current, x: event.client_x, y: event.client_y, has_moved: true }
   }
 }
@@ -60,7 +68,7 @@ pub fn end_drag(event: PointerEvent) {
   Drag { spare, pointer, .. } = @drag else return
   if event.id != pointer { return }
   @drag = none
-  if is_over_element(event) { return }
+  if has_stayed_put(event) { return }
   @held = none
   if cell_under(event) is some(cell) { put_down(spare, cell) } else { game.play(:lift(spare)) }
 }
@@ -69,8 +77,10 @@ pub fn cancel_drag() { @drag = none }
 
 // The end of a drag also sends a click to the element where it began, wherever the pointer is.
 pub fn is_real_click(event: PointerEvent) -> Bool {
-  event.click_count == 0 or is_over_element(event)
+  event.click_count == 0 or has_stayed_put(event)
 }
+
+fn has_stayed_put(event: PointerEvent) -> Bool { is_over_element(event) and not @has_left_element }
 
 fn is_over_element(event: PointerEvent) -> Bool {
   0.0 <= event.x <= event.width and 0.0 <= event.y <= event.height

@@ -99,7 +99,7 @@ view Square(cell: Cell) {
     }
     on.focus={@cursor = cell}
     on.contextmenu.prevent={game.turn_mirror(cell, -1)}
-    on.pointerdown={if @spare is some(spare) { hand.start_drag(spare, event) }}
+    on.pointerdown={hand.press(@spare, event)}
     on.pointermove={hand.move_drag(event)}
     on.pointerup={hand.end_drag(event)}
     on.pointercancel={hand.cancel_drag()}

@@ -32,7 +32,7 @@ view SparePane(spare: SpareId) {
     aria-label="Spare {letter_of(spare)}"
     aria-pressed={hand.held == spare}
     on.click={if hand.is_real_click(event) { hand.pick_up_or_put_back(spare) }}
-    on.pointerdown={hand.start_drag(spare, event)}
+    on.pointerdown={hand.press(spare, event)}
     on.pointermove={hand.move_drag(event)}
     on.pointerup={hand.end_drag(event)}
     on.pointercancel={hand.cancel_drag()}
