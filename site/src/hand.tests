@@ -75,7 +75,7 @@ test "a second finger doesn't drop the spare that the first is dragging" {
   tab = open_field("1")
   tab.finger_down("Spare N", 20.0, 20.0)
   tab.finger_move(square("A4"), 40.0, 40.0)
-  tab.finger_down(square("B1"), 40.0, 40.0, finger: 2)
+  tab.finger_down(each(square("B1"), "Spare L"), 20.0, 20.0, finger: 2)
   tab.finger_up(finger: 2)
   tab.finger_up()
   expect tab.is_visible("A4: spare N") and tab.is_visible("B1: empty")
