@@ -81,6 +81,27 @@ test "a second finger doesn't drop the spare that the first is dragging" {
   expect tab.is_visible("A4: spare N") and tab.is_visible("B1: empty")
 }
 
+test "wherever a second finger presses and lets go, the first one's drag is the only move" {
+  set_time_limit(240s)
+  tab = open_field("1")
+  tab.drag("Spare L", square("B1"))
+  for from in ["Spare N", "Spare L", square("B1"), square("D1"), square("A3")] {
+    for to in [from, square("A2")] {
+      tab.finger_down("Spare N", 10.0, 10.0)
+      tab.finger_move(square("A4"), 40.0, 40.0)
+      tab.finger_down(from, 35.0, 35.0, finger: 2)
+      tab.finger_move(to, 35.0, 35.0, finger: 2)
+      tab.finger_up(finger: 2)
+      tab.finger_up()
+      for label in ["A4: spare N", "B1: spare L", "A3: mirror, south to north"] {
+        expect tab.is_visible(label)
+      }
+
+      tab.click("Undo")
+    }
+  }
+}
+
 test "a press that slides off a mirror doesn't turn it" {
   tab = open_field("1")
   tab.drag(square("A3"), square("B1"))
