@@ -47,7 +47,7 @@ pub fn put_down(spare: SpareId, cell: Cell) {
 
 // A press on a spare starts to drag it.
 pub fn press(pressed: SpareId?, event: PointerEvent) {
-  if event.button != 0 { return }
+  if event.button != 0 or is_from_other_pointer(event) { return }
   @has_left_element = false
   spare = pressed else return
   @drag = Drag { spare, pointer: event.id, x: event.client_x, y: event.client_y }
@@ -55,7 +55,7 @@ pub fn press(pressed: SpareId?, event: PointerEvent) {
 
 pub fn move_drag(event: PointerEvent) {
   current = @drag else return
-  if event.id != current.pointer { return }
+  if is_from_other_pointer(event) { return }
   if not is_over_element(event) { @has_left_element = true }
   distance = (event.client_x - current.x).abs() + (event.client_y - current.y).abs()
   if current.has_moved or distance > slack_pixels {
@@ -65,15 +65,22 @@ pub fn move_drag(event: PointerEvent) {
 
 // A pane that's let go outside the field goes back to the tray.
 pub fn end_drag(event: PointerEvent) {
-  Drag { spare, pointer, .. } = @drag else return
-  if event.id != pointer { return }
+  Drag { spare, .. } = @drag else return
+  if is_from_other_pointer(event) { return }
   @drag = none
   if has_stayed_put(event) { return }
   @held = none
   if cell_under(event) is some(cell) { put_down(spare, cell) } else { game.play(:lift(spare)) }
 }
 
-pub fn cancel_drag() { @drag = none }
+pub fn cancel_drag(event: PointerEvent) {
+  if not is_from_other_pointer(event) { @drag = none }
+}
+
+// A drag belongs to the pointer that began it.
+fn is_from_other_pointer(event: PointerEvent) -> Bool {
+  @drag is some(drag) and drag.pointer != event.id
+}
 
 // The end of a drag also sends a click to the element where it began, wherever the pointer is.
 pub fn is_real_click(event: PointerEvent) -> Bool {

@@ -102,6 +102,6 @@ view Square(cell: Cell) {
     on.pointerdown={hand.press(@spare, event)}
     on.pointermove={hand.move_drag(event)}
     on.pointerup={hand.end_drag(event)}
-    on.pointercancel={hand.cancel_drag()}
+    on.pointercancel={hand.cancel_drag(event)}
   ></button>
 }

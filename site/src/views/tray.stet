@@ -35,7 +35,7 @@ view SparePane(spare: SpareId) {
     on.pointerdown={hand.press(spare, event)}
     on.pointermove={hand.move_drag(event)}
     on.pointerup={hand.end_drag(event)}
-    on.pointercancel={hand.cancel_drag()}
+    on.pointercancel={hand.cancel_drag(event)}
   >
     {letter_of(spare)}
   </button>
