@@ -59,6 +59,15 @@ test "a spare leaves the field when it's dragged off it, or clicked" {
   expect tab.is_visible("A4: empty") and tab.is_visible("Put N on an outlined spot.")
 }
 
+test "a spare that Undo puts back on the field is no longer in the hand" {
+  tab = open_field("1")
+  tab.drag("Spare N", square("A4"))
+  click_squares(tab, "A4")
+  tab.click("Undo")
+  click_squares(tab, "B1")
+  expect tab.is_visible("A4: spare N") and tab.is_visible("B1: empty")
+}
+
 test "a finger drags a spare, unless the touch is interrupted" {
   tab = open_field("1")
   tab.finger_down("Spare N", 20.0, 20.0)
