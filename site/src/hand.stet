@@ -20,6 +20,9 @@ var has_left_element = false
 
 pub live carried: SpareId? = if @drag is some(drag) and drag.has_moved { drag.spare } else { @held }
 
+// Whatever puts a spare on the field takes it out of the hand.
+tested claim if @held is some(spare) { game.field.spares[spare].cell is none }
+
 task arrive_empty_handed {
   restart on game.place
 
