@@ -59,11 +59,12 @@ test "a spare leaves the field when it's dragged off it, or clicked" {
   expect tab.is_visible("A4: empty") and tab.is_visible("Put N on an outlined spot.")
 }
 
-test "a spare that Undo puts back on the field is no longer in the hand" {
+test "a spare that Undo or another tab puts back on the field is no longer in the hand" {
   tab = open_field("1")
   tab.drag("Spare N", square("A4"))
+  placed = tab.stored(:local, "progress")
   click_squares(tab, "A4")
-  tab.click("Undo")
+  if each(true, false) { tab.click("Undo") } else { tab.store(:local, "progress", placed) }
   click_squares(tab, "B1")
   expect tab.is_visible("A4: spare N") and tab.is_visible("B1: empty")
 }
