@@ -1,6 +1,8 @@
 import test_tabs { TestColor, css, wait }
 
-import ./playing { click_squares, color_in, deliver_rag, deliver_wit, open_field, square }
+import ./playing {
+  click_squares, color_in, deliver_rag, deliver_wit, open_field, outcomes, spellings, square,
+}
 
 with test_tabs
 
@@ -56,4 +58,12 @@ test "a hint follows the spare that's in its word's way" {
     == ["Try RAG. Dashes mark the mirrors to turn. Then take the spare L out of the beam."]
   click_squares(tab, "A4")
   expect tab.texts(css(".hint")) == ["Try RAG. Dashes mark the mirrors to turn."]
+}
+
+test "a beam that spells its word but misses the tower is told which mirrors to turn" {
+  tab = open_field("3")
+  click_squares(tab, "C1 E3 E3 E3")
+  expect spellings(tab)[0] == "BUN" and outcomes(tab)[0] == "Leaves the field"
+  tab.click("Hint for beam 1")
+  expect tab.texts(css(".hint")) == ["Try BUN. Dashes mark the mirrors to turn."]
 }
