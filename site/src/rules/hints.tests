@@ -44,6 +44,24 @@ test "the hints that a beam's spelling has outrun are skipped" {
     == [some(Hint.first_letter), some(Hint.spare), some(Hint.spare)]
 }
 
+test "the hint about mirrors is skipped just when there's nothing for it to tell" {
+  set_time_limit(120s)
+  built = Place.stop(each(1..=20)).puzzle()
+  var rng = random.new(1)
+  for _ in 0..100 {
+    near = if rng.below(2) == 0 { built.solved() } else { built.brightest() }
+    nudged = rng.sample(near.board.mirrors(), rng.below(4))
+    field = swiveled(near, nudged.map(cell => (cell, Tilt.all[rng.below(4)])))
+    for beam, shone in shine(field) {
+      var obeyed = copy field
+      _ = obey(built, beam, edit obeyed)
+      for shown in [none, some(Hint.first_letter)] {
+        expect (next_hint(built, beam, shown, shone.text()) == :spare) == (obeyed == field)
+      }
+    }
+  }
+}
+
 // Any tilt for each mirror. Each spare is in the tray, on some beam's way to its word, or anywhere.
 fn drawn_position(built: Puzzle, edit rng: Rng) -> Field {
   board = built.start.board
