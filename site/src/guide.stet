@@ -15,7 +15,7 @@ task forget_last_field {
 }
 
 pub fn ask(beam: Int) {
-  match next_hint(game.puzzle, beam, @shown.get(beam), game.readings[beam].beam.text()) {
+  match next_hint(game.puzzle, beam, @shown.get(beam), game.field) {
     some(hint) => @shown[beam] = hint
     none => _ = @shown.swap_remove(beam)
   }

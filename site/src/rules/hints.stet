@@ -6,11 +6,16 @@ import ./puzzle { Puzzle, swiveled }
 
 pub type Hint = first_letter | word | spare
 
-// Returns none after the last hint. Those that the beam's spelling has outrun are skipped.
-pub fn next_hint(puzzle: Puzzle, beam: Int, shown: Hint?, spelling: Str) -> Hint? {
+// Returns none after the last hint. Those that have nothing left to tell are skipped. A beam can
+// spell its word and still miss the tower, or take a way that has no room for the spare.
+pub fn next_hint(puzzle: Puzzle, beam: Int, shown: Hint?, field: Field) -> Hint? {
   if shown == :spare { return none }
-  if shown == :word or spelling == shine(puzzle.solved())[beam].text() { return :spare }
-  if spelling == shine(puzzle.brightest())[beam].text() { return :spare }
+  if shown == :word { return :spare }
+  spelling = shine(field)[beam].text()
+  if [puzzle.solved(), puzzle.brightest()].any(goal => shine(goal)[beam].text() == spelling) {
+    return if mirrors_to_turn(puzzle, beam, field).is_empty() { :spare } else { :word }
+  }
+
   if shown is none { :first_letter } else { :word }
 }
 

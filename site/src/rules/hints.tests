@@ -40,7 +40,9 @@ test "a hint names the spares that would spoil its word, and allows for one that
 
 test "the hints that a beam's spelling has outrun are skipped" {
   built = Place.stop(1).puzzle()
-  expect ["RA", "RAG", "RANG"].map(spelling => next_hint(built, 1, none, spelling))
+  fields = [built.start, built.solved(), built.brightest()]
+  expect fields.map(field => shine(field)[1].text()) == ["RA", "RAG", "RANG"]
+  expect fields.map(field => next_hint(built, 1, none, field))
     == [some(Hint.first_letter), some(Hint.spare), some(Hint.spare)]
 }
 
@@ -52,11 +54,11 @@ test "the hint about mirrors is skipped just when there's nothing for it to tell
     near = if rng.below(2) == 0 { built.solved() } else { built.brightest() }
     nudged = rng.sample(near.board.mirrors(), rng.below(4))
     field = swiveled(near, nudged.map(cell => (cell, Tilt.all[rng.below(4)])))
-    for beam, shone in shine(field) {
+    for beam in 0..field.suns.size {
       var obeyed = copy field
       _ = obey(built, beam, edit obeyed)
       for shown in [none, some(Hint.first_letter)] {
-        expect (next_hint(built, beam, shown, shone.text()) == :spare) == (obeyed == field)
+        expect (next_hint(built, beam, shown, field) == :spare) == (obeyed == field)
       }
     }
   }
