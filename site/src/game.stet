@@ -85,7 +85,9 @@ fn catch_up() { @saved.read_again() }
 
 pub fn play(move: Move) {
   catch_up()
-  step_to(@field.after([move]))
+  var next = copy @field
+  next.play(move)
+  step_to(next)
 }
 
 pub fn start_over() {
