@@ -21,12 +21,22 @@ pub data Record is Json {
 // them.
 pub type Progress { records: Map<Text, Record> = Map(), pub readonly last_played: Text = "" }
   claim every method { keeps_other_fields(old self, self) }
+  claim every method { keeps_stars_and_words(old self, self) }
 
 pub Progress is Json { is_saved = true }
 
 spec fn keeps_other_fields(was: Progress, now: Progress) -> Bool {
   every id: Text {
     id == now.last_played or now.records.get(id) == was.records.get(id)
+  }
+}
+
+// A field's words go only when its letters change.
+spec fn keeps_stars_and_words(was: Progress, now: Progress) -> Bool {
+  every id, before in was.records {
+    now.records.get(id) is some(after)
+      and after.stars >= before.stars
+      and (after.letters != before.letters or every word in before.words { after.words.has(word) })
   }
 }
 
