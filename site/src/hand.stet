@@ -23,7 +23,7 @@ pub live carried: SpareId? = if @drag is some(drag) and drag.has_moved { drag.sp
 // Whatever puts a spare on the field takes it out of the hand.
 tested claim if @held is some(spare) { game.field.spares[spare].cell is none }
 
-// Undo, Redo or another tab can do that too.
+// Undo, Redo or another tab can place the spare that's held.
 task let_go_once_placed {
   run while @held is some(spare) and game.field.spares[spare].cell is not none
 

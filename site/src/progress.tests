@@ -29,3 +29,11 @@ test "a record keeps the most stars that it has had, and each word once" {
     expect record.stars == stars and record.words.join(" ") == words and record.moves == moves
   }
 }
+
+test "a save from a version with another kind of move keeps its stars, words and last field" {
+  text = `{"records":{"7":{"letters":"SUNTAH","moves":[{"polish":0}],"stars":2,"words":["HAT"]}},"last_played":"7"}`
+  progress = Progress.from_text(text) else panic("it wasn't read")
+  expect progress.record("7", sun_and_hat())
+    == Record { letters: "SUNTAH", stars: 2, words: ["HAT"] }
+  expect progress.last_played == "7"
+}
