@@ -13,6 +13,16 @@ sent to a friend, and your progress stays in your browser.
 
 It's written in Stet, whose pages are experimental. It has been tried only in Chromium.
 
+## Questions for the owner
+
+- **Should the word list be mended, if that changes some fields?** It lacks common words such as
+  QUESTION and COMPANY, and has misspellings such as EMITED and OMITED. The builder reads both lists,
+  so an edit can change a field that's been shared or saved. For now they're frozen.
+- **Should Escape return a spare to the spot that it was picked up from?** It goes to the tray, and
+  Undo puts it back on the spot.
+- **Is it worth moving the saves to sturdier storage?** A browser that's killed can lose the last
+  minute of moves, and if two tabs save within milliseconds, one move can be lost.
+
 ## How to play
 
 - **Click a mirror** to turn it 45° clockwise. A right click, or Shift, turns it back.
@@ -41,7 +51,8 @@ It's written in Stet, whose pages are experimental. It has been tried only in Ch
   returns its spare to the tray. No move changes a letter, a sun, another mirror or another spare.
 - Recording a move keeps every other field's record. It never lowers the field's own stars or loses
   a word that's listed there. It adds the stars and the words that the position earns, and no
-  others, and lists no word twice.
+  others, and lists no word twice. Any method that's added to `Progress` has to keep the stars too,
+  and the words unless the field's letters change.
 - A field's record leads back to exactly the position that was recorded, and its id to that field.
 - From any position, turning just the mirrors that a hint marks brings that beam to the tower with
   its word, provided that no spare is in its way.
@@ -73,7 +84,12 @@ The builder proposes a field with its solution. It's proved that the check passe
   square, and a browser has to find each of them won in a save that won it. Digests pin 46 more days
   and both word lists. If one of these tests fails, players' links and saves are affected.
 - What the hints say, and their order. Doing as they say is tried from 100 drawn positions, spares
-  included, on each of the twenty fields and two daily ones.
+  included, on each of the twenty fields and two daily ones. Near each of the twenty
+  solutions, the hint about mirrors is skipped just when obeying it would change nothing.
+- That damage to one part of a save loses only that part.
+- That a tab neither erases another's moves nor loses its own Undo needlessly. Drawn play in two
+  tabs is compared with a plain model.
+- That the page changes its records only through the proved `Progress.note`.
 - Everything on the page: the drawings, the figures, dragging, the keys, undo, saving and two tabs
   at once. No test listens to the sound.
 
@@ -92,9 +108,13 @@ The builder proposes a field with its solution. It's proved that the check passe
   field's letters have changed, its saved setting and words are set aside, and its stars are kept.
 - A hint says when a spare has to come out of the beam. If the spare already makes the solution's
   longer word, the hint names that word.
-- If a tab moves before it has heard of another tab's move on that field, its position replaces the
-  other's, and the stars and words of both are kept.
-- A save that can't be read is set aside whole, and every field starts afresh.
+- A beam that already spells its word skips the first hint. It skips the second too, if it has no
+  mirror left to turn.
+- A move is made on the newest saved position, even if the tab hadn't shown that yet. Undo is
+  forgotten when another tab changes the same field, and when you leave the field or reload.
+- If a field's saved position, stars or words can't be read, that part starts afresh and the rest is
+  kept. A save that isn't JSON at all is set aside whole.
+- A press on a spare is a click, unless the pointer leaves it. A second finger can't affect a drag.
 
 ## The code
 
