@@ -5,7 +5,8 @@ import ../rules/beam { follow, shine }
 import ../rules/field { Board, Field, Move }
 import ../rules/grid { Cell, Ray }
 import ../rules/puzzle { Puzzle }
-import ../rules/words { is_word }
+import ../rules/words { is_original }
+import ./draft { Draft }
 import ./layout { Layout, lay_out }
 import ./lettering { Lettering }
 import ./plan { Plan }
@@ -18,9 +19,17 @@ const tries_per_detour = 6
 const tries_per_scramble = 10
 const starts_per_field = 40
 
-// Of a few candidates, this takes the one with the most words to be found.
 pub fn build(plan: Plan, seed: Int) -> Puzzle {
   var rng = random.new(seed)
+  Draft { start, setting, placements } = best_draft(plan, edit rng)
+  Puzzle.of(start, setting, placements) else panic("the tower accepts every everyday word")
+}
+
+// Of a few candidates, this takes the one with the most words to be found.
+fn best_draft(plan: Plan, edit rng: Rng) -> Draft {
+  // The words that the tower accepts have no say in it.
+  claim words.is_word never called
+
   built = List.filled_by(candidates, _ => candidate(plan, edit rng))
   best = built.max_by(found => spellable(found.start).size) else panic("there's always a candidate")
 
@@ -29,7 +38,7 @@ pub fn build(plan: Plan, seed: Int) -> Puzzle {
 }
 
 // Scrambles the mirrors again, for a start in which the beams cross the field and aren't in a knot.
-fn spread_out(built: Puzzle, edit rng: Rng) -> Puzzle {
+fn spread_out(built: Draft, edit rng: Rng) -> Draft {
   var best = built
   for _ in 0..starts_per_field {
     other = scramble(built.solved(), built.placements, edit rng) else continue
@@ -45,27 +54,27 @@ fn spread(field: Field) -> Int {
   visited.size - 3 * repeats
 }
 
-// The words that some beam can deliver without a spare.
+// The original words that some beam can deliver without a spare.
 fn spellable(field: Field) -> Set<Text> {
   spellings = all_routes(field.board, field.suns).map(route => field.letters_along(route))
-  Set.of(spellings.filter(text => is_word(text)))
+  Set.of(spellings.filter(text => is_original(text)))
 }
 
 fn all_routes(board: Board, suns: [Ray]) -> List<List<Cell>> {
   suns.flat_map(sun => routes_to_tower(board, sun))
 }
 
-fn candidate(plan: Plan, edit rng: Rng) -> Puzzle {
+fn candidate(plan: Plan, edit rng: Rng) -> Draft {
   loop {
     lengths = List.filled_by(plan.beams, _ => rng.between(plan.shortest, plan.longest))
     layout = lay_out(plan, lengths, edit rng) else continue
     for _ in 0..letterings_per_layout {
-      if furnish(plan, layout, lengths, edit rng) is some(puzzle) { return puzzle }
+      if furnish(plan, layout, lengths, edit rng) is some(found) { return found }
     }
   }
 }
 
-fn furnish(plan: Plan, layout: Layout, lengths: [Int], edit rng: Rng) -> Puzzle? {
+fn furnish(plan: Plan, layout: Layout, lengths: [Int], edit rng: Rng) -> Draft? {
   var lettering = Lettering { board: layout.board }
   for i, sun in layout.suns {
     route = follow(layout.board, sun).path.map(ray => ray.cell)
@@ -90,13 +99,12 @@ fn plant_detours(edit lettering: Lettering, suns: [Ray], plan: Plan, edit rng: R
   }
 }
 
-fn scramble(solved: Field, placements: [Move], edit rng: Rng) -> Puzzle? {
+fn scramble(solved: Field, placements: [Move], edit rng: Rng) -> Draft? {
   setting = solved.board.setting()
   for _ in 0..tries_per_scramble {
     scrambled = setting.map(((cell, tilt)) => (cell, tilt.turned(rng.below(4))))
-    if Puzzle.of(puzzle.swiveled(solved, scrambled), copy setting, copy placements) is some(found) {
-      return found
-    }
+    found = Draft { start: puzzle.swiveled(solved, scrambled), setting, placements }
+    if found.is_sound() { return found }
   }
 
   none

@@ -31,3 +31,6 @@ fn all_known() -> Set<Text> {
 }
 
 pub fn is_word(text: Str) -> Bool { shortest <= text.size <= longest and known.has(text) }
+
+// Fields are built with these words in mind, so they can never change.
+pub fn is_original(text: Str) -> Bool { known.has(text) }
