@@ -33,7 +33,7 @@ pub live place: Place = @linked_place else Place.from_id(@progress.last_played) 
 pub live puzzle = @place.puzzle()
 pub live record = @progress.record(@place.id(), @puzzle)
 
-pub live field: Field = @puzzle.start.after(@record.moves)
+pub live field: Field = @puzzle.origin.after(@record.moves)
 pub live readings = puzzles.readings(@field)
 live delivered = tower.accepted_words(@readings)
 pub live windows_lit = tower.windows_lit(@readings)

@@ -8,8 +8,9 @@ import ./rules/tower { accepted_words }
 
 pub type Stars = Int where 0 <= it <= 3
 
-// The field is kept as moves, so that nothing saved can put a piece where play couldn't. `stars`
-// is the most that it has had at once, and `words` is every word that its tower has accepted.
+// The field is kept as moves from its origin, so that nothing saved can put a piece where play
+// couldn't. `stars` is the most that it has had at once, and `words` is every word that its tower
+// has accepted.
 pub data Record is Json {
   letters: Text = "",
   moves: List<Move> = [],
@@ -72,14 +73,14 @@ pub fn Progress.record(self, id: Str, puzzle: Puzzle) -> Record {
   claim if @records.get(id) is some(found) and found.letters == result.letters {
     result == found
   } else {
-    result.moves.is_empty() and result.words.is_empty()
+    puzzle.origin.after(result.moves) == puzzle.start and result.words.is_empty()
   }
 
-  letters = puzzle.start.letters_along(puzzle.start.board.cells())
+  letters = puzzle.origin.letters_along(puzzle.origin.board.cells())
   if @records.get(id) is some(found) and found.letters == letters {
     found
   } else {
-    Record { letters, stars: @stars(id) }
+    Record { letters, moves: puzzle.start.moves_from(puzzle.origin), stars: @stars(id) }
   }
 }
 
@@ -104,12 +105,12 @@ pub fn Progress.note(edit self, id: Str, puzzle: Puzzle, field: Field) {
 
   // The field is there to come back to.
   claim if have_same_pieces(field, puzzle.start) {
-    puzzle.start.after(@record(id, puzzle).moves) == field
+    puzzle.origin.after(@record(id, puzzle).moves) == field
   }
 
   var record = @record(id, puzzle)
   found = readings(field)
-  record.moves = field.moves_from(puzzle.start)
+  record.moves = field.moves_from(puzzle.origin)
   record.stars = max(record.stars, goals_met(found, puzzle.windows).size)
   for word in accepted_words(found) {
     if not record.words.has(word) { record.words.push(word) }
@@ -117,6 +118,12 @@ pub fn Progress.note(edit self, id: Str, puzzle: Puzzle, field: Field) {
 
   @records[id] = record
   @last_played = id
+}
+
+// Mending the words can move a field's start, but not its origin.
+pub proof fn a_new_start_costs_a_save_nothing(saved: Progress, id: Str, was: Puzzle, now: Puzzle) {
+  require now.origin == was.origin and saved.records.get(id) == saved.record(id, was)
+  claim saved.record(id, now) == saved.record(id, was)
 }
 
 spec fn has_no_repeats(words: [Text]) -> Bool {

@@ -37,3 +37,15 @@ test "a save from a version with another kind of move keeps its stars, words and
     == Record { letters: "SUNTAH", stars: 2, words: ["HAT"] }
   expect progress.last_played == "7"
 }
+
+test "a field whose start has moved opens there, unless it has a saved position" {
+  was = sun_and_hat()
+  now = Puzzle.of(was.origin, was.setting, was.placements, turns: [(at(4, 0), :level)])
+    else panic("it was refused")
+  var progress = Progress {}
+  expect now.start != was.start and now.origin.after(progress.record("1", now).moves) == now.start
+
+  position = was.start.after(each(List<Move>(), [deliver_hat], [deliver_sun, make_heat]))
+  progress.note("1", each(was, now), position)
+  expect now.origin.after(progress.record("1", now).moves) == position
+}

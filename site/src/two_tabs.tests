@@ -38,7 +38,7 @@ fn stored(tab: BrowserTab) -> Progress {
 }
 
 fn stored_field(tab: BrowserTab, id: Str, puzzle: Puzzle) -> Field {
-  puzzle.start.after(stored(tab).record(id, puzzle).moves)
+  puzzle.origin.after(stored(tab).record(id, puzzle).moves)
 }
 
 // The other tab keeps to the mirror at C1.
@@ -80,6 +80,6 @@ test "a tab can undo its own moves, until another tab moves on the same field" w
       :other_tab_elsewhere => play_in_other_tab(tab, "2", elsewhere, is_heard)
     }
 
-    expect stored(tab).record("1", here).moves == model.field.moves_from(here.start)
+    expect stored(tab).record("1", here).moves == model.field.moves_from(here.origin)
   }
 }

@@ -40,3 +40,10 @@ test "placements that swivel a mirror or lift a spare are refused" {
   stray = each(Move.swivel(at(4, 0), :falling), Move.lift(0))
   expect Puzzle.of(dark(), both_mirrors, [place_e, stray]) is none
 }
+
+test "it's the start that has to be dark, and not the origin" {
+  lit = swiveled(dark(), [(at(4, 0), :falling)])
+  puzzle = Puzzle.of(lit, both_mirrors, [place_e], turns: [(at(4, 0), :rising)])
+  expect puzzle?.origin == lit and puzzle?.start == dark()
+  expect Puzzle.of(dark(), both_mirrors, [place_e], turns: [(at(4, 0), :falling)]) is none
+}
