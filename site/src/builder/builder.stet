@@ -6,6 +6,7 @@ import ../rules/field { Board, Field, Move }
 import ../rules/grid { Cell, Ray }
 import ../rules/puzzle { Puzzle }
 import ../rules/words { is_original }
+import ./dark_start { turns_to_darken }
 import ./draft { Draft }
 import ./layout { Layout, lay_out }
 import ./lettering { Lettering }
@@ -22,7 +23,9 @@ const starts_per_field = 40
 pub fn build(plan: Plan, seed: Int) -> Puzzle {
   var rng = random.new(seed)
   Draft { start, setting, placements } = best_draft(plan, edit rng)
-  Puzzle.of(start, setting, placements) else panic("the tower accepts every everyday word")
+  turns = turns_to_darken(start, text => words.is_word(text), edit rng)
+  Puzzle.of(start, setting, placements, turns: turns)
+    else panic("the tower accepts every everyday word")
 }
 
 // Of a few candidates, this takes the one with the most words to be found.
