@@ -1,0 +1,49 @@
+// Words that the tower has learned since its fields were made.
+import test_tabs { css }
+
+import ./places { Place }
+import ./playing { click_squares, open_field, outcomes, solve, spellings, square, tally }
+
+with test_tabs
+
+test "RAPT lights field 8, and earns a star" {
+  tab = open_field("8")
+  click_squares(tab, "A5 A5")
+  expect spellings(tab)[1] == "RAPT" and outcomes(tab)[1] == "Lights 6 windows"
+  expect tally(tab) == "6 of 20 windows lit" and tab.texts(css(".met")) == ["One word"]
+}
+
+test "SPINET lights field 13" {
+  set_time_limit(120s)
+  tab = open_field("13")
+  click_squares(tab, "A3 A3 A3 E1 E1 E3 E3 G5")
+  tab.drag("Spare T", square("F5"))
+  expect spellings(tab)[..2] == ["SPINET", "GIVE"]
+  expect outcomes(tab)[..2] == ["Lights 15 windows", "Lights 6 windows"]
+  expect tally(tab) == "21 of 35 windows lit"
+}
+
+test "RUCK lights a daily field, whose old solution still lights it all" {
+  set_time_limit(120s)
+  tab = open_field("2027-01-08")
+  expect tally(tab) == "0 of 40 windows lit"
+  click_squares(tab, "E7")
+  expect spellings(tab)[2] == "RUCK" and outcomes(tab)[2] == "Lights 6 windows"
+  tab.click("Start over")
+  solve(tab, Place.from_id("2027-01-08") else panic("there's no such place"))
+  expect spellings(tab) == ["STRUCK", "IGNITE", "SWORD"] and tally(tab) == "40 of 40 windows lit"
+}
+
+test "a save from before RAPT was a word keeps its position, its stars and its words" {
+  tab = open_field("8")
+  tab.store(
+    :local,
+    "progress",
+    `{"records":{"8":{"letters":"RWAKITTLPTAS","moves":[{"swivel":[{"column":0,"row":4},"falling"]}],"stars":2,"words":["PARK","WILT"]}},"last_played":"8"}`,
+  )
+  tab.reload()
+  expect spellings(tab)[1] == "RAPT" and outcomes(tab)[1] == "Lights 6 windows"
+  expect tab.texts(css(".found")) == ["Words found: PARK, WILT"]
+  tab.click("Fields")
+  expect tab.is_visible("Dapple, 2 stars")
+}
