@@ -25,6 +25,48 @@ test "misspellings are refused, and their right spellings accepted" {
   expect refused_among(wrong) == wrong.words().list() and refused_among(right) == []
 }
 
+const common_words: Str = embed "common_words.txt"
+
+test "common words of seven and eight letters are accepted" {
+  expect refused_among(common_words) == []
+}
+
+// These end like ABET, but aren't stressed on that syllable, or else can be spelled either way.
+const undoubled_stems = """
+  AUDIT BOTTOM BUDGET BUS CARPET COLLAR COMBAT COVET CREDIT DEBIT DEBUT EDIT ELICIT EVEN EXIT FACET
+  FATHOM FERRET FIDGET FILLET FOCUS GALLOP GOSSIP HICCUP IRON KAYAK LIMIT MARKET MERIT MURMUR OPEN
+  ORBIT ORPHAN PARROT PICKET PILOT PIVOT POCKET POSIT PROFIT RANSOM RIVET ROCKET SPIRIT SUGAR TARGET
+  TICKET VISIT VOMIT WALLOP
+  """
+
+fn is_vowel(letter: u8) -> Bool { "AEIOU".has(letter) }
+
+fn doubles_its_last_letter(stem: Str) -> Bool {
+  [a, b, c] = stem.bytes[stem.size - 3..] else return false
+  is_like_enter = stem.size > 4 and ["ER", "EN", "ON", "OR", "L"].any(end => stem.ends_with(end))
+  not is_vowel(a)
+    and is_vowel(b)
+    and not "AEIOUWXY".has(c)
+    and not is_like_enter
+    and not undoubled_stems.words().list().has(stem)
+}
+
+// ABET gives ABETTED, CARRY gives CARRIED, and DOPEY gives DOPIER.
+fn has_a_careless_ending(word: Str) -> Bool {
+  ["ED", "ING", "EST"].any(ending => {
+    stem = word.strip_suffix(ending) else return false
+    if not is_word(stem) or is_word("{stem}E") or word == "DIGEST" { return false }
+    keeps_its_y = stem.size > 4 and stem.ends_with("Y")
+    doubles_its_last_letter(stem)
+      or (keeps_its_y and ending == "ED" and not is_vowel(stem[stem.size - 2]))
+      or (keeps_its_y and ending == "EST")
+  })
+}
+
+test "no accepted word has its ending stuck on against the rules of spelling" {
+  expect known.filter(word => has_a_careless_ending(word)) == Set()
+}
+
 test "every listed word can be spelled with panes, and is listed once" {
   for word in known {
     expect is_word(word) and word.bytes.all(letter => letter is 'A'..='Z')
