@@ -21,17 +21,23 @@ const tries_per_scramble = 10
 const starts_per_field = 40
 
 pub fn build(plan: Plan, seed: Int) -> Puzzle {
+  // The start stays where the seed put it, unless a listed word would light the town there.
+  claim result.start == result.origin
+    or any beam in shine(result.origin) { beam.fate == :arrived and words.is_listed(beam.text()) }
+
   var rng = random.new(seed)
   Draft { start, setting, placements } = best_draft(plan, edit rng)
-  turns = turns_to_darken(start, text => words.is_word(text), edit rng)
+
+  // Refused words count too, or else refusing an added word would move a start back again.
+  turns = turns_to_darken(start, text => words.is_listed(text), edit rng)
   Puzzle.of(start, setting, placements, turns: turns)
     else panic("the tower accepts every everyday word")
 }
 
 // Of a few candidates, this takes the one with the most words to be found.
 fn best_draft(plan: Plan, edit rng: Rng) -> Draft {
-  // The words that the tower accepts have no say in it.
-  claim words.is_word never called
+  // The words that have been added or refused have no say in it.
+  claim words.is_word never called and words.is_listed never called
 
   built = List.filled_by(candidates, _ => candidate(plan, edit rng))
   best = built.max_by(found => spellable(found.start).size) else panic("there's always a candidate")

@@ -92,6 +92,11 @@ spec fn worth(beams: [Beam], i: Int) -> Int {
 pub proof fn the_town_is_dark_just_when_no_word_is_delivered(beams: [Beam]) {
   claim windows_lit(read(beams)) >= 0
   claim (windows_lit(read(beams)) > 0) == any beam in beams { delivers(beam) }
+
+  // Every word is long enough to light something.
+  prove every reading in read(beams) {
+    reading.windows >= 0 and (reading.windows > 0) == (reading.verdict == :accepted)
+  }
 }
 
 pub proof fn the_accepted_words_are_those_delivered(beams: [Beam]) {

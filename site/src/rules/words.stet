@@ -1,7 +1,13 @@
 // The built-in words, in capitals.
 
+// Every field is built from these two lists, so they can never change.
 const everyday_text: Str = embed "words/everyday.txt"
 const other_text: Str = embed "words/other.txt"
+
+// The tower's words are mended here. A new word goes at the end of added.txt. To take any word out,
+// even an added one, leave it where it is and put it in refused.txt.
+const added_text: Str = embed "words/added.txt"
+const refused_text: Str = embed "words/refused.txt"
 
 pub const shortest = 3
 pub const longest = 8
@@ -11,7 +17,9 @@ pub const longest = 8
 pub const everyday: List<List<Text>> =
   List.filled_by(longest + 1, length => of_length(everyday_text, length))
 
-const known: Set<Text> = all_known()
+const original: Set<Text> = words_in([everyday_text, other_text])
+const added: Set<Text> = words_in([added_text])
+const refused: Set<Text> = words_in([refused_text])
 
 fn of_length(text: Str, length: Int) -> List<Text> {
   var found = List<Text>()
@@ -22,15 +30,22 @@ fn of_length(text: Str, length: Int) -> List<Text> {
   found
 }
 
-fn all_known() -> Set<Text> {
+fn words_in(texts: [Str]) -> Set<Text> {
   var found = Set<Text>()
-  for word in everyday_text.words() { found.add(word) }
-  for word in other_text.words() { found.add(word) }
+  for text in texts {
+    for word in text.words() { found.add(word) }
+  }
 
   found
 }
 
-pub fn is_word(text: Str) -> Bool { shortest <= text.size <= longest and known.has(text) }
+// Whether the tower accepts it.
+pub fn is_word(text: Str) -> Bool {
+  shortest <= text.size <= longest and is_listed(text) and not refused.has(text)
+}
 
-// Fields are built with these words in mind, so they can never change.
-pub fn is_original(text: Str) -> Bool { known.has(text) }
+// Whether the tower accepts it, or ever has.
+pub fn is_listed(text: Str) -> Bool { is_original(text) or added.has(text) }
+
+// Whether the tower accepted it before any mending. These are the only words that a draft knows.
+pub fn is_original(text: Str) -> Bool { original.has(text) }

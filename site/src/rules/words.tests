@@ -64,21 +64,37 @@ fn has_a_careless_ending(word: Str) -> Bool {
 }
 
 test "no accepted word has its ending stuck on against the rules of spelling" {
-  expect known.filter(word => has_a_careless_ending(word)) == Set()
+  expect listed().filter(word => is_word(word) and has_a_careless_ending(word)) == []
+}
+
+fn listed() -> List<Str> {
+  [everyday_text, other_text, added_text].flat_map(text => text.words().list())
 }
 
 test "every listed word can be spelled with panes, and is listed once" {
-  for word in known {
-    expect is_word(word) and word.bytes.all(letter => letter is 'A'..='Z')
+  for word in listed() {
+    expect shortest <= word.size <= longest and word.bytes.all(letter => letter is 'A'..='Z')
   }
 
-  expect known.size == everyday_text.words().list().size + other_text.words().list().size
+  expect Set.of(listed()).size == listed().size
 }
 
-fn digest(list: Str) -> Text { codec.hex(sha256.sha256(list.words().list().join(" "))[..8]) }
+test "the listed words that the tower turns away are just those in refused.txt" {
+  expect listed().filter(word => not is_word(word)).sorted() == refused_text.words().list().sorted()
+}
+
+// A field whose solution had a refused word couldn't be won.
+test "no everyday word is refused" { expect refused_among(everyday_text) == [] }
+
+fn digest(list: [Str]) -> Text { codec.hex(sha256.sha256(list.join(" "))[..8]) }
 
 // A change that leaves the pinned fields alone can still change some other day's.
 test "the word lists, which every field is built from, stay as they are" {
-  expect digest(everyday_text) == "709d38650ea90a92"
-  expect digest(other_text) == "0f3987509d9218a6"
+  expect digest(everyday_text.words().list()) == "709d38650ea90a92"
+  expect digest(other_text.words().list()) == "0f3987509d9218a6"
+}
+
+// Deleting one could move a field's start. After adding words, pin them here too.
+test "a word that has been added stays in its list" {
+  expect digest(added_text.words().list()[..12043]) == "8bc771d637c8d717"
 }

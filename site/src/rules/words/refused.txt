@@ -1,0 +1,2 @@
+ABETED ABETING ABUTED ABUTING AVERED AVERING BEGETING DOPEYER DOPEYEST EMITED EMITING GOOEYER
+GOOEYEST OMITED OMITING
