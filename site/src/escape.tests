@@ -1,7 +1,16 @@
 // Escape puts the held spare back where it came from.
+import json
+import random { Rng }
 import test_tabs { BrowserTab, css }
 
+import ./places { Place }
 import ./playing { click_squares, deliver_rag, open_field, spellings, square, tally }
+import ./progress { Progress }
+import ./rules/field { Field, Move, SpareId }
+import ./rules/grid { Cell }
+import ./rules/puzzle { Puzzle }
+import ./rules/sketch { at }
+import ./views/wording { square_name }
 
 with test_tabs
 
@@ -54,4 +63,111 @@ test "Escape during a drag of the other spare leaves the first in the tray" {
   tab.press("escape")
   tab.pointer_up()
   expect tab.count(css(".square.spare")) == 0 and is_empty_handed(tab)
+}
+
+type Step = click_spot | click_tray | number_key | escape | undo | other_tab
+
+// `home` is where the held spare stood when it was picked up.
+data Model { field: Field, past: List<Field> = [], held: SpareId? = none, home: Cell? = none }
+
+fn Model.show(edit self, field: Field) {
+  @field = field
+  if @held is some(spare) and field.spares[spare].cell is not none { @held = none }
+}
+
+fn Model.play(edit self, move: Move) {
+  next = @field.after([move])
+  if next != @field { @past.push(@field) }
+  @show(next)
+}
+
+fn Model.choose(edit self, spare: SpareId) {
+  @home = @field.spares[spare].cell
+  @play(:lift(spare))
+  @held = if @held == spare { none } else { spare }
+}
+
+fn Model.click(edit self, spot: Cell) {
+  if @field.spare_at(spot) is some(spare) {
+    @choose(spare)
+  } else if @held is some(spare) {
+    @play(:place(spare, spot))
+  }
+}
+
+fn Model.escape(edit self) {
+  if @held is some(spare) and @home is some(spot) and @field.spare_at(spot) is none { @click(spot) }
+  @held = none
+}
+
+// With only three spots in use, a spare's own is often taken.
+fn drawn_spot(edit rng: Rng) -> Cell { [at(0, 3), at(1, 0), at(3, 0)][rng.below(3)] }
+
+fn stored(tab: BrowserTab) -> Progress {
+  json.decode<Progress>(tab.stored(:local, "progress") else `{}`)
+}
+
+fn place_in_other_tab(
+  tab: BrowserTab,
+  here: Puzzle,
+  edit model: Model,
+  move: Move,
+  is_heard: Bool,
+) {
+  next = model.field.after([move])
+  if next == model.field { return }
+  var theirs = stored(tab)
+  theirs.note("1", here, next)
+  tab.store(:local, "progress", json.encode(theirs), is_heard: is_heard)
+  model.show(next)
+  model.past.clear()
+}
+
+test "in drawn play, Escape is the same as putting the spare on the spot that it came from" {
+  set_time_limit(240s)
+  here = Place.stop(1).puzzle()
+  tab = open_field("1")
+  var model = Model { field: here.start }, rng = random.new(1)
+  for _ in 0..300 {
+    (spare, spot) = (SpareId(rng.below(2)), drawn_spot(edit rng))
+    step = Step.all[rng.below(Step.all.size)]
+
+    // The tab may not have heard of another's move when it picks a spare up, or puts it back.
+    is_in_doubt = match step {
+      :escape => model.held is not none and model.home is not none
+      :number_key => model.held != spare
+      else => false
+    }
+
+    if is_in_doubt and rng.below(2) == 0 {
+      place_in_other_tab(tab, here, edit model, :place(SpareId(rng.below(2)), spot), false)
+    }
+
+    match step {
+      :click_spot => {
+        tab.click(square(square_name(spot)))
+        model.click(spot)
+      }
+      :click_tray => {
+        tab.click(css(".tray button:nth-child({spare + 1})"))
+        model.choose(spare)
+      }
+      :number_key => {
+        tab.press("{spare + 1}")
+        model.choose(spare)
+      }
+      :escape => {
+        tab.press("escape")
+        model.escape()
+      }
+      :undo => {
+        tab.press("ctrl+z")
+        if model.past.pop() is some(earlier) { model.show(earlier) }
+      }
+      :other_tab => place_in_other_tab(tab, here, edit model, :place(spare, spot), true)
+    }
+
+    expect stored(tab).record("1", here).moves == model.field.moves_from(here.origin)
+    expect is_empty_handed(tab) == (model.held is none)
+  }
 }

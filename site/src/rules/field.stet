@@ -179,6 +179,18 @@ pub fn Field.play(edit self, move: Move) {
   }
 }
 
+spec fn played(field: Field, move: Move) -> Field {
+  var next = field
+  next.play(move)
+  next
+}
+
+// A spare that has just been lifted can always go straight back, and the field is then as it was.
+pub proof fn a_lift_can_be_taken_back(field: Field, spare: SpareId, cell: Cell) {
+  require field.spares[spare].cell == cell
+  claim played(played(field, :lift(spare)), :place(spare, cell)) == field
+}
+
 // Says that the two differ at most in how their mirrors tilt and where their spares are.
 pub spec fn have_same_pieces(a: Field, b: Field) -> Bool {
   a.board.side == b.board.side
