@@ -81,7 +81,7 @@ fn step_to(field: Field) {
 }
 
 // A tab that was frozen may have missed another's moves, so each change begins with this.
-fn catch_up() { @saved.read_again() }
+pub fn catch_up() { @saved.read_again() }
 
 pub fn play(move: Move) {
   catch_up()

@@ -15,6 +15,9 @@ const slack_pixels = 6.0
 pub var held: SpareId? = none
 pub var drag: Drag? = none
 
+// The spot that the held spare was picked up from, or none if it came from the tray.
+var home: Cell? = none
+
 // Whether the latest press has carried a spare off the element where it began.
 var has_left_element = false
 
@@ -42,8 +45,21 @@ pub fn empty() {
 }
 
 pub fn pick_up_or_put_back(spare: SpareId) {
+  game.catch_up()
+  @home = game.field.spares[spare].cell
   game.play(:lift(spare))
   @held = if @held == spare { none } else { spare }
+}
+
+// The held spare stays in the tray if its spot has been taken, or a drag has picked up the other.
+// If another tab has placed it meanwhile, it stays there.
+pub fn return_home() {
+  game.catch_up()
+  if @held is some(spare) and @home is some(cell) and @carried == spare {
+    if game.field.spares[spare].cell is none { game.play(:place(spare, cell)) }
+  }
+
+  empty()
 }
 
 pub fn put_down(spare: SpareId, cell: Cell) {

@@ -20,7 +20,7 @@ pub fn press(event: KeyEvent) {
   match @listener.press(event, all) else return {
     :first_spare => hand.pick_up_or_put_back(0)
     :second_spare => hand.pick_up_or_put_back(1)
-    :put_back => hand.empty()
+    :put_back => hand.return_home()
     :undo => game.undo_move()
     :redo => game.redo_move()
   }
