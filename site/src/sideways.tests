@@ -1,7 +1,14 @@
 // A phone on its side shows the field and all that a move changes, without scrolling.
+import json
+import random
 import test_tabs { BrowserTab, css }
 
+import ./places { Place }
 import ./playing { open_field, spellings, square }
+import ./progress { Progress }
+import ./rules/beam { shine }
+import ./rules/field { Field, Move }
+import ./rules/grid { Tilt }
 
 with test_tabs
 
@@ -47,4 +54,50 @@ test "the largest field can be played on a phone that's on its side" {
   expect spellings(tab)[1] == "WITASTO" and faults(tab, screen) == []
   tab.drag("Spare B", square("A3"))
   expect spellings(tab)[1] == "WIBTASTO" and faults(tab, screen) == []
+}
+
+fn letter_count(field: Field) -> Int { shine(field).sum(beam => beam.letters.size) }
+
+// Makes drawn moves, and keeps each that costs the beams no letters.
+fn with_long_beams(start: Field) -> Field {
+  (mirrors, cells) = (start.board.mirrors(), start.board.cells())
+  var field = start, rng = random.new(1)
+  for _ in 0..3000 {
+    next = field.after([
+      :swivel(mirrors[rng.below(mirrors.size)], Tilt.all[rng.below(4)]),
+      :swivel(mirrors[rng.below(mirrors.size)], Tilt.all[rng.below(4)]),
+      :place(rng.below(2), cells[rng.below(cells.size)]),
+    ])
+    if letter_count(next) >= letter_count(field) { field = next }
+  }
+
+  field
+}
+
+test "it all stays on screen when a field is won, its beams are very long, or its hints are open" {
+  set_time_limit(240s)
+  place = Place.stop(each(1, 13, 17, 18, 19, 20))
+  puzzle = place.puzzle()
+  tab = open_field(place.id())
+  for field in [puzzle.start, puzzle.brightest(), with_long_beams(puzzle.start)] {
+    var saved = Progress()
+    saved.note(place.id(), puzzle, field)
+    tab.store(:local, "progress", json.encode(saved))
+    expect_to_fit(tab)
+  }
+
+  // The second hint is the longest.
+  tab.resize(1280, 800)
+  for beam in 1..=puzzle.start.suns.size {
+    for _ in 0..2 { tab.click("Hint for beam {beam}") }
+  }
+
+  expect_to_fit(tab)
+}
+
+fn expect_to_fit(tab: BrowserTab) {
+  for screen in phones[..] + [Screen { width: 932, height: 430 }] {
+    tab.resize(screen.width, screen.height)
+    expect faults(tab, screen) == []
+  }
 }
