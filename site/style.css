@@ -135,3 +135,35 @@ button:not(.plain, .primary):enabled:hover { background: #3a2f5c; }
   .coach, .victory { order: -2; }
   .beams, .tray { order: -1; }
 }
+
+/* A phone on its side has the field on the left. Beside it, what changes with each move comes
+   first, and the rest is a scroll away. The views' own styles have this query too. */
+@media (orientation: landscape) and (max-width: 60rem) and (max-height: 30rem) {
+  :root { --field-size: min(100dvh - 0.5rem, 100vw - 19.5rem); }
+
+  .page { display: grid; }
+  .sky { order: 1; }
+
+  main {
+    grid-template-columns: var(--field-size) minmax(0, 28rem);
+    gap: 0.5rem;
+    padding: 0.25rem 0.25rem 0.75rem;
+  }
+
+  main .field {
+    position: sticky;
+    top: 0.25rem;
+  }
+
+  /* The count and the two spares share the first row. */
+  aside {
+    display: grid;
+    grid-template-columns: minmax(0, 1fr) auto auto;
+    gap: 0.3rem 0.5rem;
+  }
+
+  aside > * { grid-column: 1 / -1; }
+  .beams { order: -2; }
+  .coach, .victory { order: -1; }
+  .signpost { order: 1; }
+}

@@ -54,6 +54,11 @@ test "the largest field can be played on a phone that's on its side" {
   expect spellings(tab)[1] == "WITASTO" and faults(tab, screen) == []
   tab.drag("Spare B", square("A3"))
   expect spellings(tab)[1] == "WIBTASTO" and faults(tab, screen) == []
+  tab.click("Spare S")
+  expect faults(tab, screen) == []
+  tab.click("Fields")
+  tab.click("Zenith, 0 stars")
+  expect faults(tab, screen) == []
 }
 
 fn letter_count(field: Field) -> Int { shine(field).sum(beam => beam.letters.size) }
@@ -87,7 +92,6 @@ test "it all stays on screen when a field is won, its beams are very long, or it
   }
 
   // The second hint is the longest.
-  tab.resize(1280, 800)
   for beam in 1..=puzzle.start.suns.size {
     for _ in 0..2 { tab.click("Hint for beam {beam}") }
   }

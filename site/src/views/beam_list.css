@@ -99,3 +99,44 @@ button, small { color: var(--faint); }
     padding-bottom: 0.2rem;
   }
 }
+
+/* On a phone that's on its side, all four beams have to fit beside the field, hints and all. */
+@media (orientation: landscape) and (max-width: 60rem) and (max-height: 30rem) {
+  .beams { gap: 0.2rem; }
+
+  .beam {
+    gap: 0.4rem;
+    padding: 0.15rem 0 0.1rem 0.4rem;
+  }
+
+  .beam div { display: block; }
+
+  .spelling {
+    min-height: 1.4rem;
+    padding: 0;
+    line-height: 0;
+  }
+
+  .spelling span {
+    width: 1.3rem;
+    margin-bottom: 0;
+    font-size: 0.95rem;
+    line-height: 1.4rem;
+  }
+
+  .spelling small { line-height: 1.4rem; }
+
+  /* A beam that's too long to be a word has its letters without their tiles. */
+  .spelling:has(> :nth-child(10)) span {
+    width: auto;
+    margin: 0;
+    background: none;
+    font: 700 0.75rem / 0.8rem var(--font-sans);
+  }
+
+  .outcome, .hint {
+    padding: 1px 0 0;
+    font-size: 0.75rem;
+    line-height: 1.15;
+  }
+}
