@@ -47,3 +47,40 @@ test "a save from before RAPT was a word keeps its position, its stars and its w
   tab.click("Fields")
   expect tab.is_visible("Dapple, 2 stars")
 }
+
+// With G7 as its seed has it, this field would start with the added word MEW delivered.
+const moved = "2033-04-30"
+
+test "a field that an added word would light starts dark, a click from there, and can be won" {
+  set_time_limit(120s)
+  tab = open_field(moved)
+  expect tally(tab) == "0 of 26 windows lit" and tab.is_disabled("Start over")
+  tab.right_click(square("G7"))
+  tab.reload()
+  expect spellings(tab)[2] == "MEW" and tally(tab) == "3 of 26 windows lit"
+  tab.click("Start over")
+  expect tally(tab) == "0 of 26 windows lit"
+  solve(tab, Place.from_id(moved) else panic("there's no such place"))
+  expect spellings(tab) == ["KNEEL", "BOMB", "MEANT"] and tab.is_visible(css(".victory"))
+}
+
+test "a save that won a field before its start moved still wins it" {
+  set_time_limit(120s)
+
+  // G7 is right as it was, so the save doesn't mention it.
+  swivels = [
+    (8, 0, "upright"), (2, 2, "rising"), (4, 2, "rising"), (6, 2, "falling"),
+    (0, 4, "level"), (6, 4, "upright"), (0, 6, "upright"), (2, 6, "level"),
+    (2, 8, "level"), (4, 8, "rising"), (6, 8, "level"), (8, 8, "falling"),
+  ].map(((column, row, tilt)) => "\{\"swivel\":[\{\"column\":{column},\"row\":{row}},\"{tilt}\"]}")
+  save = `{"records":{"2033-04-30":{"letters":"KSLOEPETAMLWOLBLSMELEOOBE","moves":[`
+    + swivels.join(",")
+    + `,{"place":[0,{"column":5,"row":2}]},{"place":[1,{"column":4,"row":1}]}],`
+    + `"stars":3,"words":["KNEEL","BOMB","MEANT"]}}}`
+
+  tab = open_field(moved)
+  tab.store(:local, "progress", save)
+  tab.reload()
+  expect spellings(tab) == ["KNEEL", "BOMB", "MEANT"] and tab.is_visible(css(".victory"))
+  expect tab.texts(css(".found")) == ["Words found: KNEEL, MEANT, BOMB"]
+}

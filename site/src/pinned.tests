@@ -1,6 +1,6 @@
 // Players' links and saves name fields, which are built afresh from their seeds. These tests fail
-// if a change to the builder, to the word lists or to Stet's random numbers would give them other
-// ones.
+// if a change to the builder, to the original words or to Stet's random numbers would give them
+// other ones. An added word can only move a start that it lights.
 import codec
 import json
 import sha256
