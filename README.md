@@ -13,16 +13,6 @@ sent to a friend, and your progress stays in your browser.
 
 It's written in Stet, whose pages are experimental. It has been tried only in Chromium.
 
-## Questions for the owner
-
-- **Should the word list be mended, if that changes some fields?** It lacks common words such as
-  QUESTION and COMPANY, and has misspellings such as EMITED and OMITED. The builder reads both lists,
-  so an edit can change a field that's been shared or saved. For now they're frozen.
-- **Should Escape return a spare to the spot that it was picked up from?** It goes to the tray, and
-  Undo puts it back on the spot.
-- **Is it worth moving the saves to sturdier storage?** A browser that's killed can lose the last
-  minute of moves, and if two tabs save within milliseconds, one move can be lost.
-
 ## How to play
 
 - **Click a mirror** to turn it 45° clockwise. A right click, or Shift, turns it back.
@@ -30,7 +20,30 @@ It's written in Stet, whose pages are experimental. It has been tried only in Ch
 - **Earn three stars** by delivering one word, delivering with every beam, and lighting every window.
 - **The bulb** beside each beam gives up to three hints.
 - **With a keyboard,** the arrows move around the field, Enter or Space clicks, 1 and 2 pick up the
-  spares, and Ctrl+Z undoes.
+  spares, Escape puts one back, and Ctrl+Z undoes.
+
+## Mending the words
+
+The tower knows about 29,000 words, in site/src/rules/words. The lists were written for this game,
+with regular endings added by rule, so they still lack some real words and have a few odd ones.
+
+- **To add a word,** put it at the end of `added.txt`.
+- **To take one out,** put it in `refused.txt`, and leave it in its own list. A word in
+  `everyday.txt` can't be taken out, since fields are built around those 3,700.
+- **Never edit `everyday.txt` or `other.txt`.** Every field is built from them.
+
+Mending the words leaves every field's squares, starting tilts, spares, town and hints alone, and
+costs no saved position, star or word. There's one limit: a town starts dark, so if an added word
+would light it before the first move, that field starts with some mirrors turned differently. Its
+saves still open in their own positions. Of the daily fields from 2027 to 2041, that happens to
+four, and first on 2033-04-30. It happens to none of the twenty.
+
+## Where progress is kept
+
+It's in the browser's local storage, which has two limits:
+
+- A browser that's killed can lose the last minute of moves.
+- If two tabs save within milliseconds of each other, one move can be lost.
 
 ## The rules that it keeps
 
@@ -49,11 +62,16 @@ It's written in Stet, whose pages are experimental. It has been tried only in Ch
   different words, and "Every window" just when the whole town is lit. A win takes all three.
 - Any mirror can be swiveled, and a spare can stand on any empty ground and nowhere else. A lift
   returns its spare to the tray. No move changes a letter, a sun, another mirror or another spare.
+- Lifting a spare and placing it on the same spot leaves the field exactly as it was. That Escape
+  does so is only tested.
 - Recording a move keeps every other field's record. It never lowers the field's own stars or loses
   a word that's listed there. It adds the stars and the words that the position earns, and no
   others, and lists no word twice. Any method that's added to `Progress` has to keep the stars too,
   and the words unless the field's letters change.
 - A field's record leads back to exactly the position that was recorded, and its id to that field.
+  If the field's start moves, its record still reads the same.
+- A field is drafted without asking whether the tower accepts a word, or whether it's been added.
+  It starts as drafted, unless a beam would arrive there spelling a word from one of the lists.
 - From any position, turning just the mirrors that a hint marks brings that beam to the tower with
   its word, provided that no spare is in its way.
 - A town's houses have exactly as many windows as they were asked for.
@@ -66,7 +84,8 @@ record in memory, and so don't cover storing it or reading it back.
 
 ### Checked as each field is built
 
-The builder proposes a field with its solution. It's proved that the check passes them just when:
+The builder proposes a field with its solution, which is checked against the tower's words as they
+are today. It's proved that the check passes them just when:
 
 - The spares start in the tray, and the town starts dark.
 - It has at least two beams, and with mirrors alone, every one can deliver a different word.
@@ -75,20 +94,26 @@ The builder proposes a field with its solution. It's proved that the check passe
 
 ### Only tested
 
-- Looking a word up in the built-in list.
-- That the builder, which tries until a field passes, finds one. The tests build all twenty fields
-  and about fifty daily ones.
+- Looking a word up in the built-in lists. They have to include a thousand common long words, and no
+  ending that breaks the rules for doubling a letter or changing a Y. No everyday word is refused.
+- That the builder, which tries until it has a sound draft and a dark start, finds them, and that
+  the check then passes. The tests build all twenty fields and about fifty daily ones.
+- That adding a word moves a start, even one that has moved before, only if the word lights it.
 - That fields are built around everyday words, and that after the first four, their solutions have
   mirrors that two beams share.
 - That fields stay as they are. `pinned_fields.txt` has all twenty and four daily ones, square for
   square, and a browser has to find each of them won in a save that won it. Digests pin 46 more days
-  and both word lists. If one of these tests fails, players' links and saves are affected.
+  and every word list but `refused.txt`. If one of these tests fails, players' links and saves are
+  affected.
 - What the hints say, and their order. Doing as they say is tried from 100 drawn positions, spares
   included, on each of the twenty fields and two daily ones. Near each of the twenty
   solutions, the hint about mirrors is skipped just when obeying it would change nothing.
 - That damage to one part of a save loses only that part.
 - That a tab neither erases another's moves nor loses its own Undo needlessly. Drawn play in two
   tabs is compared with a plain model.
+- What Escape does. Drawn play with the spares, Undo and another tab is compared with a plain model.
+- That a phone on its side shows the field, the count, the spares and every beam together. That's
+  tried at 800 by 360, 667 by 375 and 932 by 430, with wins, very long beams and open hints.
 - That the page changes its records only through the proved `Progress.note`.
 - Everything on the page: the drawings, the figures, dragging, the keys, undo, saving and two tabs
   at once. No test listens to the sound.
@@ -101,11 +126,11 @@ The builder proposes a field with its solution. It's proved that the check passe
 - The spares' letters come with the field.
 - The suns stand inside the field and light passes over them, which is what lets a beam loop. A
   looping beam shows the letters of one lap.
-- The tower knows about 17,000 words. The list was written for this game, with regular endings added
-  by rule, so it lacks some real words and has a few odd ones. Fields are built around the 3,700 in
-  `everyday.txt`.
-- Fields come from seeds, so a change to the builder or to either word list can change them. If a
-  field's letters have changed, its saved setting and words are set aside, and its stars are kept.
+- Fields come from seeds, so a change to the builder can change them. If a field's letters have
+  changed, its saved setting and words are set aside, and its stars are kept.
+- A save counts its moves from the start that the seed gives. So on a field whose start has moved, a
+  save that was left at the old start opens there, lit, and so does one whose position is damaged.
+  Start over goes to the dark start.
 - A hint says when a spare has to come out of the beam. If the spare already makes the solution's
   longer word, the hint names that word.
 - A beam that already spells its word skips the first hint. It skips the second too, if it has no
@@ -114,6 +139,11 @@ The builder proposes a field with its solution. It's proved that the check passe
   forgotten when another tab changes the same field, and when you leave the field or reload.
 - If a field's saved position, stars or words can't be read, that part starts afresh and the rest is
   kept. A save that isn't JSON at all is set aside whole.
+- Escape returns the held spare to the spot that it was picked up from, and Undo treats that as a
+  move. It goes to the tray if it came from there, if its spot has been taken, or if the other spare
+  has been picked up, even by a drag. If another tab has placed it meanwhile, it stays there.
+- A window that's wider than it's tall, and at most 960 by 480, counts as a phone on its side. The
+  town is then below the field.
 - A press on a spare is a click, unless the pointer leaves it. A second finger can't affect a drag.
 
 ## The code
@@ -123,7 +153,7 @@ Everything is in site/src.
 | Where | What |
 |-|-|
 | rules/ | Fields, beams, the tower and its words, with their claims |
-| builder/ | Lays out mirrors, plants words and chooses the spares |
+| builder/ | Lays out mirrors, plants words, chooses the spares and keeps the start dark |
 | picture/ | Draws the field and the town |
 | views/ | The markup and its handlers |
 | game.stet, hand.stet, guide.stet | The state: the field, the spare that's held, and the hints |
