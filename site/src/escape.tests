@@ -54,6 +54,18 @@ test "Escape leaves a spare in the tray if another tab has taken its spot" {
   expect is_empty_handed(tab)
 }
 
+test "Escape leaves a spare where another tab has put it, whether or not this one has heard" {
+  set_time_limit(120s)
+  tab = open_with_rang()
+  tab.drag(square("A4"), square("B1"))
+  theirs = tab.stored(:local, "progress")
+  tab.click("Undo")
+  click_squares(tab, "A4")
+  tab.store(:local, "progress", theirs, is_heard: each(true, false))
+  tab.press("escape")
+  expect tab.is_visible("B1: spare N") and is_empty_handed(tab)
+}
+
 test "Escape during a drag of the other spare leaves the first in the tray" {
   tab = open_with_rang()
   click_squares(tab, "A4")
