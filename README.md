@@ -22,6 +22,23 @@ It's written in Stet, whose pages are experimental. It has been tried only in Ch
 - **With a keyboard,** the arrows move around the field, Enter or Space clicks, 1 and 2 pick up the
   spares, Escape puts one back, and Ctrl+Z undoes.
 
+## The word hunt
+
+- **A field's words** are all that the tower accepts today and that some beam can bring it, with any
+  tilts and the spares anywhere. One is found when the tower accepts it, or is accepting it as the
+  field opens.
+- **"Words found: 4 of 10"** opens the word book, which lists them shortest first and then
+  alphabetically, with blanks for those that aren't found. A word is tagged "needs a spare" or
+  "crosses a pane twice" if every way to it does. Saved words that aren't the field's are listed
+  apart, uncounted.
+- **Each unfound word has three clues:** its first letter, the word, and the way. The way starts from
+  the position as it stands and changes as few pieces as it can, and a tie goes to the lowest beam.
+  Either one word's clue or the bulbs' hints are open, never both. Asking isn't a move.
+- **A word is helped,** for good, if a clue or a bulb spells it out before it's found. That costs no
+  star.
+- **Finding every word** earns the field's medal, which stays if the tower learns more words.
+  Start over keeps everything but the position.
+
 ## Mending the words
 
 The tower knows about 29,000 words, in site/src/rules/words. The lists were written for this game,
