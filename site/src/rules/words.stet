@@ -17,9 +17,10 @@ pub const longest = 8
 pub const everyday: List<List<Text>> =
   List.filled_by(longest + 1, length => of_length(everyday_text, length))
 
-const original: Set<Text> = words_in([everyday_text, other_text])
-const added: Set<Text> = words_in([added_text])
-const refused: Set<Text> = words_in([refused_text])
+// These are in alphabetical order, so that a word can be looked up by its beginning.
+const original: List<Text> = words_in([everyday_text, other_text])
+const added: List<Text> = words_in([added_text])
+const refused: List<Text> = words_in([refused_text])
 
 fn of_length(text: Str, length: Int) -> List<Text> {
   var found = List<Text>()
@@ -30,22 +31,36 @@ fn of_length(text: Str, length: Int) -> List<Text> {
   found
 }
 
-fn words_in(texts: [Str]) -> Set<Text> {
-  var found = Set<Text>()
+fn words_in(texts: [Str]) -> List<Text> {
+  var found = List<Text>()
   for text in texts {
-    for word in text.words() { found.add(word) }
+    for word in text.words() { found.push(word) }
   }
 
-  found
+  found.sorted()
+}
+
+// The first word that doesn't come before this text.
+fn look_up(list: [Text], text: Str) -> Str? {
+  try list.get(list.partition_point(word => word < text))
 }
 
 // Whether the tower accepts it.
 pub fn is_word(text: Str) -> Bool {
-  shortest <= text.size <= longest and is_listed(text) and not refused.has(text)
+  shortest <= text.size <= longest and is_listed(text) and look_up(refused, text) != text
 }
 
 // Whether the tower accepts it, or ever has.
-pub fn is_listed(text: Str) -> Bool { is_original(text) or added.has(text) }
+pub fn is_listed(text: Str) -> Bool { is_original(text) or look_up(added, text) == text }
 
 // Whether the tower accepted it before any mending. These are the only words that a draft knows.
-pub fn is_original(text: Str) -> Bool { original.has(text) }
+pub fn is_original(text: Str) -> Bool { look_up(original, text) == text }
+
+// Whether more letters could still make it a word that the tower accepts, or ever has.
+pub fn can_begin_word(text: Str) -> Bool {
+  has_beginning(original, text) or has_beginning(added, text)
+}
+
+fn has_beginning(list: [Text], text: Str) -> Bool {
+  look_up(list, text) is some(word) and word.starts_with(text)
+}

@@ -83,6 +83,15 @@ test "the listed words that the tower turns away are just those in refused.txt" 
   expect listed().filter(word => not is_word(word)).sorted() == refused_text.words().list().sorted()
 }
 
+// The search for a field's words gives up on a beam as soon as this says no.
+test "every beginning of every listed word is known as one" {
+  for word in listed() {
+    for size in 0..=word.size { expect can_begin_word(word[..size]) }
+  }
+}
+
+expect not ["SNX", "AAA", "ZZZ", "SUNLIGHTS"].any(text => can_begin_word(text))
+
 // A field whose solution had a refused word couldn't be won.
 test "no everyday word is refused" { expect refused_among(everyday_text) == [] }
 
