@@ -103,12 +103,6 @@ button:not(.plain, .primary):enabled:hover { background: #3a2f5c; }
   background: linear-gradient(100deg, #3b2466, #5a2c66);
 }
 
-.found {
-  margin: 0;
-  color: var(--faint);
-  font-size: 0.85rem;
-}
-
 @media (max-width: 50rem) {
   :root { --sky-height: 7.5rem; }
 
@@ -165,5 +159,6 @@ button:not(.plain, .primary):enabled:hover { background: #3a2f5c; }
   aside > * { grid-column: 1 / -1; }
   .beams { order: -2; }
   .coach, .victory { order: -1; }
-  .signpost { order: 1; }
+  .hunt { order: 1; }
+  .signpost { order: 2; }
 }

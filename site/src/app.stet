@@ -15,12 +15,14 @@ import ./views/toolbar { Toolbar }
 import ./views/town_view { Score, TownView }
 import ./views/tray { Tray }
 import ./views/victory { Victory }
+import ./views/word_book { WordBook }
 
-// Nothing is saved but a move or the sound's switch.
-claim never uses Storage.set except [game.save, sound.toggle]
+// Nothing is saved but a move, the words that arrive as a field opens, or the sound's switch.
+claim never uses Storage.set except [game.save, game.save_opening, sound.toggle]
 
 var is_picking = false
 var is_reading_help = false
+var is_reading_book = false
 
 fn press_key(event: KeyEvent) {
   commands.press(event)
@@ -41,15 +43,16 @@ view Page() {
       <aside>
         <Signpost/>
         <Score/>
+        <FoundWords on.open={@is_reading_book = true}/>
         if game.is_won { <Victory on.browse={@is_picking = true}/> } else { <Coach/> }
         <BeamList/>
         <Tray/>
         <Toolbar/>
-        <FoundWords/>
       </aside>
     </main>
     if @is_picking { <Picker on.close={@is_picking = false}/> }
     if @is_reading_help { <Help on.close={@is_reading_help = false}/> }
+    if @is_reading_book { <WordBook on.close={@is_reading_book = false}/> }
     <toasts.ToastList/>
     <tooltips.Tooltips/>
   </div>

@@ -36,6 +36,7 @@ pub live record = @progress.record(@place.id(), @puzzle)
 pub live field: Field = @puzzle.origin.after(@record.moves)
 pub live readings = puzzles.readings(@field)
 live delivered = tower.accepted_words(@readings)
+live has_unlisted_word = @delivered.any(word => not @record.words.has(word))
 pub live windows_lit = tower.windows_lit(@readings)
 pub live goals_met = goals.goals_met(@readings, @puzzle.windows)
 pub live is_won = goals.is_won(@readings, @puzzle.windows)
@@ -53,6 +54,13 @@ task forget_last_field {
   @history.clear()
 }
 
+// A word that the tower is accepting as the field opens is found, and the next move can't lose it.
+task find_arriving_words {
+  restart on @place, @has_unlisted_word
+
+  if @has_unlisted_word { save_opening() }
+}
+
 // Once another tab has moved on this field, Undo would erase that move.
 fn forget_overtaken_moves() {
   if @field != @own_position { @history.clear() }
@@ -65,6 +73,11 @@ fn save(field: Field) {
   played = @puzzle
   @saved.change(it => it.note(id, played, field))
   @own_position = field
+}
+
+fn save_opening() {
+  (id, played, opened) = (@place.id(), @puzzle, @field)
+  @saved.change(it => it.note_opening(id, played, opened))
 }
 
 fn step_to(field: Field) {

@@ -1,7 +1,10 @@
 import json { Json }
 import test_tabs { css }
 
-import ./playing { click_squares, deliver_rag, deliver_wit, open_field, spellings, square, tally }
+import ./playing {
+  click_squares, deliver_rag, deliver_wit, found_words, in_book, open_field, spellings, square,
+  tally, word_count,
+}
 
 with test_tabs
 
@@ -11,7 +14,7 @@ test "the mirrors, the spares and the words found outlast a reload" {
   tab.drag("Spare N", square("A4"))
   tab.reload()
   expect spellings(tab) == ["WW", "RANG"] and tally(tab) == "6 of 12 windows lit"
-  expect tab.texts(css(".found")) == ["Words found: RANG, RAG"]
+  expect found_words(tab) == "RAG RANG"
 }
 
 test "two tabs play on the same field without undoing each other" {
@@ -60,7 +63,7 @@ test "a move keeps the stars and words that another tab has only just saved" {
   theirs = `{"records":{"1":{"letters":"TIGWAR","stars":2,"words":["WIT","RAG"]},"2":{"stars":3}}}`
   tab.store(:local, "progress", theirs, is_heard: false)
   click_squares(tab, "A1")
-  expect tab.texts(css(".found")) == ["Words found: WIT, RAG"]
+  expect found_words(tab) == "RAG WIT"
   tab.click("Fields")
   expect tab.is_visible("Firstlight, 2 stars") and tab.is_visible("Wick End, 3 stars")
 }
@@ -106,7 +109,7 @@ test "a field that has been rebuilt with other letters keeps its stars, but not 
   tab = open_field("1")
   tab.store(:local, "progress", `{"records":{"1":{"letters":"XYZ","stars":3,"words":["SUN"]}}}`)
   for _ in 0..2 {
-    expect tab.texts(css(".found")) == []
+    expect word_count(tab) == "Words found: 0 of 10" and in_book(tab, ".strays") == ""
     tab.click("Fields")
     tab.click("Firstlight, 3 stars")
     click_squares(tab, "A1")

@@ -2,7 +2,9 @@
 import test_tabs { css }
 
 import ./places { Place }
-import ./playing { click_squares, open_field, outcomes, solve, spellings, square, tally }
+import ./playing {
+  click_squares, found_words, open_field, outcomes, solve, spellings, square, tally,
+}
 
 with test_tabs
 
@@ -43,7 +45,7 @@ test "a save from before RAPT was a word keeps its position, its stars and its w
   )
   tab.reload()
   expect spellings(tab)[1] == "RAPT" and outcomes(tab)[1] == "Lights 6 windows"
-  expect tab.texts(css(".found")) == ["Words found: PARK, WILT"]
+  expect found_words(tab) == "PARK RAPT WILT"
   tab.click("Fields")
   expect tab.is_visible("Dapple, 2 stars")
 }
@@ -82,5 +84,5 @@ test "a save that won a field before its start moved still wins it" {
   tab.store(:local, "progress", save)
   tab.reload()
   expect spellings(tab) == ["KNEEL", "BOMB", "MEANT"] and tab.is_visible(css(".victory"))
-  expect tab.texts(css(".found")) == ["Words found: KNEEL, MEANT, BOMB"]
+  expect found_words(tab) == "BOMB KNEEL MEANT"
 }

@@ -27,6 +27,30 @@ pub fn deliver_wit(tab: BrowserTab) { click_squares(tab, "E3 E3 E1 C1 C1") }
 
 pub fn deliver_rag(tab: BrowserTab) { click_squares(tab, "A5 A3") }
 
+pub fn win_first_field(tab: BrowserTab) {
+  deliver_rag(tab)
+  deliver_wit(tab)
+  put(tab, "N", "A4")
+  put(tab, "L", "D1")
+}
+
+pub fn put(tab: BrowserTab, letter: Str, name: Str) {
+  tab.click("Spare {letter}")
+  tab.click(square(name))
+}
+
+pub fn word_count(tab: BrowserTab) -> Text { tab.texts(css(".hunt button")).join("") }
+
+// Opens the word book, reads what the selector finds there, and closes it.
+pub fn in_book(tab: BrowserTab, selector: Str) -> Text {
+  tab.click(css(".hunt button"))
+  found = tab.texts(css(".book {selector}")).join(" ")
+  tab.click("Close")
+  found
+}
+
+pub fn found_words(tab: BrowserTab) -> Text { in_book(tab, ".found .word") }
+
 pub fn spellings(tab: BrowserTab) -> List<Text> { tab.texts(css(".spelling")) }
 
 pub fn outcomes(tab: BrowserTab) -> List<Text> { tab.texts(css(".outcome")) }

@@ -21,7 +21,7 @@ pub data Record is Json {
 // Places are named by their ids. The records are private, so that only the methods here can change
 // them.
 pub type Progress { records: Map<Text, Record> = Map(), pub readonly last_played: Text = "" }
-  claim every method { keeps_other_fields(old self, self) }
+  claim every method except [note_opening] { keeps_other_fields(old self, self) }
   claim every method { keeps_stars_and_words(old self, self) }
 
 pub Progress is Json { is_saved = true }
@@ -118,6 +118,32 @@ pub fn Progress.note(edit self, id: Str, puzzle: Puzzle, field: Field) {
 
   @records[id] = record
   @last_played = id
+}
+
+// A saved position can deliver a word that the tower has learned since. Opening a field isn't a
+// move, so nothing but its words changes.
+pub fn Progress.note_opening(edit self, id: Str, puzzle: Puzzle, field: Field) {
+  spec was = (old self).record(id, puzzle)
+  spec accepted = accepted_words(readings(field))
+
+  claim @last_played == old @last_played
+  claim every other: Text {
+    other == id or @records.get(other) == (old @records).get(other)
+  }
+
+  claim @stars(id) == (old self).stars(id) and @record(id, puzzle).moves == was.moves
+  claim every word: Text {
+    @record(id, puzzle).words.has(word) == (was.words.has(word) or accepted.has(word))
+  }
+
+  claim if has_no_repeats(was.words) { has_no_repeats(@record(id, puzzle).words) }
+
+  var record = @record(id, puzzle)
+  for word in accepted_words(readings(field)) {
+    if not record.words.has(word) { record.words.push(word) }
+  }
+
+  @records[id] = record
 }
 
 // Mending the words can move a field's start, but not its origin.

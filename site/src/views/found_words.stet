@@ -1,10 +1,14 @@
-// Every word that this field's tower has accepted, longest first.
-import ../game
+// How many of the field's words have been found. It opens the word book.
+import icons { Icon }
 
-pub view FoundWords() {
-  if game.record.words.is_empty() { return }
-  <p class="found">
-    <strong>"Words found: "</strong>
-    {game.record.words.sorted_by(word => -word.size).join(", ")}
-  </p>
+import ../hunt
+
+pub live count = "Words found: {hunt.found.size} of {hunt.book.size}"
+
+pub view FoundWords(on.open) {
+  <div class="hunt">
+    <button aria-haspopup="dialog" on.click={on.open()}>
+      <Icon name={icons.book_open}/>{@count}
+    </button>
+  </div>
 }

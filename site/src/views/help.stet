@@ -35,6 +35,15 @@ pub view Help(on.close) {
         <div><dt>"{length} letters"</dt><dd>"{windows_for(length)}"</dd></div>
       }
     </dl>
+    <h3>"Hunt for every word"</h3>
+    <p>"“Words found” opens the field's word book, which has every word that a beam can deliver."</p>
+    <ul>
+      <li><b>"Needs a spare:"</b>" every way to that word passes through a spare pane."</li>
+      <li>
+        <b>"Crosses a pane twice:"</b>
+        " every way to that word, with or without the spares, passes through some pane twice. That pane may be a spare."
+      </li>
+    </ul>
     <details>
       <summary>"Keyboard"</summary>
       <p>"The arrow keys move around the field, and Enter or Space clicks a square."</p>

@@ -1,0 +1,7 @@
+.hunt {
+  display: flex;
+  align-items: center;
+  gap: 0.5rem;
+}
+
+button { flex: 1; }

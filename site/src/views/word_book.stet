@@ -1,0 +1,47 @@
+// The dialog that lists the field's words.
+import icons { Icon }
+import widgets/dialog
+
+import ../game
+import ../hunt
+import ../rules/book { Entry }
+import ./found_words
+
+pub view WordBook(on.close) {
+  <dialog.Dialog class="book" aria-label="Word book" on.close={on.close()}>
+    <header>
+      <hgroup>
+        <h2>"{game.place.town()}'s word book"</h2>
+        <p>{found_words.count}</p>
+      </hgroup>
+      <button class="ghost icon" aria-label="Close" on.click={on.close()}>
+        <Icon name={icons.x}/>
+      </button>
+    </header>
+    <ol>
+      for i, entry in hunt.book key i { <WordRow entry={entry}/> }
+    </ol>
+    if not hunt.strays.is_empty() {
+      <h3>"Saved, but not among this field's words"</h3>
+      <p class="strays">{hunt.strays.join(", ")}</p>
+    }
+  </dialog.Dialog>
+}
+
+view WordRow(entry: Entry) {
+  live is_found = hunt.found.has(entry.word)
+
+  <li class.found={@is_found}>
+    <div>
+      if @is_found {
+        <span class="word">{entry.word}</span>
+      } else {
+        <span class="word blanks" role="img" aria-label="{entry.word.size} letters, not found">
+          {"_".repeat(entry.word.size)}
+        </span>
+      }
+      if entry.needs_a_spare() { <small class="tag">"needs a spare"</small> }
+      if entry.crosses_a_pane_twice() { <small class="tag">"crosses a pane twice"</small> }
+    </div>
+  </li>
+}
