@@ -3,6 +3,7 @@ import widgets/toasts
 import widgets/tooltips
 
 import ./game
+import ./hunt
 import ./sound
 import ./views/beam_list { BeamList }
 import ./views/coach { Coach }
@@ -17,8 +18,8 @@ import ./views/tray { Tray }
 import ./views/victory { Victory }
 import ./views/word_book { WordBook }
 
-// Nothing is saved but a move, the words that arrive as a field opens, or the sound's switch.
-claim never uses Storage.set except [game.save, game.save_opening, sound.toggle]
+// Nothing is saved but a move, the words that arrive as a field opens, help, or the sound's switch.
+claim never uses Storage.set except [game.save, game.save_opening, hunt.note_help, sound.toggle]
 
 var is_picking = false
 var is_reading_help = false

@@ -34,6 +34,18 @@ pub fn hint_text(puzzle: Puzzle, beam: Int, hint: Hint, field: Field) -> Text {
   }
 }
 
+// The words that the hint's text spells out.
+pub fn words_named(puzzle: Puzzle, beam: Int, hint: Hint, field: Field) -> List<Text> {
+  word = shine(puzzle.solved())[beam].text()
+  longer = shine(puzzle.brightest())[beam].text()
+  match hint {
+    :first_letter => []
+    :word if field.letters_along(route(puzzle, beam)) == longer => [longer]
+    :word => [word]
+    :spare => [word, longer]
+  }
+}
+
 // The mirrors on the beam's way to its word that are still wrong, with the tilts that they need.
 pub fn mirrors_to_turn(puzzle: Puzzle, beam: Int, field: Field) -> Setting {
   claim every cell: Cell {

@@ -6,6 +6,7 @@ import ./grid { Tilt }
 import ./sketch { at }
 import ./puzzle { readings, swiveled }
 import ./tower { accepted_words }
+import ./words
 
 test "turning just the marked mirrors delivers the word that the hint names" {
   built = Place.stop(each(1, 6, 11, 15, 20)).puzzle()
@@ -111,5 +112,21 @@ test "from the middle of play, each hint leads to its word, and together they de
     }
 
     expect accepted_words(readings(field)) == named
+  }
+}
+
+test "the words that a hint is said to name are just those in its text" {
+  set_time_limit(120s)
+  built = Place.stop(each(1..=20)).puzzle()
+  var rng = random.new(1)
+  for _ in 0..40 {
+    field = drawn_position(built, edit rng)
+    for beam in 0..field.suns.size {
+      for hint in Hint.all {
+        text = hint_text(built, beam, hint, field).replace(".", "")
+        written = text.words().list().filter(word => words.is_word(word)).map(word => "{word}")
+        expect Set.of(words_named(built, beam, hint, field)) == Set.of(written)
+      }
+    }
   }
 }

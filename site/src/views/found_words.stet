@@ -2,8 +2,9 @@
 import icons { Icon }
 
 import ../hunt
+import ./wording
 
-pub live count = "Words found: {hunt.found.size} of {hunt.book.size}"
+pub live count = wording.word_count(hunt.found.size, hunt.book.size, hunt.found.count(word => hunt.helped.has(word)))
 
 pub view FoundWords(on.open) {
   <div class="hunt">

@@ -43,6 +43,10 @@ pub view Help(on.close) {
         <b>"Crosses a pane twice:"</b>
         " every way to that word, with or without the spares, passes through some pane twice. That pane may be a spare."
       </li>
+      <li>
+        <b>"With help:"</b>
+        " the word was spelled out for you before you found it. That costs no star, and a first letter is free."
+      </li>
     </ul>
     <details>
       <summary>"Keyboard"</summary>

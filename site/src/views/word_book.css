@@ -65,3 +65,8 @@ li div {
   color: var(--faint);
   font-size: 0.72rem;
 }
+
+.with-help {
+  background: #ffd67826;
+  color: var(--lamp);
+}

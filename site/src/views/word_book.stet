@@ -30,11 +30,16 @@ pub view WordBook(on.close) {
 
 view WordRow(entry: Entry) {
   live is_found = hunt.found.has(entry.word)
+  live is_helped = hunt.helped.has(entry.word)
 
-  <li class.found={@is_found}>
+  <li class.found={@is_found} class.helped={@is_helped}>
     <div>
       if @is_found {
         <span class="word">{entry.word}</span>
+        if @is_helped { <small class="tag with-help">"with help"</small> }
+      } else if @is_helped {
+        <span class="word">{entry.word}</span>
+        <span class="sr-only">"not found"</span>
       } else {
         <span class="word blanks" role="img" aria-label="{entry.word.size} letters, not found">
           {"_".repeat(entry.word.size)}

@@ -51,3 +51,8 @@ pub fn tally(lit: Int, windows: Int) -> Text {
   surplus = if lit > windows { ", and light for {lit - windows} more" } else { "" }
   "{min(lit, windows)} of {windows} windows lit{surplus}"
 }
+
+pub fn word_count(found: Int, words: Int, with_help: Int) -> Text {
+  help = if with_help > 0 { " ({with_help} with help)" } else { "" }
+  "Words found: {found} of {words}{help}"
+}

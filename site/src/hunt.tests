@@ -1,0 +1,76 @@
+import test_tabs { BrowserTab, css }
+
+import ./playing { deliver_rag, deliver_wit, in_book, open_field, put, win_first_field, word_count }
+
+with test_tabs
+
+fn press_bulb(tab: BrowserTab, beam: Int, times: Int) {
+  for _ in 0..times { tab.click("Hint for beam {beam}") }
+}
+
+fn helped_words(tab: BrowserTab) -> Text { in_book(tab, ".helped .word") }
+
+test "a word that a bulb spells out is helped at once, unless it has been found" {
+  set_time_limit(120s)
+  tab = open_field("1")
+  press_bulb(tab, 1, 1)
+  expect helped_words(tab) == ""
+  press_bulb(tab, 1, 1)
+  expect tab.has_text(css(".hint"), "Try WIT.")
+  tab.reload()
+  expect in_book(tab, "li:not(.found) .word:not(.blanks)") == "WIT"
+  expect word_count(tab) == "Words found: 0 of 10" and in_book(tab, ".with-help") == ""
+  win_first_field(tab)
+  press_bulb(tab, 1, 1)
+  expect tab.has_text(css(".hint"), "WILT") and helped_words(tab) == "WIT"
+  expect word_count(tab) == "Words found: 4 of 10 (1 with help)"
+  expect in_book(tab, "li:has(.with-help) .word") == "WIT"
+}
+
+test "an open hint that comes to name another word helps with that one too" {
+  set_time_limit(120s)
+  tab = open_field("1")
+  press_bulb(tab, 1, 2)
+  put(tab, "L", "D1")
+  expect tab.has_text(css(".hint"), "Try WILT.") and helped_words(tab) == "WIT WILT"
+  press_bulb(tab, 2, 3)
+  expect helped_words(tab) == "RAG WIT RANG WILT"
+}
+
+test "a hint that's left open gives nothing away on the next field" {
+  set_time_limit(120s)
+  tab = open_field("1")
+  press_bulb(tab, 1, 3)
+  tab.click("Fields")
+  tab.click("Wick End, 0 stars")
+  expect helped_words(tab) == ""
+  tab.back()
+  expect helped_words(tab) == "WIT WILT" and tab.count(css(".hint")) == 0
+}
+
+test "help isn't a move, and knows what another tab has only just saved" {
+  set_time_limit(120s)
+  tab = open_field("1")
+  deliver_wit(tab)
+  theirs = tab.stored(:local, "progress")?.replace("moves", "forgotten")
+  tab.store(:local, "progress", none)
+  press_bulb(tab, 1, 1)
+  tab.store(:local, "progress", theirs, is_heard: false)
+  press_bulb(tab, 1, 1)
+  expect helped_words(tab) == "" and tab.stored(:local, "progress") == theirs
+  tab.store(:local, "logbook", `{"helped":{"1":["RAT"]}}`, is_heard: false)
+  press_bulb(tab, 2, 2)
+  expect helped_words(tab) == "RAG RAT" and tab.stored(:local, "progress") == theirs
+}
+
+test "two tabs keep each other's help marks and words" {
+  set_time_limit(120s)
+  (first, second) = (open_field("1"), open_field("1"))
+  press_bulb(first, 1, 2)
+  press_bulb(second, 2, 2)
+  deliver_rag(first)
+  deliver_wit(second)
+  for tab in [first, second] {
+    expect word_count(tab) == "Words found: 2 of 10 (2 with help)"
+  }
+}
