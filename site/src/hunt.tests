@@ -1,6 +1,8 @@
-import test_tabs { BrowserTab, css }
+import test_tabs { BrowserTab, css, role }
 
-import ./playing { deliver_rag, deliver_wit, in_book, open_field, put, win_first_field, word_count }
+import ./playing {
+  click_squares, deliver_rag, deliver_wit, in_book, open_field, put, win_first_field, word_count,
+}
 
 with test_tabs
 
@@ -73,4 +75,46 @@ test "two tabs keep each other's help marks and words" {
   for tab in [first, second] {
     expect word_count(tab) == "Words found: 2 of 10 (2 with help)"
   }
+}
+
+fn medal() -> Text { role(:img, "Medal for finding every word") }
+
+const cheer = "Every word found! Wick End's medal is yours."
+
+test "finding every word earns the medal without a win, and starting over keeps it" {
+  set_time_limit(120s)
+  tab = open_field("2")
+  click_squares(tab, "E1 E1 E1 E3")
+  put(tab, "W", "B1")
+  tab.click("Start over")
+  click_squares(tab, "A5 A5 A5 C5")
+  put(tab, "N", "B5")
+  tab.click("Start over")
+  click_squares(tab, "E1 E1 E1 E5 C5 C5 C5")
+  expect word_count(tab) == "Words found: 5 of 6" and not tab.is_visible(medal())
+  put(tab, "N", "D5")
+  expect word_count(tab) == "Words found: 6 of 6" and tab.is_visible(medal())
+  expect tab.is_visible(cheer)
+  tab.click("Start over")
+  tab.reload()
+  expect tab.is_visible(medal()) and not tab.is_visible(cheer)
+  tab.click("Fields")
+  expect tab.is_visible("Wick End, 1 star and the medal") and tab.count(css("a .medal")) == 1
+}
+
+test "an older save that has every word earns the medal as it opens, and new words don't cost it" {
+  set_time_limit(120s)
+  save = `{"records":{"2":{"letters":"HIKMID","words":["HIM","WHIM","KID","KIND","HID","HIND"]}}}`
+  tab = open_field("1")
+  tab.store(:local, "progress", save)
+  tab.click("Fields")
+  tab.click("Wick End, 0 stars")
+  expect tab.is_visible(medal()) and tab.is_visible(cheer)
+
+  // This is how the save would stand if HIND had only just become a word.
+  tab.store(:local, "progress", save.replace(`,"HIND"`, ""))
+  tab.reload()
+  expect word_count(tab) == "Words found: 5 of 6" and tab.is_visible(medal())
+  tab.visit("/?field=1")
+  expect not tab.is_visible(medal())
 }

@@ -11,5 +11,10 @@ pub view FoundWords(on.open) {
     <button aria-haspopup="dialog" on.click={on.open()}>
       <Icon name={icons.book_open}/>{@count}
     </button>
+    if hunt.has_medal {
+      <span class="medal" role="img" aria-label="Medal for finding every word">
+        <Icon name={icons.medal}/>
+      </span>
+    }
   </div>
 }

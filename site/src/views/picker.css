@@ -42,6 +42,7 @@ a:hover, a[aria-current] { border-color: var(--lamp); }
 }
 
 b { color: var(--lamp); }
+.medal { margin-left: 0.15em; }
 
 @media (max-width: 40rem) {
   section { grid-template-columns: repeat(4, minmax(0, 1fr)); }

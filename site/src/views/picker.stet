@@ -5,6 +5,7 @@ import widgets/dialog
 
 import ../builder/plan { Plan }
 import ../game
+import ../hunt
 import ../places { Place, stops_of }
 
 pub view Picker(on.close) {
@@ -34,15 +35,19 @@ pub view Picker(on.close) {
 
 view PlaceLink(place: Place, on.choose) {
   live stars = game.progress.stars(place.id())
+  live has_medal = hunt.logbook.has_medal(place.id())
 
   <a
     href="?field={place.id()}"
     class.complete={@stars == 3}
-    aria-label="{place.town()}, {@stars.with_noun("star", "stars")}"
+    aria-label="{place.town()}, {@stars.with_noun("star", "stars")}{if @has_medal { " and the medal" } else { "" }}"
     aria-current={if place == game.place { "page" }}
     on.click={on.choose()}
   >
     {place.town()}
-    <span class="stars"><b>{"★".repeat(@stars)}</b>{"★".repeat(3 - @stars)}</span>
+    <span class="stars">
+      <b>{"★".repeat(@stars)}</b>{"★".repeat(3 - @stars)}
+      if @has_medal { <b class="medal"><Icon name={icons.medal}/></b> }
+    </span>
   </a>
 }

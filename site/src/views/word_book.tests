@@ -15,7 +15,7 @@ test "the first field's book starts blank, and a win fills in four of its ten wo
   expect in_book(tab, "li:nth-child(n + 5) .tag") == List.filled(6, "needs a spare").join(" ")
   expect tab.stored(:local, "progress") is none
   win_first_field(tab)
-  expect word_count(tab) == "Words found: 4 of 10"
+  expect word_count(tab) == "Words found: 4 of 10" and tab.count(css(".medal")) == 0
   expect in_book(tab, ".word") == "RAG ___ ___ WIT ____ ____ RANG ____ WILT ____"
 }
 
