@@ -6,6 +6,7 @@ import ./game
 import ./hunt
 import ./sound
 import ./views/beam_list { BeamList }
+import ./views/clue_view { ClueView }
 import ./views/coach { Coach }
 import ./views/commands
 import ./views/field_view { FieldView }
@@ -47,6 +48,7 @@ view Page() {
         <Score/>
         <FoundWords on.open={@is_reading_book = true}/>
         if game.is_won { <Victory on.browse={@is_picking = true}/> } else { <Coach/> }
+        <ClueView/>
         <BeamList/>
         <Tray/>
         <Toolbar/>

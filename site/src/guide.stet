@@ -1,12 +1,17 @@
-// The hints that have been asked for on this field.
+// The bulbs' hints, or else the one word's clue, that have been asked for on this field.
 import ./game
 import ./hunt
 import ./picture/paint { Tint }
 import ./picture/scene { Mark }
 import ./places { Place }
+import ./rules/directions { Directions, directions_to }
 import ./rules/hints { Hint, hint_text, mirrors_to_turn, next_hint, words_named }
 
-data Asked { place: Place, hints: Map<Int, Hint> = Map() }
+pub type Stage = first_letter | word | way
+pub data Clue { word: Text, stage: Stage }
+
+data Asked { place: Place, hints: Map<Int, Hint> = Map(), clue: Clue? = none }
+  where clue is none or hints.is_empty()
 
 var last_asked = Asked { place: game.place }
 
@@ -14,17 +19,28 @@ var last_asked = Asked { place: game.place }
 live asked = if @last_asked.place == game.place { @last_asked } else { Asked { place: game.place } }
 
 pub live shown = @asked.hints
+pub live clue: Clue? = if @asked.clue is some(open) and not hunt.found.has(open.word) { open } else { none }
 
-live given_away = @shown.keys()
-  .flat_map(beam => words_named(game.puzzle, beam, @shown[beam], game.field))
-  .filter(word => not hunt.found.has(word) and not hunt.helped.has(word))
+pub live directions: Directions? = if @clue is some(Clue { word, stage: :way }) {
+  hunt.book.first_where(entry => entry.word == word).map(entry => directions_to(entry, game.field))
+} else {
+  none
+}
+
+live spelled_out: List<Text> = match @clue {
+  some(Clue { stage: :first_letter, .. }) => []
+  some(Clue { word, .. }) => [word]
+  none => @shown.keys().flat_map(beam => words_named(game.puzzle, beam, @shown[beam], game.field))
+}
+
+live given_away = @spelled_out.filter(word => not hunt.found.has(word) and not hunt.helped.has(word))
 
 pub live marks = Tint.all[..game.readings.size].flat_map(tint => marks_for(Int(tint)))
 
 task forget_last_field {
   restart on game.place
 
-  @last_asked = Asked { place: game.place }
+  close()
 }
 
 // An open hint follows the spares, so it can come to name a word without being pressed.
@@ -43,6 +59,18 @@ pub fn ask(beam: Int) {
 
   @last_asked = Asked { place: game.place, hints }
 }
+
+// Each press for the same word says more, until it has shown the way.
+pub fn ask_about(word: Str) {
+  stage: Stage = match @clue {
+    some(open) if open.word == word => if open.stage == :first_letter { :word } else { :way }
+    else => :first_letter
+  }
+
+  @last_asked = Asked { place: game.place, clue: Clue { word, stage } }
+}
+
+pub fn close() { @last_asked = Asked { place: game.place } }
 
 pub fn text_for(beam: Int) -> Text? {
   hint_text(game.puzzle, beam, try @shown.get(beam), game.field)

@@ -1,7 +1,8 @@
 import test_tabs { BrowserTab, css, role }
 
 import ./playing {
-  click_squares, deliver_rag, deliver_wit, in_book, open_field, put, win_first_field, word_count,
+  ask_for_clues, click_squares, deliver_rag, deliver_wit, in_book, open_field, put, win_first_field,
+  word_count,
 }
 
 with test_tabs
@@ -15,8 +16,10 @@ fn helped_words(tab: BrowserTab) -> Text { in_book(tab, ".helped .word") }
 test "a word that a bulb spells out is helped at once, unless it has been found" {
   set_time_limit(120s)
   tab = open_field("1")
+  ask_for_clues(tab, 1, 1)
+  expect tab.has_text(css(".clue"), "starts with R")
   press_bulb(tab, 1, 1)
-  expect helped_words(tab) == ""
+  expect helped_words(tab) == "" and tab.count(css(".clue")) == 0
   press_bulb(tab, 1, 1)
   expect tab.has_text(css(".hint"), "Try WIT.")
   tab.reload()

@@ -49,6 +49,13 @@ pub fn in_book(tab: BrowserTab, selector: Str) -> Text {
   found
 }
 
+// The words are numbered from 1, in the book's order.
+pub fn ask_for_clues(tab: BrowserTab, word: Int, presses: Int) {
+  tab.click(css(".hunt button"))
+  tab.click("Clue for word {word}")
+  for _ in 1..presses { tab.click("Next clue") }
+}
+
 pub fn found_words(tab: BrowserTab) -> Text { in_book(tab, ".found .word") }
 
 pub fn spellings(tab: BrowserTab) -> List<Text> { tab.texts(css(".spelling")) }

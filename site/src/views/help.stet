@@ -44,6 +44,10 @@ pub view Help(on.close) {
         " every way to that word, with or without the spares, passes through some pane twice. That pane may be a spare."
       </li>
       <li>
+        <b>"Clues:"</b>
+        " an unfound word has three. They give its first letter, the word, and then the way to it."
+      </li>
+      <li>
         <b>"With help:"</b>
         " the word was spelled out for you before you found it. That costs no star, and a first letter is free."
       </li>

@@ -3,8 +3,10 @@ import icons { Icon }
 import widgets/dialog
 
 import ../game
+import ../guide
 import ../hunt
 import ../rules/book { Entry }
+import ./clue_view
 import ./found_words
 
 pub view WordBook(on.close) {
@@ -19,7 +21,7 @@ pub view WordBook(on.close) {
       </button>
     </header>
     <ol>
-      for i, entry in hunt.book key i { <WordRow entry={entry}/> }
+      for i, entry in hunt.book key i { <WordRow number={i + 1} entry={entry} on.ask={on.close()}/> }
     </ol>
     if not hunt.strays.is_empty() {
       <h3>"Saved, but not among this field's words"</h3>
@@ -28,7 +30,7 @@ pub view WordBook(on.close) {
   </dialog.Dialog>
 }
 
-view WordRow(entry: Entry) {
+view WordRow(number: Int, entry: Entry, on.ask) {
   live is_found = hunt.found.has(entry.word)
   live is_helped = hunt.helped.has(entry.word)
 
@@ -48,5 +50,18 @@ view WordRow(entry: Entry) {
       if entry.needs_a_spare() { <small class="tag">"needs a spare"</small> }
       if entry.crosses_a_pane_twice() { <small class="tag">"crosses a pane twice"</small> }
     </div>
+    if not @is_found {
+      <button
+        class="ghost small"
+        aria-label="Clue for word {number}"
+        on.click={
+          guide.ask_about(entry.word)
+          clue_view.bring_into_view()
+          on.ask()
+        }
+      >
+        "Clue"
+      </button>
+    }
   </li>
 }

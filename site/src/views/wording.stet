@@ -1,5 +1,6 @@
 // What the page calls the things in a field.
-import ../rules/field { Field }
+import ../rules/directions { Directions }
+import ../rules/field { Field, Move }
 import ../rules/grid { Cell, Tilt }
 import ../rules/tower { Reading }
 import ../rules/words
@@ -55,4 +56,29 @@ pub fn tally(lit: Int, windows: Int) -> Text {
 pub fn word_count(found: Int, words: Int, with_help: Int) -> Text {
   help = if with_help > 0 { " ({with_help} with help)" } else { "" }
   "Words found: {found} of {words}{help}"
+}
+
+pub fn way(word: Str, directions: Directions, field: Field) -> Text {
+  var sentences: List<Text> = ["Beam {directions.beam + 1} can bring {word}."]
+  mirrors = directions.turns.map(((cell, _)) => square_name(cell)).sorted()
+  if not mirrors.is_empty() { sentences.push("Turn {mirrors.join(", ")} to the dashes.") }
+  sentences.extend(directions.carries.map(move => errand(move, field)))
+  sentences.join(" ")
+}
+
+// The two spares can have the same letter, so this says where each one is.
+fn errand(move: Move, field: Field) -> Text {
+  :place(spare, _) | :lift(spare) = move else panic("only spares are carried")
+  letter = Char(field.spares[spare].letter)
+  from = field.spares[spare].cell.map(cell => square_name(cell)) else "the tray"
+  if move is :place(_, cell) {
+    "Move the {letter} from {from} to {square_name(cell)}."
+  } else {
+    "The {letter} on {from} must come out."
+  }
+}
+
+// What the dashes show, for someone who can't see them.
+pub fn tilts(directions: Directions) -> Text {
+  directions.turns.map(((cell, tilt)) => "{square_name(cell)} should run {bearing(tilt)}.").sorted().join(" ")
 }

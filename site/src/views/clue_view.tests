@@ -1,0 +1,99 @@
+import test_tabs { BrowserTab, css }
+
+import ../playing {
+  ask_for_clues, click_squares, in_book, open_field, outcomes, put, spellings, win_first_field,
+  word_count,
+}
+
+with test_tabs
+
+fn clue(tab: BrowserTab) -> Text { tab.texts(css(".clue .says")).join("") }
+
+test "three clues lead to a word, which closes them and counts as helped" {
+  set_time_limit(120s)
+  tab = open_field("1")
+  win_first_field(tab)
+  ask_for_clues(tab, 8, 1)
+  expect clue(tab) == "It has 4 letters, and starts with R." and in_book(tab, ".helped") == ""
+  tab.click("Next clue")
+  expect clue(tab) == "The word is RANT." and in_book(tab, ".helped .word") == "RANT"
+  tab.click("Next clue")
+  expect clue(tab) == "Beam 2 can bring RANT. Turn A1, A3, C1 to the dashes."
+  expect tab.texts(css(".clue .sr-only")) == [
+    "A1 should run southwest to northeast. A3 should run south to north. C1 should run northwest to southeast.",
+  ]
+  click_squares(tab, "A1 A1")
+  expect clue(tab) == "Beam 2 can bring RANT. Turn A3, C1 to the dashes."
+  click_squares(tab, "A3 A3 A3 C1 C1")
+  expect spellings(tab)[1] == "RANT" and outcomes(tab)[1] == "Lights 6 windows"
+  expect clue(tab) == "" and word_count(tab) == "Words found: 5 of 10 (1 with help)"
+  tab.click("Fields")
+  expect tab.is_visible("Firstlight, 3 stars")
+}
+
+test "the way says what to do with each spare, and asking leaves the position and Undo alone" {
+  set_time_limit(120s)
+  tab = open_field("1")
+  win_first_field(tab)
+  saved = tab.stored(:local, "progress")
+  ask_for_clues(tab, 5, 3)
+  mirrors = "Beam 2 can bring RAIL. Turn A1, A3, C1, E3 to the dashes."
+  expect clue(tab) == "{mirrors} The N on A4 must come out. Move the L from D1 to D3."
+  expect tab.stored(:local, "progress") == saved
+  tab.click("Undo")
+  expect tab.is_visible("D1: empty")
+  expect clue(tab) == "{mirrors} The N on A4 must come out. Move the L from the tray to D3."
+  click_squares(tab, "A4")
+  put(tab, "L", "D3")
+  expect clue(tab) == mirrors
+}
+
+test "the way keeps up with another tab, and a tie goes to the lowest beam" {
+  set_time_limit(120s)
+  (tab, other) = (open_field("10"), open_field("10"))
+  ask_for_clues(tab, 4, 3)
+  expect clue(tab) == "Beam 3 can bring BEAN. Turn E7 to the dashes."
+  click_squares(other, "C3")
+  expect clue(tab) == "Beam 2 can bring BEAN. Turn E7 to the dashes."
+  click_squares(other, "C3")
+  expect clue(tab) == "Beam 2 can bring BEAN. Turn C3, E7 to the dashes."
+  click_squares(other, "C3 C3 E7 E7 E7")
+  expect spellings(tab)[2] == "BEAN" and clue(tab) == ""
+}
+
+test "one clue is open at a time, in place of the hints, until it's dismissed or left behind" {
+  set_time_limit(120s)
+  tab = open_field("1")
+  tab.click("Hint for beam 1")
+  expect tab.count(css(".hint")) == 1
+  ask_for_clues(tab, 1, 2)
+  expect clue(tab) == "The word is RAG." and tab.count(css(".hint")) == 0
+  ask_for_clues(tab, 3, 1)
+  expect clue(tab) == "It has 3 letters, and starts with W."
+  ask_for_clues(tab, 3, 1)
+  expect clue(tab) == "The word is WIG."
+  tab.click("Dismiss the clue")
+  expect clue(tab) == ""
+  ask_for_clues(tab, 2, 3)
+  tab.click("Fields")
+  tab.click("Wick End, 0 stars")
+  expect clue(tab) == ""
+  tab.back()
+  expect clue(tab) == "" and in_book(tab, ".helped .word") == "RAG RAT WIG"
+}
+
+test "the book and its clues work with the keys alone" {
+  set_time_limit(120s)
+  tab = open_field("1")
+  tab.press_in("Words found: 0 of 10", "enter")
+  for key in ["tab", "tab", "enter"] { tab.press(key) }
+
+  expect tab.is_focused("Next clue") and clue(tab) == "It has 3 letters, and starts with R."
+  tab.press("enter")
+  expect clue(tab) == "The word is RAT."
+  tab.press("enter")
+  expect clue(tab).starts_with("Beam 2 can bring RAT.") and tab.is_focused(css(".clue"))
+  for key in ["tab", "enter"] { tab.press(key) }
+
+  expect clue(tab) == "" and tab.is_disabled("Undo")
+}
