@@ -2,9 +2,10 @@
 import ./game
 import ./hunt
 import ./picture/paint { Tint }
-import ./picture/scene { Mark }
+import ./picture/scene { Errand, Mark }
 import ./places { Place }
 import ./rules/directions { Directions, directions_to }
+import ./rules/field { Setting }
 import ./rules/hints { Hint, hint_text, mirrors_to_turn, next_hint, words_named }
 
 pub type Stage = first_letter | word | way
@@ -19,7 +20,12 @@ var last_asked = Asked { place: game.place }
 live asked = if @last_asked.place == game.place { @last_asked } else { Asked { place: game.place } }
 
 pub live shown = @asked.hints
-pub live clue: Clue? = if @asked.clue is some(open) and not hunt.found.has(open.word) { open } else { none }
+
+pub live clue: Clue? = if @asked.clue is some(open) and not hunt.found.has(open.word) {
+  open
+} else {
+  none
+}
 
 pub live directions: Directions? = if @clue is some(Clue { word, stage: :way }) {
   hunt.book.first_where(entry => entry.word == word).map(entry => directions_to(entry, game.field))
@@ -33,9 +39,18 @@ live spelled_out: List<Text> = match @clue {
   none => @shown.keys().flat_map(beam => words_named(game.puzzle, beam, @shown[beam], game.field))
 }
 
-live given_away = @spelled_out.filter(word => not hunt.found.has(word) and not hunt.helped.has(word))
+live given_away =
+  @spelled_out.filter(word => not hunt.found.has(word) and not hunt.helped.has(word))
 
-pub live marks = Tint.all[..game.readings.size].flat_map(tint => marks_for(Int(tint)))
+pub live marks = Tint.all[..game.readings.size].flat_map(
+  tint => turns_for(Int(tint)).map(((cell, tilt)) => Mark { cell, tilt, tint })
+)
+
+pub live errands: List<Errand> = if @directions is some(way) {
+  way.carries.map(move => Errand { move, tint: Tint.all[way.beam] })
+} else {
+  []
+}
 
 task forget_last_field {
   restart on game.place
@@ -76,8 +91,8 @@ pub fn text_for(beam: Int) -> Text? {
   hint_text(game.puzzle, beam, try @shown.get(beam), game.field)
 }
 
-fn marks_for(beam: Int) -> List<Mark> {
+fn turns_for(beam: Int) -> Setting {
+  if @directions is some(way) and way.beam == beam { return way.turns }
   if @shown.get(beam) is not some(:word | :spare) { return [] }
   mirrors_to_turn(game.puzzle, beam, game.field)
-    .map(((cell, tilt)) => Mark { cell, tilt, tint: Tint.all[beam] })
 }

@@ -45,6 +45,27 @@ pub fn draw_mark(pen: Pen, center: Point, tilt: Tilt, tint: Tint) {
   }
 }
 
+// If the other spare is in the way, the letter is tucked into a corner.
+pub fn draw_spot(pen: Pen, center: Point, letter: Letter, tint: Tint, is_taken: Bool) {
+  for corner in [xy(-1.0, -1.0), xy(1.0, -1.0), xy(1.0, 1.0), xy(-1.0, 1.0)] {
+    tip = center + corner * 42.0
+    bracket = [tip - xy(corner.x * 22.0, 0.0), tip, tip - xy(0.0, corner.y * 22.0)]
+    line(pen, bracket, 11.0, ink)
+    line(pen, bracket, 7.0, color(tint.rgb))
+  }
+
+  (middle, radius) = if is_taken { (center + xy(-30.0, 30.0), 22.0) } else { (center, 27.0) }
+  disc(pen, middle, radius, ink)
+  capitals(pen, "{Char(letter)}", middle, radius * 1.5, color(tint.rgb))
+}
+
+pub fn draw_cross(pen: Pen, center: Point, tint: Tint) {
+  badge = center + xy(30.0, -30.0)
+  disc(pen, badge, 19.0, color(tint.rgb))
+  outline(pen, 3.0, ink)
+  for arm in [xy(8.0, 8.0), xy(8.0, -8.0)] { line(pen, [badge - arm, badge + arm], 5.0, ink) }
+}
+
 // A pane takes the tint of a beam that's passing through it. A spare has a brass frame.
 pub fn draw_pane(pen: Pen, center: Point, letter: Letter, tint: Tint?, is_spare: Bool) {
   size = xy(64.0, 64.0)

@@ -2,7 +2,7 @@
 import browser
 
 import ../rules/beam { Beam }
-import ../rules/field { Field }
+import ../rules/field { Field, Move, Spare }
 import ../rules/grid { Cell, Tilt }
 import ../rules/tower { Reading }
 import ./ground { center_of, draw_ground, extent }
@@ -15,8 +15,11 @@ import ./track { Track }
 // A hint's mark shows the tilt that a mirror should have.
 pub data Mark { cell: Cell, tilt: Tilt, tint: Tint }
 
+// A clue's errand is a move that a spare should make.
+pub data Errand { move: Move, tint: Tint }
+
 // `power` is the share of the town that's lit.
-pub data Scene { field: Field, readings: List<Reading>, marks: List<Mark>, power: F64 }
+pub data Scene { field: Field, readings: List<Reading>, marks: List<Mark>, errands: List<Errand>, power: F64 }
 
 pub fn Scene.beams(self) -> List<Beam> { @readings.map(reading => reading.beam) }
 
@@ -45,6 +48,8 @@ pub fn Scene.draw(self, pen: Pen, motion: Motion, clock: F64?) {
     pieces.draw_mark(pen, center_of(mark.cell), mark.tilt, mark.tint)
   }
 
+  for errand in @errands { @draw_errand(pen, errand) }
+
   for i, track in tracks {
     if clock is some(now) and @is_delivering(i, motion) {
       light.draw_banner(pen, track, @field, beams[i].path, Tint.all[i], now)
@@ -64,6 +69,16 @@ fn Scene.draw_piece(self, pen: Pen, cell: Cell, motion: Motion) {
     pieces.draw_mirror(pen, center, angle)
   } else if @field.board.at(cell) == :tower {
     pieces.draw_tower(pen, center, @power)
+  }
+}
+
+// The spare is crossed out where it stands, and its letter is outlined where it should go.
+fn Scene.draw_errand(self, pen: Pen, errand: Errand) {
+  :place(spare, _) | :lift(spare) = errand.move else panic("only spares run errands")
+  Spare { letter, cell } = @field.spares[spare]
+  if cell is some(from) { pieces.draw_cross(pen, center_of(from), errand.tint) }
+  if errand.move is :place(_, to) {
+    pieces.draw_spot(pen, center_of(to), letter, errand.tint, @field.spare_at(to) is not none)
   }
 }
 

@@ -1,8 +1,8 @@
-import test_tabs { BrowserTab, css }
+import test_tabs { BrowserTab, TestColor, css, wait }
 
 import ../playing {
-  ask_for_clues, click_squares, in_book, open_field, outcomes, put, spellings, win_first_field,
-  word_count,
+  ask_for_clues, click_squares, color_in, in_book, open_field, outcomes, put, spellings,
+  win_first_field, word_count,
 }
 
 with test_tabs
@@ -96,4 +96,36 @@ test "the book and its clues work with the keys alone" {
   for key in ["tab", "enter"] { tab.press(key) }
 
   expect clue(tab) == "" and tab.is_disabled("Undo")
+}
+
+const coral = TestColor { r: 255, g: 128, b: 120, a: 255 }
+const rising = (0.29, -0.29)
+const falling = (0.29, 0.29)
+const bracket = (-0.42, -0.3)
+const cross = (0.16, -0.3)
+
+// Which of the squares have beam 2's color at one of these offsets from their middles.
+fn marked(tab: BrowserTab, squares: Str, offsets: [(F64, F64)]) -> Text {
+  wait(600ms)
+  squares.words()
+    .list()
+    .filter(
+      name => offsets.any(((right, down)) => color_in(tab, name, right: right, down: down) == coral)
+    )
+    .join(" ")
+}
+
+test "the canvas marks each mirror's tilt, each spare to take up, and each spot, until it's done" {
+  set_time_limit(120s)
+  tab = open_field("1")
+  tab.set_reduced_motion(true)
+  win_first_field(tab)
+  ask_for_clues(tab, 5, 3)
+  expect marked(tab, "A1 C1 E1 E3 A5", [rising]) == "A1 E3"
+  expect marked(tab, "A1 C1 E1 E3 A5", [falling]) == ""
+  expect marked(tab, "B1 D1 D3 A4", [bracket]) == "D3"
+  expect marked(tab, "B1 D1 D3 A4", [cross]) == "D1 A4"
+  click_squares(tab, "A1 A1 A4")
+  put(tab, "L", "D3")
+  expect marked(tab, "A1", [rising]) == "" and marked(tab, "D1 D3 A4", [bracket, cross]) == ""
 }
