@@ -67,6 +67,9 @@ main {
   padding: 0.75rem 1rem 1rem;
 }
 
+/* A clue scrolls to the field. Where the two are side by side, that goes to the top of the page. */
+#field { scroll-margin-top: 200vh; }
+
 aside {
   display: grid;
   gap: 0.75rem;
@@ -125,9 +128,10 @@ button:not(.plain, .primary):enabled:hover { background: #3a2f5c; }
   /* What changes with each move goes right beneath the field, with the spares within a drag of it. */
   aside { display: contents; }
   .signpost { order: -4; }
-  .field { order: -3; }
+  .field, .clue { order: -3; }
   .coach, .victory { order: -2; }
   .beams, .tray { order: -1; }
+  #field { scroll-margin-top: 0.5rem; }
 }
 
 /* A phone on its side has the field on the left. Beside it, what changes with each move comes
@@ -149,6 +153,8 @@ button:not(.plain, .primary):enabled:hover { background: #3a2f5c; }
     top: 0.25rem;
   }
 
+  #field { scroll-margin-top: 200vh; }
+
   /* The count and the two spares share the first row. */
   aside {
     display: grid;
@@ -157,7 +163,8 @@ button:not(.plain, .primary):enabled:hover { background: #3a2f5c; }
   }
 
   aside > * { grid-column: 1 / -1; }
-  .beams { order: -2; }
+  .beams { order: -3; }
+  .clue { order: -2; }
   .coach, .victory { order: -1; }
   .hunt { order: 1; }
   .signpost { order: 2; }

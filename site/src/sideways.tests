@@ -4,11 +4,14 @@ import random
 import test_tabs { BrowserTab, css }
 
 import ./places { Place }
-import ./playing { open_field, spellings, square }
+import ./playing { ask_for_clues, open_field, spellings, square, win_first_field }
 import ./progress { Progress }
 import ./rules/beam { shine }
+import ./rules/book { book_of }
+import ./rules/directions { directions_to }
 import ./rules/field { Field, Move }
 import ./rules/grid { Tilt }
+import ./views/wording
 
 with test_tabs
 
@@ -103,5 +106,53 @@ fn expect_to_fit(tab: BrowserTab) {
   for screen in phones[..] + [Screen { width: 932, height: 430 }] {
     tab.resize(screen.width, screen.height)
     expect faults(tab, screen) == []
+  }
+}
+
+fn shows_clue_and_field(tab: BrowserTab, screen: Screen) -> Bool {
+  (clue, field) = (tab.bounding_box(css(".clue")), tab.bounding_box(css(".field")))
+  covered = tab.bounding_boxes(css(essentials)).any(box => box.overlaps(clue))
+  not covered and [clue, field].all(box => {
+    0.0 <= box.x < box.x + box.width <= F64(screen.width)
+      and 0.0 <= box.y < box.y + box.height <= F64(screen.height)
+  })
+}
+
+// The book is opened afresh on each screen, since reaching it scrolls the page.
+fn expect_clues_to_fit(tab: BrowserTab, word: Int) {
+  for screen in phones[..]
+      + [Screen { width: 390, height: 800 }, Screen { width: 320, height: 568 }] {
+    tab.resize(screen.width, screen.height)
+    ask_for_clues(tab, word, 1)
+    for stage in 1..=3 {
+      if stage > 1 { tab.click("Next clue") }
+      expect shows_clue_and_field(tab, screen)
+      if screen.width > screen.height { expect faults(tab, screen) == [] }
+    }
+
+    tab.click("Dismiss the clue")
+  }
+}
+
+test "an open clue is on screen with the whole field, on a phone that's upright or on its side" {
+  set_time_limit(240s)
+  tab = open_field("1")
+  win_first_field(tab)
+  expect_clues_to_fit(tab, 5)
+}
+
+test "so is the longest clue, when a large field is won or its beams are very long" {
+  set_time_limit(240s)
+  place = Place.stop(each(15, 18, 20))
+  puzzle = place.puzzle()
+  book = book_of(puzzle.start)
+  tab = open_field(place.id())
+  for field in [with_long_beams(puzzle.start), puzzle.brightest()] {
+    var saved = Progress()
+    saved.note(place.id(), puzzle, field)
+    tab.store(:local, "progress", json.encode(saved))
+    longest =
+      book.find_max_by(entry => wording.way(entry.word, directions_to(entry, field), field).size)
+    expect_clues_to_fit(tab, (longest else panic("every field has words")) + 1)
   }
 }

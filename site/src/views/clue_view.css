@@ -14,3 +14,15 @@ p {
 }
 
 button { flex: none; }
+
+@media (orientation: landscape) and (max-width: 60rem) and (max-height: 30rem) {
+  .clue {
+    gap: 0;
+    padding: 0.15rem 0 0.15rem 0.5rem;
+  }
+
+  p {
+    font-size: 0.75rem;
+    line-height: 1.15;
+  }
+}

@@ -5,9 +5,12 @@ import ../game
 import ../guide { Clue }
 import ./wording
 
-// The book has just closed, so the focus would otherwise go back to the count.
-pub fn bring_into_view() {
+// On a phone the book is opened from further down the page, and the focus would go back there.
+pub fn ask_about(word: Str) {
+  guide.ask_about(word)
   Window.focus(if guide.directions is none { "next-clue" } else { "clue" })
+  Window.scroll_to("field")
+  Window.scroll_into_view("clue")
 }
 
 pub view ClueView() {
@@ -29,7 +32,7 @@ pub view ClueView() {
         id="next-clue"
         class="small"
         aria-describedby="clue-text"
-        on.click={guide.ask_about(word)}
+        on.click={ask_about(word)}
       >
         "Next clue"
       </button>

@@ -3,7 +3,6 @@ import icons { Icon }
 import widgets/dialog
 
 import ../game
-import ../guide
 import ../hunt
 import ../rules/book { Entry }
 import ./clue_view
@@ -55,8 +54,7 @@ view WordRow(number: Int, entry: Entry, on.ask) {
         class="ghost small"
         aria-label="Clue for word {number}"
         on.click={
-          guide.ask_about(entry.word)
-          clue_view.bring_into_view()
+          clue_view.ask_about(entry.word)
           on.ask()
         }
       >
