@@ -168,4 +168,14 @@ button:not(.plain, .primary):enabled:hover { background: #3a2f5c; }
   .coach, .victory { order: -1; }
   .hunt { order: 1; }
   .signpost { order: 2; }
+
+  /* The tray's advice gives up a line to an open clue, so that Undo stays on screen too. */
+  aside:has(.clue) .tray p {
+    display: flex;
+    gap: 0.4rem;
+    font-size: 0.75rem;
+    line-height: 1.15;
+  }
+
+  aside:has(.clue) .tray small { font-size: inherit; }
 }

@@ -156,3 +156,14 @@ test "so is the longest clue, when a large field is won or its beams are very lo
     expect_clues_to_fit(tab, (longest else panic("every field has words")) + 1)
   }
 }
+
+test "a clue leaves the stars and Undo on a sideways screen, even below four beams" {
+  set_time_limit(120s)
+  screen = each(phones)
+  tab = open_field("20")
+  tab.resize(screen.width, screen.height)
+  ask_for_clues(tab, 18, 3)
+  for box in [tab.bounding_box(css(".goals")), tab.bounding_box("Undo")] {
+    expect 0.0 <= box.y < box.y + box.height <= F64(screen.height)
+  }
+}
