@@ -21,7 +21,13 @@ import ./views/word_book { WordBook }
 
 // Nothing is saved but a move, the words that arrive as a field opens, help, a medal, or the
 // sound's switch.
-claim never uses Storage.set except [game.save, game.save_opening, hunt.note_help, hunt.award_medal, sound.toggle]
+claim never uses Storage.set except [
+  game.save,
+  game.save_opening,
+  hunt.note_help,
+  hunt.award_medal,
+  sound.toggle,
+]
 
 var is_picking = false
 var is_reading_help = false

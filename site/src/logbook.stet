@@ -45,12 +45,8 @@ pub fn Logbook.note_help(edit self, id: Str, spelled_out: [Text], found: [Text])
     }
   }
 
-  var words: List<Text> = @helped.get(id) else []
-  for word in spelled_out {
-    if not found.has(word) and not words.has(word) { words.push(word) }
-  }
-
-  @helped[id] = words
+  fresh = spelled_out.filter(word => not found.has(word) and not @is_helped(id, word))
+  @helped.get_or_insert(id, []).extend(fresh)
 }
 
 // The medal is for having found every one of the field's words, with help or without.

@@ -19,7 +19,13 @@ pub data Mark { cell: Cell, tilt: Tilt, tint: Tint }
 pub data Errand { move: Move, tint: Tint }
 
 // `power` is the share of the town that's lit.
-pub data Scene { field: Field, readings: List<Reading>, marks: List<Mark>, errands: List<Errand>, power: F64 }
+pub data Scene {
+  field: Field,
+  readings: List<Reading>,
+  marks: List<Mark>,
+  errands: List<Errand>,
+  power: F64,
+}
 
 pub fn Scene.beams(self) -> List<Beam> { @readings.map(reading => reading.beam) }
 

@@ -45,7 +45,7 @@ fn drawn_position(start: Field, book: [Entry], edit rng: Rng) -> Field {
   start.after(moves)
 }
 
-fn pieces_apart(a: Field, b: Field) -> Int {
+fn distance(a: Field, b: Field) -> Int {
   a.board.mirrors().count(cell => a.board.tilt_at(cell) != b.board.tilt_at(cell))
     + [0, 1].count(spare => a.spares[spare] != b.spares[spare])
 }
@@ -65,10 +65,10 @@ test "from drawn positions, the directions deliver each word, and nothing shorte
       expect shine(done)[beam].text() == entry.word
         and accepted_words(readings(done)).has(entry.word)
       expect turns.all(((cell, tilt)) => field.board.tilt_at(cell) != tilt)
-      expect (pieces_apart(field, done), beam)
+      expect (distance(field, done), beam)
         == tried
           .filter(found => found.beam.text() == entry.word)
-          .map(found => (pieces_apart(field, found.field), found.index))
+          .map(found => (distance(field, found.field), found.index))
           .min()
     }
   }

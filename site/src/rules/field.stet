@@ -179,7 +179,7 @@ pub fn Field.play(edit self, move: Move) {
   }
 }
 
-spec fn played(field: Field, move: Move) -> Field {
+pub spec fn played(field: Field, move: Move) -> Field {
   var next = field
   next.play(move)
   next

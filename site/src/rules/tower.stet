@@ -100,6 +100,9 @@ pub proof fn the_town_is_dark_just_when_no_word_is_delivered(beams: [Beam]) {
 }
 
 pub proof fn the_accepted_words_are_those_delivered(beams: [Beam]) {
+  require read(beams) returns _
+  require accepted_words(read(beams)) returns _
+
   spec accepted = accepted_words(read(beams))
   claim every beam in beams {
     if delivers(beam) { accepted.has(beam.text()) }
@@ -107,5 +110,21 @@ pub proof fn the_accepted_words_are_those_delivered(beams: [Beam]) {
 
   claim every word in accepted {
     any beam in beams { delivers(beam) and beam.text() == word }
+  }
+
+  spec readings = read(beams)
+  prove every i in 0..beams.size {
+    if readings[i].verdict == :accepted { delivers(beams[i]) and accepted.has(beams[i].text()) }
+  }
+
+  // A repeated word was accepted from the first beam that brought it.
+  prove every beam in beams {
+    if delivers(beam) { accepted.has(beam.text()) }
+  } by {
+    if beams.find_where(other => other.fate == :arrived and other.letters == beam.letters)
+        is some(first) {
+      prove beams[first].text() == beam.text()
+      prove readings[first].verdict == :accepted
+    }
   }
 }

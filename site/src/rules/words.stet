@@ -17,10 +17,13 @@ pub const longest = 8
 pub const everyday: List<List<Text>> =
   List.filled_by(longest + 1, length => of_length(everyday_text, length))
 
-// These are in alphabetical order, so that a word can be looked up by its beginning.
-const original: List<Text> = words_in([everyday_text, other_text])
-const added: List<Text> = words_in([added_text])
-const refused: List<Text> = words_in([refused_text])
+// The words are in alphabetical order, so that one can be looked up by its beginning.
+type WordList { words: List<Text> }
+  claim @words.is_sorted()
+
+const original: WordList = words_in([everyday_text, other_text])
+const added: WordList = words_in([added_text])
+const refused: WordList = words_in([refused_text])
 
 fn of_length(text: Str, length: Int) -> List<Text> {
   var found = List<Text>()
@@ -31,36 +34,70 @@ fn of_length(text: Str, length: Int) -> List<Text> {
   found
 }
 
-fn words_in(texts: [Str]) -> List<Text> {
+fn words_in(texts: [Str]) -> WordList {
   var found = List<Text>()
   for text in texts {
     for word in text.words() { found.push(word) }
   }
 
-  found.sorted()
+  WordList { words: found.sorted() }
 }
 
 // The first word that doesn't come before this text.
-fn look_up(list: [Text], text: Str) -> Str? {
-  try list.get(list.partition_point(word => word < text))
+fn WordList.look_up(self, text: Str) -> Str? {
+  try @words.get(@words.partition_point(word => word < text))
 }
 
 // Whether the tower accepts it.
 pub fn is_word(text: Str) -> Bool {
-  shortest <= text.size <= longest and is_listed(text) and look_up(refused, text) != text
+  shortest <= text.size <= longest and is_listed(text) and refused.look_up(text) != text
 }
 
 // Whether the tower accepts it, or ever has.
-pub fn is_listed(text: Str) -> Bool { is_original(text) or look_up(added, text) == text }
+pub fn is_listed(text: Str) -> Bool { is_original(text) or added.look_up(text) == text }
 
 // Whether the tower accepted it before any mending. These are the only words that a draft knows.
-pub fn is_original(text: Str) -> Bool { look_up(original, text) == text }
+pub fn is_original(text: Str) -> Bool { original.look_up(text) == text }
 
 // Whether more letters could still make it a word that the tower accepts, or ever has.
 pub fn can_begin_word(text: Str) -> Bool {
-  has_beginning(original, text) or has_beginning(added, text)
+  original.has_beginning(text) or added.has_beginning(text)
 }
 
-fn has_beginning(list: [Text], text: Str) -> Bool {
-  look_up(list, text) is some(word) and word.starts_with(text)
+fn WordList.has_beginning(self, text: Str) -> Bool {
+  @look_up(text) is some(word) and word.starts_with(text)
+}
+
+pub proof fn no_word_is_given_up_on(word: Str, text: Str) {
+  require is_word(word) and word.starts_with(text)
+  claim can_begin_word(text)
+
+  if is_original(word) {
+    a_beginning_is_found(original, word, text)
+  } else {
+    a_beginning_is_found(added, word, text)
+  }
+}
+
+proof fn a_beginning_is_found(list: WordList, word: Str, text: Str) {
+  require list.look_up(word) == word and word.starts_with(text)
+  claim list.has_beginning(text)
+
+  less_past(word, text, text.size)
+  spec at = list.words.partition_point(other => other < text)
+  prove at < list.words.size and text <= list.words[at] and list.words[at] <= word
+  what_lies_between_begins_alike(text, list.words[at], word)
+}
+
+proof fn what_lies_between_begins_alike(text: [u8], middle: [u8], word: [u8]) {
+  require word.starts_with(text) and not middle.less(text) and not word.less(middle)
+  claim middle.starts_with(text)
+
+  spec shared = min(text.size, middle.size)
+  if middle[..shared] == text[..shared] {
+    less_past(middle, text, shared)
+  } else {
+    less_before(middle, text, shared)
+    less_before(word, middle, shared)
+  }
 }

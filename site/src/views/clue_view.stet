@@ -28,12 +28,7 @@ pub view ClueView() {
       }
     </p>
     if stage != :way {
-      <button
-        id="next-clue"
-        class="small"
-        aria-describedby="clue-text"
-        on.click={ask_about(word)}
-      >
+      <button id="next-clue" class="small" aria-describedby="clue-text" on.click={ask_about(word)}>
         "Next clue"
       </button>
     }

@@ -4,7 +4,11 @@ import icons { Icon }
 import ../hunt
 import ./wording
 
-pub live count = wording.word_count(hunt.found.size, hunt.book.size, hunt.found.count(word => hunt.helped.has(word)))
+pub live count = wording.word_count(
+  hunt.found.size,
+  hunt.book.size,
+  hunt.found.count(word => hunt.helped.has(word)),
+)
 
 pub view FoundWords(on.open) {
   <div class="hunt">

@@ -36,7 +36,9 @@ pub view Help(on.close) {
       }
     </dl>
     <h3>"Hunt for every word"</h3>
-    <p>"“Words found” opens the field's word book, which has every word that a beam can deliver. Find them all for the field's medal."</p>
+    <p>
+      "“Words found” opens the field's word book, which has every word that a beam can deliver. Find them all for the field's medal."
+    </p>
     <ul>
       <li><b>"Needs a spare:"</b>" every way to that word passes through a spare pane."</li>
       <li>

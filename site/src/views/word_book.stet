@@ -20,7 +20,9 @@ pub view WordBook(on.close) {
       </button>
     </header>
     <ol>
-      for i, entry in hunt.book key i { <WordRow number={i + 1} entry={entry} on.ask={on.close()}/> }
+      for i, entry in hunt.book key i {
+        <WordRow number={i + 1} entry={entry} on.ask={on.close()}/>
+      }
     </ol>
     if not hunt.strays.is_empty() {
       <h3>"Saved, but not among this field's words"</h3>

@@ -80,5 +80,8 @@ fn errand(move: Move, field: Field) -> Text {
 
 // What the dashes show, for someone who can't see them.
 pub fn tilts(directions: Directions) -> Text {
-  directions.turns.map(((cell, tilt)) => "{square_name(cell)} should run {bearing(tilt)}.").sorted().join(" ")
+  directions.turns
+    .map(((cell, tilt)) => "{square_name(cell)} should run {bearing(tilt)}.")
+    .sorted()
+    .join(" ")
 }
