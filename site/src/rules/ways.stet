@@ -117,12 +117,8 @@ fn explore(field: Field, beam: Int, edit steps: List<Step>, text: Str, edit foun
           can_fill(field, ahead, way.steps[steps.size].filling)
         }
       }
-
-      prove way.steps == steps
-      prove way.word == text
     }
 
-    prove if is_word(text) { is_way(field, Way { beam, word: text, steps }) }
     if is_word(text) { found.push(Way { beam, word: text, steps }) }
     return
   }
@@ -133,9 +129,7 @@ fn explore(field: Field, beam: Int, edit steps: List<Step>, text: Str, edit foun
       way.steps.size > steps.size and choices.has(way.steps[steps.size].filling)
     }
   } by {
-    prove way.steps.size > steps.size
     prove way.steps[steps.size].ray.cell == ahead
-    prove every step in steps { way.steps.has(step) }
   }
 
   for tried, filling in choices {
@@ -167,7 +161,6 @@ fn explore(field: Field, beam: Int, edit steps: List<Step>, text: Str, edit foun
 
     if filling.letter is some(letter) {
       longer = "{text}{Char(letter)}"
-      prove spells(steps, longer)
       prove every way: Way {
         if is_way(field, way) and goes_on_from(way, beam, steps) { can_begin_word(longer) }
       } by {
@@ -291,11 +284,6 @@ pub proof fn a_way_delivers_its_word(field: Field, way: Way) {
 
   spec end = way.steps.size - 1
   light_follows_up_to(end, field, way)
-  prove advance(field.board, light.path[end]) is none
-  prove if light.path.size > end + 1 {
-    advance(field.board, light.path[end]) == light.path[end + 1]
-  }
 
-  prove light.path.size == way.steps.size
   the_letters_match(field, way.steps, light.path)
 }

@@ -82,22 +82,4 @@ pub proof fn no_word_is_given_up_on(word: Str, text: Str) {
 proof fn a_beginning_is_found(list: WordList, word: Str, text: Str) {
   require list.look_up(word) == word and word.starts_with(text)
   claim list.has_beginning(text)
-
-  less_past(word, text, text.size)
-  spec at = list.words.partition_point(other => other < text)
-  prove at < list.words.size and text <= list.words[at] and list.words[at] <= word
-  what_lies_between_begins_alike(text, list.words[at], word)
-}
-
-proof fn what_lies_between_begins_alike(text: [u8], middle: [u8], word: [u8]) {
-  require word.starts_with(text) and not middle.less(text) and not word.less(middle)
-  claim middle.starts_with(text)
-
-  spec shared = min(text.size, middle.size)
-  if middle[..shared] == text[..shared] {
-    less_past(middle, text, shared)
-  } else {
-    less_before(middle, text, shared)
-    less_before(word, middle, shared)
-  }
 }

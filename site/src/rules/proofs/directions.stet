@@ -11,21 +11,9 @@ proof fn no_change_is_needless(way: Way, field: Field, other: Field) {
   require have_same_pieces(other, field) and is_set_for(other, way)
   claim changes(way, field) <= pieces_apart(field, other)
 
-  prove every spare in 0..2 {
-    if spot_for(way, field, spare) != field.spares[spare].cell {
-      other.spares[spare].cell != field.spares[spare].cell
-    }
-  }
-
   prove every cell in field.board.mirrors() {
     if must_turn(way, field, cell) { field.board.tilt_at(cell) != other.board.tilt_at(cell) }
   }
-
-  fewer_pass(
-    field.board.mirrors(),
-    cell => must_turn(way, field, cell),
-    cell => field.board.tilt_at(cell) != other.board.tilt_at(cell),
-  )
 }
 
 proof fn nothing_else_changes(way: Way, field: Field, directions: Directions) {
@@ -38,17 +26,6 @@ proof fn nothing_else_changes(way: Way, field: Field, directions: Directions) {
   prove every cell in field.board.mirrors() {
     if field.board.tilt_at(cell) != done.board.tilt_at(cell) { must_turn(way, field, cell) }
   }
-
-  fewer_pass(
-    field.board.mirrors(),
-    cell => field.board.tilt_at(cell) != done.board.tilt_at(cell),
-    cell => must_turn(way, field, cell),
-  )
-}
-
-proof fn fewer_pass(cells: [Cell], strict: fn(Cell) -> Bool, loose: fn(Cell) -> Bool) {
-  require every cell in cells { not strict(cell) or loose(cell) }
-  claim cells.count(strict) <= cells.count(loose)
 }
 
 proof fn the_spares_get_there(way: Way, field: Field) {
@@ -57,10 +34,6 @@ proof fn the_spares_get_there(way: Way, field: Field) {
   spec done = carried(field, carries_for(way, field))
   claim done.board == field.board and have_same_pieces(done, field)
   claim every spare in 0..2 { done.spares[spare].cell == spot_for(way, field, spare) }
-
-  prove every spare in 0..2 {
-    if spot_for(way, field, spare) is some(cell) { field.board.at(cell) == :ground }
-  }
 
   prove spot_for(way, field, 0) is none or spot_for(way, field, 0) != spot_for(way, field, 1)
   two_spares_can_go_anywhere(field, spot_for(way, field, 0), spot_for(way, field, 1))
