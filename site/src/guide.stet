@@ -77,6 +77,7 @@ pub fn ask(beam: Int) {
 
 // Each press for the same word says more, until it has shown the way.
 pub fn ask_about(word: Str) {
+  game.catch_up()
   stage: Stage = match @clue {
     some(open) if open.word == word => if open.stage == :first_letter { :word } else { :way }
     else => :first_letter

@@ -129,3 +129,15 @@ test "the canvas marks each mirror's tilt, each spare to take up, and each spot,
   put(tab, "L", "D3")
   expect marked(tab, "A1", [rising]) == "" and marked(tab, "D1 D3 A4", [bracket, cross]) == ""
 }
+
+test "the way starts from a position that another tab has only just saved" {
+  set_time_limit(120s)
+  tab = open_field("10")
+  click_squares(tab, "C3")
+  theirs = tab.stored(:local, "progress")
+  tab.click("Undo")
+  ask_for_clues(tab, 4, 2)
+  tab.store(:local, "progress", theirs, is_heard: false)
+  tab.click("Next clue")
+  expect clue(tab) == "Beam 2 can bring BEAN. Turn E7 to the dashes."
+}

@@ -62,7 +62,10 @@ pub fn way(word: Str, directions: Directions, field: Field) -> Text {
   var sentences: List<Text> = ["Beam {directions.beam + 1} can bring {word}."]
   mirrors = directions.turns.map(((cell, _)) => square_name(cell)).sorted()
   if not mirrors.is_empty() { sentences.push("Turn {mirrors.join(", ")} to the dashes.") }
-  sentences.extend(directions.carries.map(move => errand(move, field)))
+  for i, move in directions.carries {
+    sentences.push(errand(move, field.after(directions.carries[..i])))
+  }
+
   sentences.join(" ")
 }
 
