@@ -20,7 +20,7 @@ It's written in Stet, whose pages are experimental. It has been tried only in Ch
 - **Earn three stars** by delivering one word, delivering with every beam, and lighting every window.
 - **The bulb** beside each beam gives up to three hints.
 - **With a keyboard,** the arrows move around the field, Enter or Space clicks, 1 and 2 pick up the
-  spares, Escape puts one back, and Ctrl+Z undoes.
+  spares, Escape puts one back, and Ctrl+Z undoes. Tab reaches the word book and its clues.
 
 ## The word hunt
 
@@ -50,7 +50,7 @@ with regular endings added by rule, so they still lack some real words and have 
 - **Never edit `everyday.txt` or `other.txt`.** Every field is built from them.
 
 Mending the words leaves every field's squares, starting tilts, spares, town and hints alone, and
-costs no saved position, star or word. There's one limit: a town starts dark, so if an added word
+costs no saved position, star, word or medal. There's one limit: a town starts dark, so if an added word
 would light it before the first move, that field starts with some mirrors turned differently. Its
 saves still open in their own positions. Of the daily fields from 2027 to 2041, that happens to
 four, and first on 2033-04-30. It happens to none of the twenty.
@@ -61,6 +61,9 @@ It's in the browser's local storage, which has two limits:
 
 - A browser that's killed can lose the last minute of moves.
 - If two tabs save within milliseconds of each other, one move can be lost.
+
+Help marks and medals have the same limits. They're under a key of their own, so that a tab that's
+still running the page from before the hunt can't drop them.
 
 ## The rules that it keeps
 
@@ -91,9 +94,18 @@ It's in the browser's local storage, which has two limits:
   It starts as drafted, unless a beam would arrive there spelling a word from one of the lists.
 - From any position, turning just the mirrors that a hint marks brings that beam to the tower with
   its word, provided that no spare is in its way.
+- Every word that any beam delivers, in any position of a field, is in its book. The book has each
+  word once, shortest first and then alphabetically.
+- From any position, making the moves of the way to any word in the book has its beam deliver that
+  word. So none is impossible. No position that delivers it is fewer pieces away, or as few by a
+  lower beam. Putting those moves into words and marks is only tested.
+- Noting the words that arrive as a field opens adds just those, and changes no position or star.
+- Noting help marks just the given words that aren't among the found ones, and an award gives the
+  medal just when all the given words are found. No method of `Logbook` loses a mark or a medal.
 - A town's houses have exactly as many windows as they were asked for.
 
-The compiler also checks that only a move or the sound's switch can write to the browser's storage.
+The compiler also checks that nothing can write to the browser's storage but a move, the words that
+arrive as a field opens, help, a medal and the sound's switch.
 
 The proofs are about the rules' functions, and not about what the page passes to them or draws from
 them. They take the word list's answers on trust, and don't rule out a panic. They stop at the
@@ -128,10 +140,17 @@ are today. It's proved that the check passes them just when:
 - That damage to one part of a save loses only that part.
 - That a tab neither erases another's moves nor loses its own Undo needlessly. Drawn play in two
   tabs is compared with a plain model.
+- The book's tags. They're compared with a slow model on the twenty fields and five daily ones.
+- That the search for a field's words ends, and soon. Of 3,000 daily fields from 2027 on, the
+  longest searches add about a tenth to the time that the field takes to open.
+- Which words a bulb or a clue spells out, when a clue closes, and when the page saves help or
+  awards the medal.
+- That an open clue is on screen with the whole field, at 800 by 360, 667 by 375, 390 by 800 and 320
+  by 568, and on a sideways phone with the count, the spares and every beam too.
 - What Escape does. Drawn play with the spares, Undo and another tab is compared with a plain model.
 - That a phone on its side shows the field, the count, the spares and every beam together. That's
   tried at 800 by 360, 667 by 375 and 932 by 430, with wins, very long beams and open hints.
-- That the page changes its records only through the proved `Progress.note`.
+- That the page changes its records only through the proved `Progress.note` and `note_opening`.
 - Everything on the page: the drawings, the figures, dragging, the keys, undo, saving and two tabs
   at once. No test listens to the sound.
 
@@ -161,6 +180,16 @@ are today. It's proved that the check passes them just when:
   has been picked up, even by a drag. If another tab has placed it meanwhile, it stays there.
 - A window that's wider than it's tall, and at most 960 by 480, counts as a phone on its side. The
   town is then below the field.
+- Asking for a clue closes the book and scrolls to the field. A word's clues start again from the
+  first each time that they're opened, even if it's already helped.
+- The way crosses out a spare that has to move or come out. If the spares have to trade places, it
+  has one come out first, and they still count as two pieces.
+- An open hint follows the spares, so it can come to name the longer word without being pressed.
+  That word is then helped too, even if the move was made in another tab.
+- A word that's found as a field opens earns no star until a move is made, as before.
+- A field whose letters have changed keeps its help marks and its medal, as it does its stars.
+- On a phone, the count of words is below the stars, and may be a scroll away. On a sideways one,
+  a long clue can push what's below the beams, such as Undo, off the screen.
 - A press on a spare is a click, unless the pointer leaves it. A second finger can't affect a drag.
 
 ## The code
@@ -169,13 +198,14 @@ Everything is in site/src.
 
 | Where | What |
 |-|-|
-| rules/ | Fields, beams, the tower and its words, with their claims |
+| rules/ | Fields, beams, the tower, the word book and the ways to its words, with their claims |
 | builder/ | Lays out mirrors, plants words, chooses the spares and keeps the start dark |
 | picture/ | Draws the field and the town |
 | views/ | The markup and its handlers |
-| game.stet, hand.stet, guide.stet | The state: the field, the spare that's held, and the hints |
-| places.stet, progress.stet | The list of fields, and what's saved |
+| game.stet, hand.stet, guide.stet, hunt.stet | The state: the field, the spare that's held, the hints and clues, and the hunt |
+| places.stet, progress.stet, logbook.stet | The list of fields, and what's saved |
 
 The page uses Stet's look, icons, dialog, toasts, tooltips, shortcuts and extra/undo. It leaves out
 extra/sortable, which reorders the rows of lists, since a spare is dropped on a square of a canvas.
+It leaves out extra/data_table, since the word book is a list in one fixed order, with no columns.
 The arrow keys have their own handler, since they move the focus in two dimensions.

@@ -107,6 +107,7 @@ fn explore(field: Field, beam: Int, edit steps: List<Step>, text: Str, edit foun
   last = steps[steps.size - 1].ray
   ahead = last.cell.toward(last.heading)
   if field.board.at(ahead) == :tower {
+    // No way goes on past the tower.
     prove every way: Way {
       if is_way(field, way) and goes_on_from(way, beam, steps) {
         way == Way { beam, word: text, steps }
@@ -124,6 +125,8 @@ fn explore(field: Field, beam: Int, edit steps: List<Step>, text: Str, edit foun
   }
 
   choices = fillings(field, steps, ahead)
+
+  // Each way goes on by one of the choices.
   prove every way: Way {
     if is_way(field, way) and goes_on_from(way, beam, steps) {
       way.steps.size > steps.size and choices.has(way.steps[steps.size].filling)
@@ -161,6 +164,8 @@ fn explore(field: Field, beam: Int, edit steps: List<Step>, text: Str, edit foun
 
     if filling.letter is some(letter) {
       longer = "{text}{Char(letter)}"
+
+      // Giving up on letters that begin no word loses no way.
       prove every way: Way {
         if is_way(field, way) and goes_on_from(way, beam, steps) { can_begin_word(longer) }
       } by {
@@ -233,7 +238,7 @@ pub spec fn is_set_for(field: Field, way: Way) -> Bool {
   every step in way.steps { filling_in(field, step.ray.cell) == step.filling }
 }
 
-// The way that a beam is taking now.
+// The way that a beam is taking now. The proofs use this to tie the search to real beams.
 pub fn way_taken(field: Field, beam: Int) -> Way {
   light = trace(field, field.suns[beam])
   Way {
