@@ -186,7 +186,7 @@ are today. It's proved that the check passes them just when:
   has one come out first, and they still count as two pieces.
 - An open hint follows the spares, so it can come to name the longer word without being pressed.
   That word is then helped too, even if the move was made in another tab.
-- A word that's found as a field opens earns no star until a move is made, as before.
+- Opening a field can find a word, but only a move adds to its saved stars.
 - A field whose letters have changed keeps its help marks and its medal, as it does its stars.
 - On a phone, the count of words is below the stars, and may be a scroll away. On a sideways one,
   a long clue can push what's below the beams, such as Undo, off the screen.
