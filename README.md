@@ -19,8 +19,25 @@ It's written in Stet, whose pages are experimental. It has been tried only in Ch
 - **Drag a spare pane** to an empty spot, or click the pane and then the spot.
 - **Earn three stars** by delivering one word, delivering with every beam, and lighting every window.
 - **The bulb** beside each beam gives up to three hints.
+- **The padlock** beside a beam that has its word keeps you from spoiling it.
+- **Squares have names** such as D3, from the letters and numbers along the field's rim.
 - **With a keyboard,** the arrows move around the field, Enter or Space clicks, 1 and 2 pick up the
-  spares, Escape puts one back, and Ctrl+Z undoes. Tab reaches the word book and its clues.
+  spares, Escape puts one back, and Ctrl+Z undoes. Tab reaches the padlocks, the word book and its
+  clues.
+
+## Locking a beam
+
+- **A beam can be locked** while it arrives spelling a word that the tower knows, even one that
+  another beam has already delivered. Several can be locked at once.
+- **While it's locked,** no mirror that it meets will turn, even one that it passes edge on. No spare
+  that it crosses can be picked up, and none can be put in its path. Those mirrors and spares show
+  padlocks, and a screen reader calls them locked.
+- **A refusal** names the lowest locked beam concerned, and isn't a move. A spare that's refused a
+  spot is left as after any other refused spot.
+- **Only Undo, Redo, Start over or another tab** can change a locked beam's path or letters. They
+  ignore locks, and a lock whose beam they change opens, and stays open.
+- **Locking and unlocking** change no position, word, star or Undo step. Locks aren't saved, so
+  leaving the field or reloading drops them.
 
 ## The word hunt
 
