@@ -2,12 +2,14 @@
 import router
 import storage
 import extra/undo
+import widgets/toasts
 
 import ./places { Place }
 import ./progress as records { Progress }
 import ./rules/field { Field, Move }
 import ./rules/goals
 import ./rules/grid { Cell }
+import ./rules/locks { Locks }
 import ./rules/puzzle as puzzles
 import ./rules/tower
 import ./sound
@@ -19,11 +21,13 @@ pub live can_redo = @history.can_redo()
 // The position that this tab saved last, which is the one that its history leads to.
 var own_position: Field? = none
 
+pub var locks = Locks()
+
 live saved = storage.slot(
   "progress",
   Progress(),
   from_text: Progress.from_text,
-  on.outside_change: forget_overtaken_moves(),
+  on.outside_change: follow_other_tab(),
 )
 
 pub live progress = @saved.value
@@ -52,6 +56,7 @@ task forget_last_field {
   restart on @place
 
   @history.clear()
+  @locks = Locks()
 }
 
 // A word that the tower is accepting as the field opens is found, and the next move can't lose it.
@@ -61,9 +66,10 @@ task find_arriving_words {
   if @has_unlisted_word { save_opening() }
 }
 
-// Once another tab has moved on this field, Undo would erase that move.
-fn forget_overtaken_moves() {
+fn follow_other_tab() {
+  // Once another tab has moved on this field, Undo would erase that move.
   if @field != @own_position { @history.clear() }
+  @locks.open_changed(@field)
 }
 
 // The record is read inside the change, since another tab may have saved stars or words that this
@@ -73,6 +79,7 @@ fn save(field: Field) {
   played = @puzzle
   @saved.change(it => it.note(id, played, field))
   @own_position = field
+  @locks.open_changed(field)
 }
 
 fn save_opening() {
@@ -96,11 +103,28 @@ fn step_to(field: Field) {
 // A tab that was frozen may have missed another's moves, so each change begins with this.
 pub fn catch_up() { @saved.read_again() }
 
-pub fn play(move: Move) {
+pub fn lock(beam: Int) {
   catch_up()
+  @locks.lock(@field, beam)
+}
+
+pub fn unlock(beam: Int) { @locks.unlock(beam) }
+
+// Catches up, and if a lock then rules the move out, tells the player which.
+pub fn refuses(move: Move) -> Bool {
+  catch_up()
+  beam = @locks.blocker(@field, move) else return false
+  toasts.show("Beam {beam + 1} is locked.", duration: 3s)
+  true
+}
+
+// Returns false if a lock refused the move.
+pub fn play(move: Move) -> ignorable Bool {
+  if refuses(move) { return false }
   var next = copy @field
   next.play(move)
   step_to(next)
+  true
 }
 
 pub fn start_over() {

@@ -46,13 +46,14 @@ pub fn empty() {
 
 pub fn pick_up_or_put_back(spare: SpareId) {
   game.catch_up()
-  @home = game.field.spares[spare].cell
-  game.play(:lift(spare))
+  spot = game.field.spares[spare].cell
+  if not game.play(:lift(spare)) { return }
+  @home = spot
   @held = if @held == spare { none } else { spare }
 }
 
-// The held spare stays in the tray if its spot has been taken, or a drag has picked up the other.
-// If another tab has placed it meanwhile, it stays there.
+// The held spare stays in the tray if its spot has been taken or is in a locked beam, or a drag has
+// picked up the other. If another tab has placed it meanwhile, it stays there.
 pub fn return_home() {
   game.catch_up()
   if @held is some(spare) and @home is some(cell) and @carried == spare {
@@ -67,11 +68,14 @@ pub fn put_down(spare: SpareId, cell: Cell) {
     return toasts.show("A spare pane needs an empty spot on a lane.", duration: 3s)
   }
 
-  game.play(:place(spare, cell))
-  @held = none
+  if game.play(:place(spare, cell)) { @held = none }
 }
 
-// A press on a spare starts to drag it.
+pub fn is_locked(spare: SpareId) -> Bool {
+  game.locks.blocker(game.field, :lift(spare)) is not none
+}
+
+// A press on a spare starts to drag it. One that's locked stays put, and is refused at the end.
 pub fn press(pressed: SpareId?, event: PointerEvent) {
   if event.button != 0 or is_from_other_pointer(event) { return }
   @has_left_element = false
@@ -84,7 +88,7 @@ pub fn move_drag(event: PointerEvent) {
   if is_from_other_pointer(event) { return }
   if not is_over_element(event) { @has_left_element = true }
   distance = (event.client_x - current.x).abs() + (event.client_y - current.y).abs()
-  if current.has_moved or distance > slack_pixels {
+  if current.has_moved or (distance > slack_pixels and not is_locked(current.spare)) {
     @drag = Drag { ..current, x: event.client_x, y: event.client_y, has_moved: true }
   }
 }
@@ -95,6 +99,7 @@ pub fn end_drag(event: PointerEvent) {
   if is_from_other_pointer(event) { return }
   @drag = none
   if has_stayed_put(event) { return }
+  if is_locked(spare) and game.refuses(:lift(spare)) { return }
   @held = none
   if cell_under(event) is some(cell) { put_down(spare, cell) } else { game.play(:lift(spare)) }
 }

@@ -39,6 +39,14 @@ pub fn put(tab: BrowserTab, letter: Str, name: Str) {
   tab.click(square(name))
 }
 
+// The labels of the beams' padlock buttons.
+pub fn padlocks(tab: BrowserTab) -> Text {
+  [1, 2, 3, 4]
+    .flat_map(beam => ["Lock beam {beam}", "Unlock beam {beam}"])
+    .filter(label => tab.is_visible(label))
+    .join(", ")
+}
+
 pub fn word_count(tab: BrowserTab) -> Text { tab.texts(css(".hunt button")).join("") }
 
 // Opens the word book, reads what the selector finds there, and closes it.

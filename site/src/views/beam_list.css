@@ -8,7 +8,8 @@
 
 .beam {
   display: grid;
-  grid-template-columns: auto minmax(0, 1fr) auto;
+  grid-template-columns: auto minmax(0, 1fr);
+  grid-auto-flow: column;
   align-items: center;
   gap: 0.7rem;
   padding: 0.45rem 0.5rem 0.35rem 0.7rem;
@@ -67,6 +68,7 @@ p { margin: 0; }
 .hint { font-size: 0.8rem; }
 
 button, small { color: var(--faint); }
+.shut { color: var(--tint); }
 
 /* On a phone each beam takes one line, so that all of them show beneath the field. */
 @media (max-width: 50rem), (orientation: portrait) {

@@ -4,6 +4,7 @@ import icons { Icon }
 import ../game
 import ../guide
 import ../picture/paint { Tint }
+import ../rules/locks { can_lock }
 import ../rules/tower { Reading }
 import ./wording
 
@@ -28,8 +29,25 @@ view BeamRow(index: Int, reading: Reading) {
       <p class="outcome">{wording.outcome(reading)}</p>
       if guide.text_for(index) is some(text) { <p class="hint">{text}</p> }
     </div>
+    if can_lock(reading.beam) { <LockButton beam={index}/> }
     <HintButton beam={index}/>
   </li>
+}
+
+view LockButton(beam: Int) {
+  live is_locked = game.locks.has(beam)
+  live label = "{if @is_locked { "Unlock" } else { "Lock" }} beam {beam + 1}"
+
+  <button
+    class="ghost icon lock"
+    class.shut={@is_locked}
+    aria-label={@label}
+    data-tip={@label}
+    data-tip-side="top"
+    on.click={if @is_locked { game.unlock(beam) } else { game.lock(beam) }}
+  >
+    <Icon name={if @is_locked { icons.lock } else { icons.lock_open }}/>
+  </button>
 }
 
 view HintButton(beam: Int) {

@@ -8,6 +8,7 @@ import ../hand
 import ../picture/ground
 import ../picture/motion { Motion }
 import ../picture/scene { Scene }
+import ../rules/field { Move }
 import ../rules/grid { Cell, Heading }
 import ./frames
 import ./wording
@@ -82,6 +83,10 @@ fn use_square(cell: Cell, steps: Int) {
   }
 }
 
+fn can_play(move: Move) -> Bool {
+  game.field.allows(move) and game.locks.blocker(game.field, move) is none
+}
+
 view Square(cell: Cell) {
   live spare = game.field.spare_at(cell)
 
@@ -91,7 +96,7 @@ view Square(cell: Cell) {
     class="plain square"
     class.mirror={game.field.board.has_mirror(cell)}
     class.spare={@spare is not none}
-    class.free={hand.carried is some(carried) and game.field.allows(:place(carried, cell))}
+    class.free={hand.carried is some(carried) and can_play(:place(carried, cell))}
     aria-label={wording.square_label(game.field, cell)}
     on.click={
       if hand.is_real_click(event) {
