@@ -1,5 +1,5 @@
 // A locked beam keeps its word.
-import test_tabs { BrowserTab, css, wait }
+import test_tabs { BrowserTab, css, role, wait }
 
 import ./playing {
   click_squares, deliver_rag, deliver_wit, open_field, padlocks, put, spellings, square, tally,
@@ -22,6 +22,15 @@ fn said(tab: BrowserTab) -> Text {
   texts.join(" ").replace(" ×", "")
 }
 
+// The squares that show a padlock, which have to be those that a screen reader calls locked.
+fn locked_squares(tab: BrowserTab) -> Text {
+  names = ["A", "B", "C", "D", "E"].flat_map(column => [1, 2, 3, 4, 5].map(row => "{column}{row}"))
+  called_locked = names.filter(name => tab.name_of(square(name)).ends_with(", locked"))
+  expect tab.count(css(".padlock svg")) == called_locked.size
+  expect tab.count(css(".square[aria-label$=', locked'] .padlock svg")) == called_locked.size
+  called_locked.join(" ")
+}
+
 fn saved(tab: BrowserTab) -> Text? { tab.stored(:local, "progress") }
 
 test "a locked beam's mirrors won't turn, and the others will" {
@@ -29,10 +38,10 @@ test "a locked beam's mirrors won't turn, and the others will" {
   tab = open_field("1")
   expect padlocks(tab) == ""
   deliver_rag(tab)
-  expect padlocks(tab) == "Lock beam 2"
+  expect padlocks(tab) == "Lock beam 2" and locked_squares(tab) == ""
   before = saved(tab)
   tab.click("Lock beam 2")
-  expect padlocks(tab) == "Unlock beam 2"
+  expect padlocks(tab) == "Unlock beam 2" and locked_squares(tab) == "A3 A5"
   click_squares(tab, "A3")
   expect said(tab) == "Beam 2 is locked."
   tab.right_click(square("A3"))
@@ -65,13 +74,14 @@ test "a spare in a locked beam can't be picked up, and the other can" {
   tab = open_field("1")
   win_first_field(tab)
   tab.click("Lock beam 1")
+  expect locked_squares(tab) == "C1 D1 E1 E3" and tab.is_visible("D1: spare L, locked")
   for way in ["square", "tray", "key", "drag", "drag from the tray", "drag away"] {
     match way {
       "square" => click_squares(tab, "D1")
-      "tray" => tab.click("Spare L")
+      "tray" => tab.click("Spare L, locked")
       "key" => tab.press("2")
       "drag" => tab.drag(square("D1"), square("B1"))
-      "drag from the tray" => tab.drag("Spare L", square("A3"))
+      "drag from the tray" => tab.drag("Spare L, locked", square("A3"))
       else => tab.drag(square("D1"), css("h1"))
     }
 
@@ -179,6 +189,24 @@ test "a lock that another tab has only just opened refuses nothing" {
   tab.store(:local, "progress", theirs, is_heard: false)
   put(tab, "N", "A4")
   expect said(tab) == "" and tab.is_visible("A4: spare N")
+}
+
+test "the padlocks work by keyboard, and the help explains them" {
+  set_time_limit(120s)
+  tab = open_field("1")
+  deliver_rag(tab)
+  tab.press_in("Hint for beam 1", "tab")
+  tab.press("enter")
+  expect tab.is_focused(role(:button, "Unlock beam 2")) and locked_squares(tab) == "A3 A5"
+  tab.press("space")
+  expect tab.is_focused(role(:button, "Lock beam 2")) and locked_squares(tab) == ""
+
+  // Undo takes the padlock away, and Tab goes on from where it was.
+  for key in ["ctrl+z", "tab"] { tab.press(key) }
+
+  expect tab.is_focused(role(:button, "Hint for beam 2"))
+  tab.click(css("button[aria-label='How to play']"))
+  expect tab.has_text(css(".help"), "Lock a beam that has its word")
 }
 
 test "leaving the field drops its locks, and so does starting over" {

@@ -6,7 +6,7 @@
 //     3 | G # . -
 //     4 .   .   W
 //     5 - A R < ^
-import test_tabs { BrowserTab, TestColor, css, open_tab }
+import test_tabs { BrowserTab, TestColor, css, open_tab, role }
 
 import ./places { Place }
 import ./views/wording { square_name }
@@ -43,7 +43,7 @@ pub fn put(tab: BrowserTab, letter: Str, name: Str) {
 pub fn padlocks(tab: BrowserTab) -> Text {
   [1, 2, 3, 4]
     .flat_map(beam => ["Lock beam {beam}", "Unlock beam {beam}"])
-    .filter(label => tab.is_visible(label))
+    .filter(label => tab.is_visible(role(:button, label)))
     .join(", ")
 }
 

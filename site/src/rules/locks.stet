@@ -33,6 +33,12 @@ pub fn Locks.blocker(self, field: Field, move: Move) -> Int? {
   @beams.keys().filter(index => disturbs(move, field, @beams[index])).min()
 }
 
+// The lowest locked beam that holds the mirror or the spare in this cell.
+pub fn Locks.holder(self, field: Field, cell: Cell) -> Int? {
+  if field.spare_at(cell) is some(spare) { return @blocker(field, :lift(spare)) }
+  @blocker(field, :swivel(cell, (try field.board.tilt_at(cell)).turned(1)))
+}
+
 fn disturbs(move: Move, field: Field, beam: Beam) -> Bool {
   match move {
     :swivel(cell, _) => meets(beam, cell)

@@ -68,7 +68,13 @@ p { margin: 0; }
 .hint { font-size: 0.8rem; }
 
 button, small { color: var(--faint); }
-.shut { color: var(--tint); }
+
+.shut :global(svg) {
+  border-radius: 50%;
+  background: var(--tint);
+  box-shadow: 0 0 0 0.3rem var(--tint);
+  color: var(--ink);
+}
 
 /* On a phone each beam takes one line, so that all of them show beneath the field. */
 @media (max-width: 50rem), (orientation: portrait) {

@@ -43,6 +43,27 @@ canvas {
   touch-action: none;
 }
 
+.locked { cursor: not-allowed; }
+
+/* A clue's marks have the top right and bottom left corners. */
+.padlock {
+  position: absolute;
+  inset: 60% 0 0 60%;
+  border-radius: 50%;
+  background: var(--tint);
+  box-shadow: 0 0 0 1.5px var(--ink);
+  color: var(--ink);
+  pointer-events: none;
+}
+
+.padlock :global(svg) {
+  position: absolute;
+  inset: 16%;
+  width: 68%;
+  height: 68%;
+  stroke-width: 3;
+}
+
 .free { cursor: pointer; }
 
 .free::after {
@@ -56,5 +77,5 @@ canvas {
 
 @media (hover: hover) {
   .free:hover::after { background: #e0b26655; }
-  .mirror:hover { background: radial-gradient(closest-side, #ffffff26 80%, transparent); }
+  .mirror:not(.locked):hover { background: radial-gradient(closest-side, #ffffff26 80%, transparent); }
 }

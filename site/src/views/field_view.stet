@@ -1,12 +1,14 @@
 // The field's canvas. An invisible button lies over each square, so that keys and screen readers
 // can play as well as a pointer can.
 import browser
+import icons { Icon }
 
 import ../game
 import ../guide
 import ../hand
 import ../picture/ground
 import ../picture/motion { Motion }
+import ../picture/paint { Tint }
 import ../picture/scene { Scene }
 import ../rules/field { Move }
 import ../rules/grid { Cell, Heading }
@@ -89,6 +91,7 @@ fn can_play(move: Move) -> Bool {
 
 view Square(cell: Cell) {
   live spare = game.field.spare_at(cell)
+  live holder = game.locks.holder(game.field, cell)
 
   <button
     id={square_id(cell)}
@@ -97,7 +100,8 @@ view Square(cell: Cell) {
     class.mirror={game.field.board.has_mirror(cell)}
     class.spare={@spare is not none}
     class.free={hand.carried is some(carried) and can_play(:place(carried, cell))}
-    aria-label={wording.square_label(game.field, cell)}
+    class.locked={@holder is not none}
+    aria-label={wording.with_lock(wording.square_label(game.field, cell), @holder is not none)}
     on.click={
       if hand.is_real_click(event) {
         use_square(cell, if event.shift { -1 } else { 1 })
@@ -109,5 +113,9 @@ view Square(cell: Cell) {
     on.pointermove={hand.move_drag(event)}
     on.pointerup={hand.end_drag(event)}
     on.pointercancel={hand.cancel_drag(event)}
-  ></button>
+  >
+    if @holder is some(beam) {
+      <span class="padlock tint-{Tint.all[beam].name}"><Icon name={icons.lock}/></span>
+    }
+  </button>
 }

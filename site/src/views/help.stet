@@ -28,6 +28,10 @@ pub view Help(on.close) {
         <b>"Your two spare panes"</b>
         " go on any empty spot in a lane. With the right words, they can always light the whole town."
       </li>
+      <li>
+        <b>"Lock a beam"</b>
+        " that has its word, and its mirrors and spares stay put until its padlock opens."
+      </li>
     </ul>
     <h3>"Longer words light more windows"</h3>
     <dl class="scale">

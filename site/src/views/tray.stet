@@ -2,6 +2,7 @@
 import ../game
 import ../hand
 import ../rules/field { SpareId }
+import ./wording
 
 fn letter_of(spare: SpareId) -> Text { "{Char(game.field.spares[spare].letter)}" }
 
@@ -29,7 +30,7 @@ view SparePane(spare: SpareId) {
   <button
     class="plain pane"
     class.away={game.field.spares[spare].cell is not none}
-    aria-label="Spare {letter_of(spare)}"
+    aria-label={wording.with_lock("Spare {letter_of(spare)}", hand.is_locked(spare))}
     aria-pressed={hand.held == spare}
     on.click={if hand.is_real_click(event) { hand.pick_up_or_put_back(spare) }}
     on.pointerdown={hand.press(spare, event)}

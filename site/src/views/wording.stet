@@ -12,6 +12,10 @@ pub fn square_label(field: Field, cell: Cell) -> Text {
   "{square_name(cell)}: {contents(field, cell)}"
 }
 
+pub fn with_lock(label: Str, is_locked: Bool) -> Text {
+  if is_locked { "{label}, locked" } else { label }
+}
+
 fn contents(field: Field, cell: Cell) -> Text {
   if field.spare_at(cell) is some(spare) { return "spare {Char(field.spares[spare].letter)}" }
   if field.suns.find_where(sun => sun.cell == cell) is some(i) {
