@@ -1,16 +1,19 @@
 // A phone on its side shows the field and all that a move changes, without scrolling.
 import json
 import random
-import test_tabs { BrowserTab, css }
+import test_tabs { BrowserTab, css, open_blank_tab }
 
 import ./places { Place }
-import ./playing { ask_for_clues, open_field, spellings, square, win_first_field }
+import ./playing {
+  ask_for_clues, open_field, outcomes, padlocks, spellings, square, win_first_field,
+}
 import ./progress { Progress }
 import ./rules/beam { shine }
 import ./rules/book { book_of }
 import ./rules/directions { directions_to }
 import ./rules/field { Field, Move }
 import ./rules/grid { Tilt }
+import ./rules/puzzle { swiveled }
 import ./views/wording
 
 with test_tabs
@@ -20,10 +23,10 @@ data Screen { width: Int, height: Int }
 const phones = [Screen { width: 800, height: 360 }, Screen { width: 667, height: 375 }]
 
 const essentials =
-  ".square:first-child, .square:last-child, .tally, .tray button, .spelling > *, .outcome"
+  ".square:first-child, .square:last-child, .tally, .tray button, .spelling > *, .outcome, .lock"
 
-// Says which of the field's corners, the count, the spares, and the beams' letters and outcomes
-// aren't wholly on the screen, or cover another.
+// Says which of the field's corners, the count, the spares, and the beams' letters, outcomes and
+// padlocks aren't wholly on the screen, or cover another.
 fn faults(tab: BrowserTab, screen: Screen) -> List<Text> {
   boxes = tab.bounding_boxes(css(essentials))
   field = tab.bounding_box(css(".field"))
@@ -44,7 +47,8 @@ fn faults(tab: BrowserTab, screen: Screen) -> List<Text> {
 
   // Only what's visible has a box.
   beams = spellings(tab).sum(text => 1 + if text == "No letters" { 1 } else { text.size })
-  if boxes.size != 5 + beams { found.push("something is hidden") }
+  words = outcomes(tab).count(text => text.starts_with("Lights") or text == "Already delivered")
+  if boxes.size != 5 + beams + words { found.push("something is hidden") }
   if tab.overflows_horizontally(css("html")) { found.push("the page is too wide") }
   found
 }
@@ -88,9 +92,7 @@ test "it all stays on screen when a field is won, its beams are very long, or it
   puzzle = place.puzzle()
   tab = open_field(place.id())
   for field in [puzzle.start, puzzle.brightest(), with_long_beams(puzzle.start)] {
-    var saved = Progress()
-    saved.note(place.id(), puzzle, field)
-    tab.store(:local, "progress", json.encode(saved))
+    show(tab, place, field)
     expect_to_fit(tab)
   }
 
@@ -107,6 +109,64 @@ fn expect_to_fit(tab: BrowserTab) {
     tab.resize(screen.width, screen.height)
     expect faults(tab, screen) == []
   }
+}
+
+// A touch screen has larger buttons.
+fn open_on_phone(place: Place, has_touch: Bool) -> BrowserTab {
+  tab = open_blank_tab()
+  if has_touch { tab.add_touch_screen() }
+  tab.visit("/?field={place.id()}")
+  tab.set_frame_rate(5)
+  tab.resize(667, 375)
+  tab
+}
+
+fn show(tab: BrowserTab, place: Place, field: Field) {
+  var saved = Progress()
+  saved.note(place.id(), place.puzzle(), field)
+  tab.store(:local, "progress", json.encode(saved))
+}
+
+test "four locked beams fit with their padlocks, even with their longest hints open" {
+  set_time_limit(120s)
+  place = Place.stop(20)
+  tab = open_on_phone(place, each(false, true))
+  for beam in 1..=4 {
+    for _ in 0..2 { tab.click("Hint for beam {beam}") }
+  }
+
+  show(tab, place, place.puzzle().brightest())
+  for beam in 1..=4 { tab.click("Lock beam {beam}") }
+
+  expect padlocks(tab) == "Unlock beam 1, Unlock beam 2, Unlock beam 3, Unlock beam 4"
+  expect_to_fit(tab)
+  for beam in 1..=4 {
+    tab.click("Hint for beam {beam}")
+    tab.click("Hide the hint for beam {beam}")
+  }
+
+  expect tab.count(css(".hint")) == 0
+  expect_to_fit(tab)
+}
+
+test "a padlock leaves eight letters on one line, and takes no room from a hint" {
+  set_time_limit(120s)
+  place = Place.from_id("2027-01-06") else panic("that's a date")
+  start = place.puzzle().start
+  entry = book_of(start).last() else panic("every field has words")
+  way = directions_to(entry, start)
+  tab = open_on_phone(place, each(false, true))
+  for _ in 0..2 { tab.click("Hint for beam {way.beam + 1}") }
+
+  row = ".beam:nth-child({way.beam + 1})"
+  before = tab.bounding_box(css("{row} .hint")).width
+  show(tab, place, swiveled(start, way.turns).after(way.carries))
+  expect spellings(tab)[way.beam] == "DESERVES" and tab.count(css("{row} .lock")) == 1
+  letters = tab.bounding_boxes(css("{row} .spelling span"))
+  expect letters.all(letter => letter.y == letters[0].y)
+  hint = tab.bounding_box(css("{row} .hint"))
+  expect hint.width == before and not hint.overlaps(tab.bounding_box(css("{row} .lock")))
+  expect_to_fit(tab)
 }
 
 fn shows_clue_and_field(tab: BrowserTab, screen: Screen) -> Bool {
@@ -148,9 +208,7 @@ test "so is the longest clue, when a large field is won or its beams are very lo
   book = book_of(puzzle.start)
   tab = open_field(place.id())
   for field in [with_long_beams(puzzle.start), puzzle.brightest()] {
-    var saved = Progress()
-    saved.note(place.id(), puzzle, field)
-    tab.store(:local, "progress", json.encode(saved))
+    show(tab, place, field)
     longest =
       book.find_max_by(entry => wording.way(entry.word, directions_to(entry, field), field).size)
     expect_clues_to_fit(tab, (longest else panic("every field has words")) + 1)

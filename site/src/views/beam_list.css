@@ -52,6 +52,9 @@ p { margin: 0; }
   transition: background 0.3s, color 0.3s;
 }
 
+/* The longest words, of seven or eight letters, stay on one line beside their padlocks. */
+.beam:has(.lock) .spelling:has(> :nth-child(7)) span { max-width: calc(100% / 8 - 0.16rem); }
+
 .accepted .spelling span {
   background: var(--tint);
   color: var(--ink);
@@ -70,6 +73,7 @@ p { margin: 0; }
 button, small { color: var(--faint); }
 
 .shut :global(svg) {
+  overflow: visible;
   border-radius: 50%;
   background: var(--tint);
   box-shadow: 0 0 0 0.3rem var(--tint);
@@ -117,7 +121,26 @@ button, small { color: var(--faint); }
     padding: 0.15rem 0 0.1rem 0.4rem;
   }
 
-  .beam div { display: block; }
+  .beam div {
+    display: block;
+    grid-area: 1 / 2;
+  }
+
+  /* The padlock takes a corner of the text's column, so that a hint still has all of its width. */
+  .lock {
+    grid-area: 1 / 2;
+    justify-self: end;
+    width: 2.25rem;
+    min-width: 0;
+  }
+
+  .beam:has(.hint) .lock {
+    align-self: start;
+    height: 2.25rem;
+    min-height: 0;
+  }
+
+  .beam:has(.lock) :is(.spelling, .outcome) { margin-right: 2.25rem; }
 
   .spelling {
     min-height: 1.4rem;
