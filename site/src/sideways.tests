@@ -169,6 +169,26 @@ test "a padlock leaves eight letters on one line, and takes no room from a hint"
   expect_to_fit(tab)
 }
 
+test "the rim names each column and row, and takes no room from the squares" {
+  set_time_limit(120s)
+  (id, across, down) = each(("1", "ABCDE", "12345"), ("20", "ABCDEFGHI", "123456789"))
+  tab = open_field(id)
+  for screen in phones[..] + [Screen { width: 390, height: 800 }] {
+    tab.resize(screen.width, screen.height)
+    expect tab.texts(css(".rim span")).join("") == across + down
+    field = tab.bounding_box(css(".field"))
+    names = tab.bounding_boxes(css(".rim span"))
+    expect names.all(box => box.x >= field.x and box.y >= field.y and box.height >= 9.0)
+    for i in 0..across.size {
+      (letter, number) = (names[i], names[across.size + i])
+      box = tab.bounding_box(square(across[i..i + 1] + down[i..i + 1]))
+      expect (letter.x + letter.width / 2.0 - box.x - box.width / 2.0).abs() < 1.0
+      expect (number.y + number.height / 2.0 - box.y - box.height / 2.0).abs() < 1.0
+      expect (box.width - field.width / (F64(across.size) + 0.4)).abs() < 0.1
+    }
+  }
+}
+
 fn shows_clue_and_field(tab: BrowserTab, screen: Screen) -> Bool {
   (clue, field) = (tab.bounding_box(css(".clue")), tab.bounding_box(css(".field")))
   covered = tab.bounding_boxes(css(essentials)).any(box => box.overlaps(clue))

@@ -13,8 +13,39 @@ canvas {
   box-shadow: 0 0 0 1px #ffffff14;
 }
 
+/* The names lie over the canvas's own rim, which reaches a little way into the outer squares. */
+.rim {
+  position: absolute;
+  display: grid;
+  grid-auto-columns: minmax(0, 1fr);
+  grid-auto-rows: minmax(0, 1fr);
+  place-items: center;
+  color: var(--faint);
+  font: 600 clamp(9px, 1.6vmin, 13px) / 1 var(--font-sans);
+  pointer-events: none;
+}
+
+/* A beam that leaves the field passes behind a name. */
+.rim span {
+  padding: 0 0.15em;
+  border-radius: 0.3em;
+  background: #372645;
+}
+
+.across {
+  inset: 0 var(--rim) auto;
+  grid-auto-flow: column;
+  height: calc(var(--rim) * 1.35);
+}
+
+.down {
+  inset: var(--rim) auto var(--rim) 0;
+  width: calc(var(--rim) * 1.35);
+}
+
 .squares {
   position: absolute;
+  inset: var(--rim);
   display: grid;
   grid-template: repeat(var(--side), 1fr) / repeat(var(--side), 1fr);
 }

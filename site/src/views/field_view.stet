@@ -43,16 +43,15 @@ fn animate(canvas: HTMLCanvasElement) {
 pub view FieldView() {
   live board = game.field.board
 
-  <div class="field">
+  <div class="field" style.--rim="{100.0 * ground.margin / ground.extent(@board)}%">
     <canvas id="field" aria-hidden="true" on.mount={await animate(element)}></canvas>
-    <div
-      id="squares"
-      class="squares"
-      role="group"
-      aria-label="The field"
-      style.inset="{100.0 * ground.margin / ground.extent(@board)}%"
-      style.--side={@board.side}
-    >
+    <div class="rim across" aria-hidden="true">
+      for column in 0..@board.side { <span>{wording.column_name(column)}</span> }
+    </div>
+    <div class="rim down" aria-hidden="true">
+      for row in 0..@board.side { <span>{wording.row_name(row)}</span> }
+    </div>
+    <div id="squares" class="squares" role="group" aria-label="The field" style.--side={@board.side}>
       for cell in @board.cells() key wording.square_name(cell) { <Square cell={cell}/> }
     </div>
   </div>

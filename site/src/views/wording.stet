@@ -6,7 +6,10 @@ import ../rules/tower { Reading }
 import ../rules/words
 
 // Squares are named as on a chessboard, but with A1 at the top left.
-pub fn square_name(cell: Cell) -> Text { "{Char(u8('A' + cell.column))}{cell.row + 1}" }
+pub fn square_name(cell: Cell) -> Text { column_name(cell.column) + row_name(cell.row) }
+
+pub fn column_name(column: Int) -> Text { "{Char(u8('A' + column))}" }
+pub fn row_name(row: Int) -> Text { "{row + 1}" }
 
 pub fn square_label(field: Field, cell: Cell) -> Text {
   "{square_name(cell)}: {contents(field, cell)}"
