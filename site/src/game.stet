@@ -104,11 +104,17 @@ fn step_to(field: Field) {
 pub fn catch_up() { @saved.read_again() }
 
 pub fn lock(beam: Int) {
+  claim never uses Storage.set
+
   catch_up()
   @locks.lock(@field, beam)
 }
 
-pub fn unlock(beam: Int) { @locks.unlock(beam) }
+pub fn unlock(beam: Int) {
+  claim never uses Storage.set
+
+  @locks.unlock(beam)
+}
 
 // Catches up, and if a lock then rules the move out, tells the player which.
 pub fn refuses(move: Move) -> Bool {

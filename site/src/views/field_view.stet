@@ -51,7 +51,13 @@ pub view FieldView() {
     <div class="rim down" aria-hidden="true">
       for row in 0..@board.side { <span>{wording.row_name(row)}</span> }
     </div>
-    <div id="squares" class="squares" role="group" aria-label="The field" style.--side={@board.side}>
+    <div
+      id="squares"
+      class="squares"
+      role="group"
+      aria-label="The field"
+      style.--side={@board.side}
+    >
       for cell in @board.cells() key wording.square_name(cell) { <Square cell={cell}/> }
     </div>
   </div>
