@@ -119,10 +119,20 @@ still running the page from before the hunt can't drop them.
 - Noting the words that arrive as a field opens adds just those, and changes no position or star.
 - Noting help marks just the given words that aren't among the found ones, and an award gives the
   medal just when all the given words are found. No method of `Logbook` loses a mark or a medal.
+- A beam can be locked just when it arrives spelling a word. Locking or unlocking one leaves the
+  other locks alone.
+- Of the moves that could otherwise be made, the locks rule out just those that turn a mirror on a
+  locked beam's path, take a spare from it or put one in it, and they name the lowest such beam. The
+  pieces that count as locked are just the mirrors and spares on those paths.
+- No move that the locks let through changes a locked beam's path or letters. That the page asks
+  them before every move is only tested.
+- Checking the locks against a new position opens just those whose beams differ there. That the page
+  checks after Undo, Redo, Start over and another tab's move is only tested.
 - A town's houses have exactly as many windows as they were asked for.
 
 The compiler also checks that nothing can write to the browser's storage but a move, the words that
-arrive as a field opens, help, a medal and the sound's switch.
+arrive as a field opens, help, a medal and the sound's switch, and that the handlers for locking and
+unlocking write nothing there.
 
 The proofs are about the rules' functions, and not about what the page passes to them or draws from
 them. They take the word list's answers on trust, and don't rule out a panic. They stop at the
@@ -165,8 +175,13 @@ are today. It's proved that the check passes them just when:
 - That an open clue is on screen with the whole field, at 800 by 360, 667 by 375, 390 by 800 and 320
   by 568, and on a sideways phone with the count, the spares and every beam too.
 - What Escape does. Drawn play with the spares, Undo and another tab is compared with a plain model.
-- That a phone on its side shows the field, the count, the spares and every beam together. That's
-  tried at 800 by 360, 667 by 375 and 932 by 430, with wins, very long beams and open hints.
+- That locking, unlocking and refusals leave Undo alone, that play with nothing locked is as it was,
+  and that leaving a field drops its locks. Drawn play with locks, Undo, Redo, Start over and another
+  tab is compared with a plain model.
+- That a phone on its side shows the field, the count, the spares and every beam with its padlock
+  together. That's tried at 800 by 360, 667 by 375 and 932 by 430, with wins, very long beams and
+  open hints.
+- That the rim's letters and numbers line up with their squares.
 - That the page changes its records only through the proved `Progress.note` and `note_opening`.
 - Everything on the page: the drawings, the figures, dragging, the keys, undo, saving and two tabs
   at once. No test listens to the sound.
@@ -193,8 +208,17 @@ are today. It's proved that the check passes them just when:
 - If a field's saved position, stars or words can't be read, that part starts afresh and the rest is
   kept. A save that isn't JSON at all is set aside whole.
 - Escape returns the held spare to the spot that it was picked up from, and Undo treats that as a
-  move. It goes to the tray if it came from there, if its spot has been taken, or if the other spare
-  has been picked up, even by a drag. If another tab has placed it meanwhile, it stays there.
+  move. It goes to the tray if it came from there, if its spot has been taken or is now in a locked
+  beam's path, or if the other spare has been picked up, even by a drag. If another tab has placed it
+  meanwhile, it stays there.
+- Spots in a locked beam's path aren't outlined for a held spare. A square that could never take the
+  spare, such as a pane's, still says that it needs an empty spot, locked or not.
+- A locked spare doesn't follow a drag, which is refused when it's let go. If the other spare is
+  held, it stays held.
+- A piece's padlock has the color of the lowest locked beam that meets it.
+- Hints and clues ignore locks, so they can mark a piece that has to be unlocked first.
+- A lock opens when its tab hears of the change. So if a frozen tab misses both a change to the beam
+  and the change back, its lock stays.
 - A window that's wider than it's tall, and at most 960 by 480, counts as a phone on its side. The
   town is then below the field.
 - Asking for a clue closes the book and scrolls to the field. A word's clues start again from the
@@ -215,11 +239,11 @@ Everything is in site/src.
 
 | Where | What |
 |-|-|
-| rules/ | Fields, beams, the tower, the word book and the ways to its words, with their claims |
+| rules/ | Fields, beams, the tower, the locks, the word book and the ways to its words, with their claims |
 | builder/ | Lays out mirrors, plants words, chooses the spares and keeps the start dark |
 | picture/ | Draws the field and the town |
 | views/ | The markup and its handlers |
-| game.stet, hand.stet, guide.stet, hunt.stet | The state: the field, the spare that's held, the hints and clues, and the hunt |
+| game.stet, hand.stet, guide.stet, hunt.stet | The state: the field and its locks, the spare that's held, the hints and clues, and the hunt |
 | places.stet, progress.stet, logbook.stet | The list of fields, and what's saved |
 
 The page uses Stet's look, icons, dialog, toasts, tooltips, shortcuts and extra/undo. It leaves out
