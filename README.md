@@ -86,67 +86,81 @@ still running the page from before the hunt can't drop them.
 
 ### Proved
 
+These proofs cover the game's rules. How the page uses them is only tested: what it passes to them,
+when it asks them, and what it then draws or says. So is writing a save to the browser and reading it
+back. The proofs take the word list's answers on trust, and don't rule out a crash.
+
+**Beams and stars**
+
 - Mirrors obey the law of reflection on both faces. So light that meets one head on comes straight
   back, and light that meets its edge goes past.
-- A beam is followed cell by cell until it reaches the tower, leaves the field or has made exactly
-  one lap of a loop, and following it always ends.
+- A beam is followed square by square until it reaches the tower, leaves the field or has made
+  exactly one lap of a loop, and following it always ends.
 - A beam's text is exactly the panes that it crosses, in order, including the spares and any pane
   that's crossed twice.
-- The tower accepts a beam just when it arrives spelling a word that no earlier beam has brought.
-  Any other beam earns nothing.
+- The tower accepts a beam just when it arrives spelling a word that no lower-numbered beam has
+  brought. Any other beam earns nothing.
 - Each different word lights its windows once, and a longer word lights more than a shorter one.
 - "One word" is earned just when some beam delivers a word, "Every beam" just when they all deliver
   different words, and "Every window" just when the whole town is lit. A win takes all three.
-- Any mirror can be swiveled, and a spare can stand on any empty ground and nowhere else. A lift
-  returns its spare to the tray. No move changes a letter, a sun, another mirror or another spare.
-- Lifting a spare and placing it on the same spot leaves the field exactly as it was. That Escape
-  does so is only tested.
-- Recording a move keeps every other field's record. It never lowers the field's own stars or loses
-  a word that's listed there. It adds the stars and the words that the position earns, and no
-  others, and lists no word twice. Any method that's added to `Progress` has to keep the stars too,
-  and the words unless the field's letters change.
-- A field's record leads back to exactly the position that was recorded, and its id to that field.
-  If the field's start moves, its record still reads the same.
-- A field is drafted without asking whether the tower accepts a word, or whether it's been added.
-  It starts as drafted, unless a beam would arrive there spelling a word from one of the lists.
-- From any position, turning just the mirrors that a hint marks brings that beam to the tower with
-  its word, provided that no spare is in its way.
-- Every word that any beam delivers, in any position of a field, is in its book. The book has each
-  word once, shortest first and then alphabetically.
-- From any position, making the moves of the way to any word in the book has its beam deliver that
-  word. So none is impossible. No position that delivers it is fewer pieces away, or as few by a
-  lower beam. Putting those moves into words and marks is only tested.
-- Noting the words that arrive as a field opens adds just those, and changes no position or star.
-- Noting help marks just the given words that aren't among the found ones, and an award gives the
-  medal just when all the given words are found. No method of `Logbook` loses a mark or a medal.
+- A town's houses have exactly the town's number of windows between them.
+
+**Moves and locks**
+
+- With nothing locked, any mirror can be swiveled, and a spare can stand on any empty spot and
+  nowhere else. No move changes a letter, a sun, another mirror or another spare.
+- Picking up a spare returns it to the tray, and putting it back on the same spot leaves the field
+  exactly as it was.
 - A beam can be locked just when it arrives spelling a word. Locking or unlocking one leaves the
   other locks alone.
-- Of the moves that could otherwise be made, the locks rule out just those that turn a mirror on a
-  locked beam's path, take a spare from it or put one in it, and they name the lowest such beam. The
-  pieces that count as locked are just the mirrors and spares on those paths.
-- No move that the locks let through changes a locked beam's path or letters. That the page asks
-  them before every move is only tested.
-- Checking the locks against a new position opens just those whose beams differ there. That the page
-  checks after Undo, Redo, Start over and another tab's move is only tested.
-- A town's houses have exactly as many windows as they were asked for.
+- The locks refuse just the moves that would turn a mirror on a locked beam's path, take a spare from
+  that path or put one in it. They name the lowest such beam. The pieces that count as locked are
+  just the mirrors and spares on those paths.
+- No move that the locks let through changes a locked beam's path or letters.
+- When the locks are checked against a new position, as after Undo, just those whose beams have
+  changed open.
 
-The compiler also checks that nothing can write to the browser's storage but a move, the words that
-arrive as a field opens, help, a medal and the sound's switch, and that the handlers for locking and
-unlocking write nothing there.
+**Hints and the word book**
 
-The proofs are about the rules' functions, and not about what the page passes to them or draws from
-them. They take the word list's answers on trust, and don't rule out a panic. They stop at the
-record in memory, and so don't cover storing it or reading it back.
+- From any position, turning just the mirrors that a hint marks brings that beam to the tower with
+  the word that it was built around, provided that no spare is in its way.
+- Every word that any beam delivers, in any position of a field, is in its book. The book has each
+  word once, shortest first and then alphabetically.
+- From any position, following the way to a word in the book delivers that word, so none is
+  impossible. No other way changes fewer pieces, and a tie goes to the lowest beam.
+
+**Progress**
+
+- A move keeps the field's stars and found words, and leaves other fields' progress alone. It adds
+  just the stars and words that the position earns, and lists no word twice.
+- A field never loses a star, a help mark or a medal. It loses found words only if a later version
+  of the game changes its letters.
+- Progress leads back to exactly the position that was played, even if mending the words has moved
+  the field's start. A field's address names that field and no other.
+- Opening a field adds just the words that are arriving there, and changes no position or star.
+- A word that's spelled out is marked as helped just when it isn't found yet, and the medal is given
+  just when every word is found.
+
+**Mending the words**
+
+- A field's start moves only if a beam would arrive there spelling a word from one of the lists.
+- Laying a field out never asks whether the tower accepts a word today. That mending the words can't
+  change the layout in some other way is only tested.
+
+The compiler also checks that the browser's storage is written only to save a position, the words
+that arrive as a field opens, help, a medal or the sound's switch, and that locking or unlocking a
+beam saves nothing. That the padlock buttons do no more than lock and unlock is only tested.
 
 ### Checked as each field is built
 
 The builder proposes a field with its solution, which is checked against the tower's words as they
-are today. It's proved that the check passes them just when:
+are today. A field that failed wouldn't open. It's proved that a field passes just when:
 
 - The spares start in the tray, and the town starts dark.
-- It has at least two beams, and with mirrors alone, every one can deliver a different word.
+- It has at least two beams, and the solution's mirrors alone have every one deliver a different
+  word.
 - Placing the spares, with no mirror turned, then lights more windows, with every beam still
-  delivering a different word. Those are the whole town.
+  delivering a different word. The town has exactly that many windows.
 
 ### Only tested
 
