@@ -39,3 +39,43 @@
    field 1, have another tab turn A5 twice, unheard (`is_heard: false` in a test), and click A5. It
    goes 45° back from the saved tilt, though README.md says that a move is made on the newest saved
    position. Real tabs always heard in time, so this isn't counted as a bug.
+
+## 2027-01-08, of 7564054
+
+**No bug was found.** This review looked where the one above didn't, and its six gaps still stand.
+
+### What was tried
+
+All play was in Chromium, with no real phone or screen reader.
+
+- Saves made by the builds of 0b0513b and 3805189, opened in today's page, and an old tab playing on
+  beside a new one that has locks and a clue. Nothing was lost, and the right lock opened.
+- Blocked storage, which plays on and says so. A save of 3,650 fields, where a move takes about a
+  tenth of a second. The moved start of 2033-04-30, through a move, Start over and reloads.
+- 2,131 drawn clicks, keys, drags, reloads and presses of Back in two tabs. No star, word or help mark
+  was lost, no word was shown without being marked as helped, and none was marked without being shown.
+- Undo, Escape, a number key, a right click and turning the phone, each in the middle of a drag, and a
+  drag while zoomed in. Double clicks on mirrors, clues and fields' links, and Enter held on a clue.
+- The way to every word of fields 17 to 20, from ten positions each, six of them with long beams, at
+  667 by 375 and 800 by 360. The field, the clue, the count and the beams always fit.
+- Five languages and time zones, French and Russian keys, forced colors, large type, muting from
+  another tab, and the focus and the scroll after changing fields.
+- Adding three words and refusing one as README.md says, in a copy. Its tests still pass.
+- Reading the words in the books of the twenty fields and 1,100 daily ones.
+
+### Gaps for the owner to decide
+
+1. **One slip of the thumb beside the padlock marks a word "with help", for good.** On field 1, click
+   A5 and A3, for RAG. At 390 by 800, beam 2's bulb is 8 pixels from "Lock beam 2". Tap the bulb
+   once: it says "A spare turns RAG into RANG.", and RANG is helped. On a beam without its word, that
+   first press is free, and the button looks the same.
+2. **A medal can need a rare, odd or coarse word.** Field 3's needs SKALD, one of its six words. The
+   daily fields need ASS on 2027-04-29, SHAG on 2027-09-22 and LUNARS on 2028-07-27, and the clues
+   spell them out. Putting a word in `refused.txt` takes it out.
+3. **The page has no way back to an earlier daily field.** Play the field of 2027-01-07, and then make
+   a move on field 1. On 2027-01-08, the list of fields has only that day's. The earlier one's progress
+   is still saved, but it takes its address or the browser's history to reach it.
+4. **Start over doesn't ask, and a reload makes it final.** Win field 1, press Start over, and reload.
+   Undo is off, and the winning position has to be found again. The stars and words stay.
+5. **A still picture is redrawn all the time.** With reduced motion and no GPU, field 20 left alone
+   kept the page busy for 4.6 seconds in 5, as much as with motion on. That may cost a phone's battery.
