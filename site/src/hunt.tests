@@ -1,15 +1,11 @@
 import test_tabs { BrowserTab, css, role }
 
 import ./playing {
-  ask_for_clues, click_squares, deliver_rag, deliver_wit, in_book, open_field, put, win_first_field,
+  ask_for_clues, click_squares, deliver_rag, deliver_wit, in_book, open_field, press_bulb, put, win_first_field,
   word_count,
 }
 
 with test_tabs
-
-fn press_bulb(tab: BrowserTab, beam: Int, times: Int) {
-  for _ in 0..times { tab.click("Hint for beam {beam}") }
-}
 
 fn helped_words(tab: BrowserTab) -> Text { in_book(tab, ".helped .word") }
 

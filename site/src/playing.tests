@@ -64,6 +64,14 @@ pub fn ask_for_clues(tab: BrowserTab, word: Int, presses: Int) {
   for _ in 1..presses { tab.click("Next clue") }
 }
 
+pub fn clue(tab: BrowserTab) -> Text { tab.texts(css(".clue .says")).join("") }
+
+pub fn press_bulb(tab: BrowserTab, beam: Int, times: Int) {
+  for _ in 0..times { tab.click("Hint for beam {beam}") }
+}
+
+pub fn hints(tab: BrowserTab) -> List<Text> { tab.texts(css(".hint")) }
+
 pub fn found_words(tab: BrowserTab) -> Text { in_book(tab, ".found .word") }
 
 pub fn spellings(tab: BrowserTab) -> List<Text> { tab.texts(css(".spelling")) }

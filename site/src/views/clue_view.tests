@@ -1,13 +1,11 @@
 import test_tabs { BrowserTab, TestColor, css, wait }
 
 import ../playing {
-  ask_for_clues, click_squares, color_in, in_book, open_field, outcomes, put, spellings,
+  ask_for_clues, click_squares, clue, color_in, in_book, open_field, outcomes, put, spellings,
   win_first_field, word_count,
 }
 
 with test_tabs
-
-fn clue(tab: BrowserTab) -> Text { tab.texts(css(".clue .says")).join("") }
 
 test "three clues lead to a word, which closes them and counts as helped" {
   set_time_limit(120s)
