@@ -34,6 +34,9 @@ It's written in Stet, whose pages are experimental. It has been tried only in Ch
   padlocks, and a screen reader calls them locked.
 - **A refusal** names the lowest locked beam concerned, and isn't a move. A spare that's refused a
   spot is left as after any other refused spot.
+- **A clue or a hint** that calls for a move that a lock would refuse ends with "Unlock beam 2
+  first." It names just the locks in the way, as they stand. The way is chosen as if there were no
+  locks, and asking opens none.
 - **Only Undo, Redo, Start over or another tab** can change a locked beam's path or letters. They
   ignore locks, and a lock whose beam they change opens, and stays open.
 - **Locking and unlocking** change no position, word, star or Undo step. Locks aren't saved, so
@@ -230,7 +233,9 @@ are today. A field that failed wouldn't open. It's proved that a field passes ju
 - A locked spare doesn't follow a drag, which is refused when it's let go. If the other spare is
   held, it stays held.
 - A piece's padlock has the color of the lowest locked beam that meets it.
-- Hints and clues ignore locks, so they can mark a piece that has to be unlocked first.
+- The third hint keeps its dashes, so it calls for those turns too, and for taking out a spare that
+  would spoil its word. It names no spot, so where several spots or either of twin spares would do,
+  it asks for as few locks as it can, and then the lowest.
 - A lock opens when its tab hears of the change. So if a frozen tab misses both a change to the beam
   and the change back, its lock stays.
 - A window that's wider than it's tall, and at most 960 by 480, counts as a phone on its side. The

@@ -6,7 +6,7 @@ import ./picture/scene { Errand, Mark }
 import ./places { Place }
 import ./rules/directions { Directions, directions_to }
 import ./rules/field { Setting }
-import ./rules/hints { Hint, hint_text, mirrors_to_turn, next_hint, words_named }
+import ./rules/hints { Hint, mirrors_to_turn, next_hint, words_named }
 
 pub type Stage = first_letter | word | way
 pub data Clue { word: Text, stage: Stage }
@@ -87,10 +87,6 @@ pub fn ask_about(word: Str) {
 }
 
 pub fn close() { @last_asked = Asked { place: game.place } }
-
-pub fn text_for(beam: Int) -> Text? {
-  hint_text(game.puzzle, beam, try @shown.get(beam), game.field)
-}
 
 fn turns_for(beam: Int) -> Setting {
   if @directions is some(way) and way.beam == beam { return way.turns }

@@ -7,7 +7,7 @@ import ./rules/book { Entry, book_of }
 import ./rules/directions { directions_to }
 import ./rules/field { Field, Move, Setting }
 import ./rules/grid { Cell, Tilt }
-import ./rules/hints { Hint, hint_text, mirrors_to_turn }
+import ./rules/hints { Hint, mirrors_to_turn }
 import ./rules/locks { Locks }
 import ./rules/puzzle { Puzzle, readings, swiveled }
 import ./rules/tower { accepted_words }
@@ -16,11 +16,11 @@ import ./views/wording
 data Position { field: Field, locks: Locks }
 
 fn way_shown(entry: Entry, now: Position) -> Text {
-  wording.way(entry.word, directions_to(entry, now.field), now.field)
+  wording.way(entry.word, directions_to(entry, now.field), now.field, now.locks)
 }
 
 fn hint_shown(puzzle: Puzzle, beam: Int, hint: Hint, now: Position) -> Text {
-  hint_text(puzzle, beam, hint, now.field)
+  wording.hint(puzzle, beam, hint, now.field, now.locks)
 }
 
 fn spots_on(beam: Int, field: Field) -> List<Cell> {

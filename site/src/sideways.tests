@@ -13,6 +13,7 @@ import ./rules/book { book_of }
 import ./rules/directions { directions_to }
 import ./rules/field { Field, Move }
 import ./rules/grid { Tilt }
+import ./rules/locks { Locks }
 import ./rules/puzzle { swiveled }
 import ./views/wording
 
@@ -230,7 +231,7 @@ test "so is the longest clue, when a large field is won or its beams are very lo
   for field in [with_long_beams(puzzle.start), puzzle.brightest()] {
     show(tab, place, field)
     longest =
-      book.find_max_by(entry => wording.way(entry.word, directions_to(entry, field), field).size)
+      book.find_max_by(entry => wording.way(entry.word, directions_to(entry, field), field, Locks()).size)
     expect_clues_to_fit(tab, (longest else panic("every field has words")) + 1)
   }
 }

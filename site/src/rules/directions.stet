@@ -1,7 +1,7 @@
 // The shortest way from a position to one of the field's words.
 import ./beam { trace }
 import ./book { Entry, is_book, is_entry }
-import ./field { Field, Move, Setting, SpareId, have_same_pieces, played }
+import ./field { Field, Move, Setting, SpareId, have_same_pieces, played, swivels }
 import ./grid { Cell, Tilt }
 import ./puzzle { swiveled }
 import ./tower { delivers }
@@ -11,6 +11,8 @@ part proofs/directions
 
 // `carries` are the spares' moves, in an order in which they can be made.
 pub data Directions { beam: Int, turns: Setting, carries: List<Move> }
+
+pub fn Directions.moves(self) -> List<Move> { @carries + swivels(@turns) }
 
 // They change as few pieces as possible, and a tie goes to the lowest beam.
 pub fn directions_to(entry: Entry, field: Field) -> Directions {

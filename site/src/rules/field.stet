@@ -27,6 +27,10 @@ pub Move is Json
 // The tilt of each mirror.
 pub type Setting = List<(Cell, Tilt)>
 
+pub fn swivels(setting: Setting) -> List<Move> {
+  setting.map(((cell, tilt)) => Move.swivel(cell, tilt))
+}
+
 // Everything that's built into a field.
 pub data Board { side: Side, rows: List<List<Tile>> }
   where rows.size == side and every i in 0..side { rows[i].size == side }

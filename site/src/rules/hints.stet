@@ -1,7 +1,8 @@
 // Hints give away the setting that a field was built around, a little at a time for each beam.
 import ./beam { a_beam_depends_only_on_what_it_meets, shine }
-import ./field { Field, Setting, Spare, have_same_pieces }
+import ./field { Field, Move, Setting, SpareId, have_same_pieces, swivels }
 import ./grid { Cell, Tilt }
+import ./locks { Locks }
 import ./puzzle { Puzzle, swiveled }
 
 pub type Hint = first_letter | word | spare
@@ -22,7 +23,8 @@ pub fn next_hint(puzzle: Puzzle, beam: Int, shown: Hint?, field: Field) -> Hint?
 pub fn hint_text(puzzle: Puzzle, beam: Int, hint: Hint, field: Field) -> Text {
   word = shine(puzzle.solved())[beam].text()
   longer = shine(puzzle.brightest())[beam].text()
-  in_the_way = spares_on_route(puzzle, beam, field).map(spare => "{Char(spare.letter)}")
+  in_the_way =
+    spares_on_route(puzzle, beam, field).map(spare => "{Char(field.spares[spare].letter)}")
   dashes = "Dashes mark the mirrors to turn."
   match hint {
     :first_letter => "Try {word.size} letters, starting with {word[..1]}."
@@ -63,9 +65,51 @@ pub fn mirrors_to_turn(puzzle: Puzzle, beam: Int, field: Field) -> Setting {
     .filter(((cell, tilt)) => field.board.tilt_at(cell) != tilt and cells.has(cell))
 }
 
-fn spares_on_route(puzzle: Puzzle, beam: Int, field: Field) -> List<Spare> {
+// The locks that have to open before the hint can be obeyed. If that can be done in several ways,
+// they're those of the way that needs the fewest.
+pub fn locks_against(
+  puzzle: Puzzle,
+  beam: Int,
+  hint: Hint,
+  field: Field,
+  locks: Locks,
+) -> List<Int> {
+  if hint == :first_letter { return [] }
+  turns = mirrors_to_turn(puzzle, beam, field)
+  carries_called_for(puzzle, beam, hint, field)
+      .map(carries => locks.in_the_way(field, carries + swivels(turns)))
+      .min_by(beams => (beams.size, beams))
+    else panic("one of the spares makes the longer word")
+}
+
+// Each way of moving the spares that would satisfy the hint. The last hint names no spot, and the
+// spares can be twins, so any placing that makes its longer word will do.
+fn carries_called_for(puzzle: Puzzle, beam: Int, hint: Hint, field: Field) -> List<List<Move>> {
+  (solved, cells) = (puzzle.solved(), route(puzzle, beam))
+  longer = shine(puzzle.brightest())[beam].text()
+  if field.letters_along(cells) == longer { return [[]] }
+  on_route = spares_on_route(puzzle, beam, field)
+  if hint == :word or solved.letters_along(cells) == longer {
+    return [on_route.map(spare => Move.lift(spare))]
+  }
+
+  var ways = List<List<Move>>()
+  for spare in 0..2 {
+    clearing = on_route.filter(other => other != spare).map(other => Move.lift(other))
+    for cell in cells {
+      placing = Move.place(spare, cell)
+      if solved.after([placing]).letters_along(cells) != longer { continue }
+      ways.push(if field.spare_at(cell) == spare { clearing } else { clearing + [placing] })
+    }
+  }
+
+  ways
+}
+
+fn spares_on_route(puzzle: Puzzle, beam: Int, field: Field) -> List<SpareId> {
   cells = route(puzzle, beam)
-  field.spares.filter(spare => spare.cell is some(cell) and cells.has(cell))
+  spares: [SpareId; 2] = [0, 1]
+  spares.filter(spare => field.spares[spare].cell is some(cell) and cells.has(cell))
 }
 
 // The cells on the beam's way to its word.

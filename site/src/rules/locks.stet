@@ -80,6 +80,28 @@ pub fn Locks.blocker(self, field: Field, move: Move) -> Int? {
   @beams.keys().filter(index => disturbs(move, field, @beams[index])).min()
 }
 
+// The locked beams that rule out any of these moves when its turn comes, lowest first.
+pub fn Locks.in_the_way(self, field: Field, moves: [Move]) -> List<Int> {
+  claim every index: Int {
+    result.has(index)
+      == (@beams.get(index) is some(beam)
+        and any i in 0..moves.size { rules_out(beam, field.after(moves[..i]), moves[i]) })
+  }
+
+  claim every i in 1..result.size { result[i - 1] < result[i] }
+
+  @beams.keys().filter(index => stops_any(@beams[index], field, moves)).sorted()
+}
+
+fn stops_any(beam: Beam, field: Field, moves: [Move]) -> Bool {
+  for i, move in moves {
+    position = field.after(moves[..i])
+    if position.allows(move) and disturbs(move, position, beam) { return true }
+  }
+
+  false
+}
+
 // A locked beam's mirrors won't turn, its spares won't move, and no spare can be put in its path.
 spec fn rules_out(beam: Beam, field: Field, move: Move) -> Bool {
   field.allows(move) and any ray in beam.path {

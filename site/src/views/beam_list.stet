@@ -27,7 +27,9 @@ view BeamRow(index: Int, reading: Reading) {
         if reading.beam.letters.is_empty() { <small>"No letters"</small> }
       </p>
       <p class="outcome">{wording.outcome(reading)}</p>
-      if guide.text_for(index) is some(text) { <p class="hint">{text}</p> }
+      if guide.shown.get(index) is some(hint) {
+        <p class="hint">{wording.hint(game.puzzle, index, hint, game.field, game.locks)}</p>
+      }
     </div>
     if can_lock(reading.beam) { <LockButton beam={index}/> }
     <HintButton beam={index}/>

@@ -19,7 +19,7 @@ pub view ClueView() {
   <section id="clue" class="clue" tabindex="-1" aria-label="Clue" aria-describedby="clue-text">
     <p id="clue-text" role="status">
       if guide.directions is some(directions) {
-        <span class="says">{wording.way(word, directions, game.field)}</span>
+        <span class="says">{wording.way(word, directions, game.field, game.locks)}</span>
         <span class="sr-only">{wording.tilts(directions)}</span>
       } else if stage == :word {
         <span class="says">"The word is {word}."</span>

@@ -2,6 +2,9 @@
 import ../rules/directions { Directions }
 import ../rules/field { Field, Move }
 import ../rules/grid { Cell, Tilt }
+import ../rules/hints { Hint, hint_text, locks_against }
+import ../rules/locks { Locks }
+import ../rules/puzzle { Puzzle }
 import ../rules/tower { Reading }
 import ../rules/words
 
@@ -65,7 +68,14 @@ pub fn word_count(found: Int, words: Int, with_help: Int) -> Text {
   "Words found: {found} of {words}{help}"
 }
 
-pub fn way(word: Str, directions: Directions, field: Field) -> Text {
+pub fn hint(puzzle: Puzzle, beam: Int, shown: Hint, field: Field, locks: Locks) -> Text {
+  with_unlocking(
+    hint_text(puzzle, beam, shown, field),
+    locks_against(puzzle, beam, shown, field, locks),
+  )
+}
+
+pub fn way(word: Str, directions: Directions, field: Field, locks: Locks) -> Text {
   var sentences: List<Text> = ["Beam {directions.beam + 1} can bring {word}."]
   mirrors = directions.turns.map(((cell, _)) => square_name(cell)).sorted()
   if not mirrors.is_empty() { sentences.push("Turn {mirrors.join(", ")} to the dashes.") }
@@ -73,7 +83,14 @@ pub fn way(word: Str, directions: Directions, field: Field) -> Text {
     sentences.push(errand(move, field.after(directions.carries[..i])))
   }
 
-  sentences.join(" ")
+  with_unlocking(sentences.join(" "), locks.in_the_way(field, directions.moves()))
+}
+
+fn with_unlocking(advice: Str, beams: [Int]) -> Text {
+  numbers = beams.map(beam => "{beam + 1}")
+  last = numbers.last() else return advice
+  if numbers.size == 1 { return "{advice} Unlock beam {last} first." }
+  "{advice} Unlock beams {numbers[..numbers.size - 1].join(", ")} and {last} first."
 }
 
 // The two spares can have the same letter, so this says where each one is.
