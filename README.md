@@ -131,6 +131,8 @@ back. The proofs take the word list's answers on trust, and don't rule out a cra
   word once, shortest first and then alphabetically.
 - From any position, following the way to a word in the book delivers that word, so none is
   impossible. No other way changes fewer pieces, and a tie goes to the lowest beam.
+- With any beams locked, opening the locks that are found to be in the way lets all of its moves
+  through, and leaving any one of them shut doesn't. Wording that as a clue is only tested.
 
 **Progress**
 
@@ -181,6 +183,8 @@ are today. A field that failed wouldn't open. It's proved that a field passes ju
 - What the hints say, and their order. Doing as they say is tried from 100 drawn positions, spares
   included, on each of the twenty fields and two daily ones. Near each of the twenty
   solutions, the hint about mirrors is skipped just when obeying it would change nothing.
+- Which locks a hint names, and that a clue's text names the right ones. Both are obeyed from drawn
+  positions with drawn locks on each of the twenty fields, and compared with a plain model.
 - That damage to one part of a save loses only that part.
 - That a tab neither erases another's moves nor loses its own Undo needlessly. Drawn play in two
   tabs is compared with a plain model.

@@ -1,8 +1,8 @@
 import test_tabs { BrowserTab, css, role }
 
 import ./playing {
-  ask_for_clues, click_squares, deliver_rag, deliver_wit, in_book, open_field, press_bulb, put, win_first_field,
-  word_count,
+  ask_for_clues, click_squares, deliver_rag, deliver_wit, in_book, open_field, press_bulb, put,
+  win_first_field, word_count,
 }
 
 with test_tabs

@@ -230,8 +230,9 @@ test "so is the longest clue, when a large field is won or its beams are very lo
   tab = open_field(place.id())
   for field in [with_long_beams(puzzle.start), puzzle.brightest()] {
     show(tab, place, field)
-    longest =
-      book.find_max_by(entry => wording.way(entry.word, directions_to(entry, field), field, Locks()).size)
+    longest = book.find_max_by(
+      entry => wording.way(entry.word, directions_to(entry, field), field, Locks()).size
+    )
     expect_clues_to_fit(tab, (longest else panic("every field has words")) + 1)
   }
 }

@@ -1,8 +1,11 @@
 // The shortest way from a position to one of the field's words.
 import ./beam { trace }
 import ./book { Entry, is_book, is_entry }
-import ./field { Field, Move, Setting, SpareId, have_same_pieces, played, swivels }
+import ./field {
+  Field, Move, Setting, SpareId, have_same_pieces, moves_add_up, played, played_out, swivels,
+}
 import ./grid { Cell, Tilt }
+import ./locks { Locks, just_the_locks_in_the_way_must_open }
 import ./puzzle { swiveled }
 import ./tower { delivers }
 import ./ways { Way, filling_at, filling_in, is_set_for, is_way, spot_of, way_taken }
@@ -84,14 +87,9 @@ spec fn lead_along(way: Way, field: Field, directions: Directions) -> Bool {
     and directions.carries == carries_for(way, field)
 }
 
-spec fn carried(field: Field, moves: [Move]) -> Field {
-  first = moves.first() else return field
-  carried(played(field, first), moves[1..])
-}
-
 // The field once a player has done just what the directions say.
 spec fn followed(field: Field, directions: Directions) -> Field {
-  swiveled(carried(field, directions.carries), directions.turns)
+  swiveled(played_out(field, directions.carries), directions.turns)
 }
 
 spec fn brings(field: Field, beam: Int, word: Str) -> Bool {
@@ -135,6 +133,31 @@ pub proof fn the_directions_bring_the_word(
     ways.a_way_suits_every_position(field, followed(field, directions), way)
     ways.a_way_delivers_its_word(followed(field, directions), way)
   }
+}
+
+// Whichever locks the player opens, the way is free just when they include those that the clue
+// names. Making its moves in turn then brings the word.
+pub proof fn unlocking_as_told_brings_the_word(
+  start: Field,
+  book: [Entry],
+  entry: Entry,
+  field: Field,
+  directions: Directions,
+  moves: [Move],
+  locks: Locks,
+  left: Locks,
+) {
+  require is_book(start, book) and book.has(entry) and have_same_pieces(field, start)
+  require directions_to(entry, field) returns _
+  require directions == directions_to(entry, field) and moves == directions.moves()
+  require left.are_among(locks)
+  claim left.let_through(field, moves)
+    == every index in locks.in_the_way(field, moves) { not left.has(index) }
+  claim brings(field.after(moves), directions.beam, entry.word)
+
+  just_the_locks_in_the_way_must_open(locks, left, field, moves)
+  the_directions_bring_the_word(start, book, entry, field, directions)
+  moves_add_up(field, directions.carries, swivels(directions.turns))
 }
 
 // No other position that delivers the word is nearer, or as near and by a lower beam.

@@ -189,6 +189,17 @@ pub spec fn played(field: Field, move: Move) -> Field {
   next
 }
 
+pub spec fn played_out(field: Field, moves: [Move]) -> Field {
+  first = moves.first() else return field
+  played_out(played(field, first), moves[1..])
+}
+
+pub proof fn moves_add_up(field: Field, first: [Move], then: [Move]) {
+  claim played_out(field, first + then) == played_out(played_out(field, first), then)
+
+  if first.size > 0 { moves_add_up(played(field, first[0]), first[1..], then) }
+}
+
 // A spare that has just been lifted can always go straight back, and the field is then as it was.
 pub proof fn a_lift_can_be_taken_back(field: Field, spare: SpareId, cell: Cell) {
   require field.spares[spare].cell == cell
@@ -219,7 +230,7 @@ spec fn agrees_with(move: Move, goal: Field) -> Bool {
 }
 
 pub fn Field.after(self, moves: [Move]) -> Field {
-  claim have_same_pieces(result, self)
+  claim result == played_out(self, moves) and have_same_pieces(result, self)
   claim if moves.all(move => move is :swivel(_, _)) { result.spares == @spares }
   claim if moves.all(move => move is not :swivel(_, _)) { result.board == @board }
 
@@ -247,7 +258,11 @@ pub fn Field.after(self, moves: [Move]) -> Field {
   }
 
   var field = self
-  for move in moves { field.play(move) }
+  for i, move in moves {
+    invariant played_out(field, moves[i..]) == played_out(self, moves)
+
+    field.play(move)
+  }
 
   field
 }

@@ -121,6 +121,28 @@ pub proof fn a_locked_beam_cannot_be_spoiled(locks: Locks, field: Field, move: M
   a_beam_depends_only_on_what_it_meets(field, next, sun)
 }
 
+// Says that no lock refuses any of the moves when its turn comes.
+pub spec fn Locks.let_through(self, field: Field, moves: [Move]) -> Bool {
+  every i in 0..moves.size { @blocker(field.after(moves[..i]), moves[i]) is none }
+}
+
+// Says that these are what's left of the others once some have been opened.
+pub spec fn Locks.are_among(self, others: Locks) -> Bool {
+  every index, beam in @beams { others.beams.get(index) == beam }
+}
+
+// Opening the locks in the way is enough, and no one of them can stay shut.
+pub proof fn just_the_locks_in_the_way_must_open(
+  locks: Locks,
+  left: Locks,
+  field: Field,
+  moves: [Move],
+) {
+  require left.are_among(locks)
+  claim left.let_through(field, moves)
+    == every index in locks.in_the_way(field, moves) { not left.has(index) }
+}
+
 // The lowest locked beam that holds the mirror or the spare in this cell.
 pub fn Locks.holder(self, field: Field, cell: Cell) -> Int? {
   spec is_piece = field.board.has_mirror(cell) or field.spare_at(cell) is not none

@@ -1,7 +1,7 @@
 // A field to play, with the setting that it was built around. Whatever builds one only proposes
 // it, and the check here decides.
 import ./beam { shine }
-import ./field { Field, Move, Setting, have_same_pieces }
+import ./field { Field, Move, Setting, have_same_pieces, swivels }
 import ./tower { Reading, all_deliver_different_words, windows_lit }
 import ./grid { Cell, Tilt }
 
@@ -43,7 +43,7 @@ pub fn swiveled(field: Field, setting: Setting) -> Field {
     }
   }
 
-  field.after(setting.map(((cell, tilt)) => Move.swivel(cell, tilt)))
+  field.after(swivels(setting))
 }
 
 fn is_solved(field: Field) -> Bool {

@@ -31,7 +31,7 @@ proof fn nothing_else_changes(way: Way, field: Field, directions: Directions) {
 proof fn the_spares_get_there(way: Way, field: Field) {
   require is_way(field, way)
 
-  spec done = carried(field, carries_for(way, field))
+  spec done = played_out(field, carries_for(way, field))
   claim done.board == field.board and have_same_pieces(done, field)
   claim every spare in 0..2 { done.spares[spare].cell == spot_for(way, field, spare) }
 
@@ -57,7 +57,7 @@ proof fn two_spares_can_go_anywhere(field: Field, first_spot: Cell?, second_spot
   require if second_spot is some(cell) { field.board.at(cell) == :ground }
 
   spec moves = carries_to(field, first_spot, second_spot)
-  spec done = carried(field, moves)
+  spec done = played_out(field, moves)
   claim done.board == field.board and have_same_pieces(done, field)
   claim done.spares[0].cell == first_spot and done.spares[1].cell == second_spot
 
