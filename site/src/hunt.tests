@@ -1,8 +1,8 @@
 import test_tabs { BrowserTab, css, role }
 
 import ./playing {
-  ask_for_clues, click_squares, deliver_rag, deliver_wit, in_book, open_field, press_bulb, put,
-  win_first_field, word_count,
+  ask_for_clues, click_squares, deliver_rag, deliver_wit, hints, in_book, open_field, outcomes,
+  press_bulb, put, spellings, win_first_field, word_count,
 }
 
 with test_tabs
@@ -36,6 +36,43 @@ test "an open hint that comes to name another word helps with that one too" {
   expect tab.has_text(css(".hint"), "Try WILT.") and helped_words(tab) == "WIT WILT"
   press_bulb(tab, 2, 3)
   expect helped_words(tab) == "RAG WIT RANG WILT"
+}
+
+test "a longer word that the player thinks of isn't helped, though a hint is open" {
+  set_time_limit(120s)
+  tab = open_field("1")
+  press_bulb(tab, 1, 2)
+  put(tab, "L", "D1")
+  expect hints(tab)
+    == ["Try WIT. Dashes mark the mirrors to turn. Your spare then makes it longer."]
+  deliver_wit(tab)
+  expect spellings(tab)[0] == "WILT" and outcomes(tab)[0] == "Lights 6 windows"
+  expect word_count(tab) == "Words found: 1 of 10" and helped_words(tab) == "WIT"
+}
+
+test "a bulb's first press asks before it spells out a word that isn't found" {
+  set_time_limit(120s)
+  is_pressed_again = each(false, true)
+  tab = open_field("1")
+  deliver_rag(tab)
+  press_bulb(tab, 2, 1)
+  expect hints(tab) == ["Press again to have a word spelled out."]
+  if is_pressed_again {
+    press_bulb(tab, 2, 1)
+    expect hints(tab) == ["A spare turns RAG into RANG."]
+  }
+
+  put(tab, "N", "A4")
+  expect word_count(tab)
+    == "Words found: 2 of 10{if is_pressed_again { " (1 with help)" } else { "" }}"
+}
+
+test "a bulb's first press spells out words that are found, and marks nothing" {
+  set_time_limit(120s)
+  tab = open_field("1")
+  win_first_field(tab)
+  press_bulb(tab, 2, 1)
+  expect hints(tab) == ["A spare turns RAG into RANG."] and helped_words(tab) == ""
 }
 
 test "a hint that's left open gives nothing away on the next field" {
