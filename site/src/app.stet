@@ -3,6 +3,7 @@ import widgets/toasts
 import widgets/tooltips
 
 import ./game
+import ./guide
 import ./hunt
 import ./sound
 import ./views/beam_list { BeamList }
@@ -28,6 +29,9 @@ claim never uses Storage.set except [
   hunt.award_medal,
   sound.toggle,
 ]
+
+// Only a press of a bulb or a clue marks a word as helped.
+claim never uses hunt.note_help except [guide.ask, guide.ask_about]
 
 var is_picking = false
 var is_reading_help = false

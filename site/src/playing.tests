@@ -11,8 +11,8 @@ import test_tabs { BrowserTab, TestColor, css, open_tab, role }
 import ./places { Place }
 import ./views/wording { square_name }
 
-pub fn open_field(id: Str) -> BrowserTab {
-  tab = open_tab("/?field={id}")
+pub fn open_field(id: Str, browser: Str = "tab") -> BrowserTab {
+  tab = open_tab("/?field={id}", browser: browser)
   tab.set_frame_rate(5)
   tab
 }
