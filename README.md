@@ -54,8 +54,9 @@ It's written in Stet, whose pages are experimental. It has been tried only in Ch
 - **Each unfound word has three clues:** its first letter, the word, and the way. The way starts from
   the position as it stands and changes as few pieces as it can, and a tie goes to the lowest beam.
   Either one word's clue or the bulbs' hints are open, never both. Asking isn't a move.
-- **A word is helped,** for good, if a clue or a bulb spells it out before it's found. That costs no
-  star.
+- **A word is helped,** for good, if a press of a clue or a bulb spells it out before it's found.
+  That costs no star. No move marks a word, and nor does a bulb's first press: where that would spell
+  out an unfound word, it says "Press again to have a word spelled out."
 - **Finding every word** earns the field's medal, which stays if the tower learns more words.
   Start over keeps everything but the position.
 
@@ -127,6 +128,8 @@ back. The proofs take the word list's answers on trust, and don't rule out a cra
 
 - From any position, turning just the mirrors that a hint marks brings that beam to the tower with
   the word that it was built around, provided that no spare is in its way.
+- A bulb's first press shows no hint that names an unfound word. No other hint is kept back, and the
+  next press shows the one that was. Which words a hint's text names is only tested.
 - Every word that any beam delivers, in any position of a field, is in its book. The book has each
   word once, shortest first and then alphabetically.
 - From any position, following the way to a word in the book delivers that word, so none is
@@ -153,8 +156,9 @@ back. The proofs take the word list's answers on trust, and don't rule out a cra
   change the layout in some other way is only tested.
 
 The compiler also checks that the browser's storage is written only to save a position, the words
-that arrive as a field opens, help, a medal or the sound's switch, and that locking or unlocking a
-beam saves nothing. That the padlock buttons do no more than lock and unlock is only tested.
+that arrive as a field opens, help, a medal or the sound's switch, that locking or unlocking a
+beam saves nothing, and that help is marked only in asking a bulb or a clue. That the padlock buttons
+do no more than lock and unlock, and that only a press asks, is only tested.
 
 ### Checked as each field is built
 
@@ -192,7 +196,7 @@ are today. A field that failed wouldn't open. It's proved that a field passes ju
 - That the search for a field's words ends, and soon. Of 3,000 daily fields from 2027 on, the
   longest searches add about a tenth to the time that the field takes to open.
 - Which words a bulb or a clue spells out, when a clue closes, and when the page saves help or
-  awards the medal.
+  awards the medal. In drawn play, the marks are compared with the words that each step put on show.
 - That an open clue is on screen with the whole field, at 800 by 360, 667 by 375, 390 by 800 and 320
   by 568, and on a sideways phone with the count, the spares and every beam too.
 - What Escape does. Drawn play with the spares, Undo and another tab is compared with a plain model.
@@ -220,8 +224,8 @@ are today. A field that failed wouldn't open. It's proved that a field passes ju
 - A save counts its moves from the start that the seed gives. So on a field whose start has moved, a
   save that was left at the old start opens there, lit, and so does one whose position is damaged.
   Start over goes to the dark start.
-- A hint says when a spare has to come out of the beam. If the spare already makes the solution's
-  longer word, the hint names that word.
+- The second hint always names the shorter word. It says when a spare has to come out of the beam,
+  or already makes the solution's longer word.
 - A beam that already spells its word skips the first hint. It skips the second too, if it has no
   mirror left to turn.
 - A move is made on the newest saved position, even if the tab hadn't shown that yet. Undo is
@@ -248,8 +252,8 @@ are today. A field that failed wouldn't open. It's proved that a field passes ju
   first each time that they're opened, even if it's already helped.
 - The way crosses out a spare that has to move or come out. If the spares have to trade places, it
   has one come out first, and they still count as two pieces.
-- An open hint follows the spares, so it can come to name the longer word without being pressed.
-  That word is then helped too, even if the move was made in another tab.
+- After "Press again", the next press gives the hint that was kept back, whatever has moved since.
+  Once a bulb's hint has been closed, its next press is a first one again.
 - Opening a field can find a word, but only a move adds to its saved stars.
 - A field whose letters have changed keeps its help marks and its medal, as it does its stars.
 - On a phone, the count of words is below the stars, and may be a scroll away. On a sideways one,

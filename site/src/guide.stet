@@ -6,20 +6,20 @@ import ./picture/scene { Errand, Mark }
 import ./places { Place }
 import ./rules/directions { Directions, directions_to }
 import ./rules/field { Setting }
-import ./rules/hints { Hint, mirrors_to_turn, next_hint, words_named }
+import ./rules/hints { Bulb, mirrors_to_turn, press_bulb, words_named }
 
 pub type Stage = first_letter | word | way
 pub data Clue { word: Text, stage: Stage }
 
-data Asked { place: Place, hints: Map<Int, Hint> = Map(), clue: Clue? = none }
-  where clue is none or hints.is_empty()
+data Asked { place: Place, bulbs: Map<Int, Bulb> = Map(), clue: Clue? = none }
+  where clue is none or bulbs.is_empty()
 
 var last_asked = Asked { place: game.place }
 
 // What was asked on the last field mustn't give this one's words away, even for a moment.
 live asked = if @last_asked.place == game.place { @last_asked } else { Asked { place: game.place } }
 
-pub live shown = @asked.hints
+pub live bulbs = @asked.bulbs
 
 pub live clue: Clue? = if @asked.clue is some(open) and not hunt.found.has(open.word) {
   open
@@ -32,15 +32,6 @@ pub live directions: Directions? = if @clue is some(Clue { word, stage: :way }) 
 } else {
   none
 }
-
-live spelled_out: List<Text> = match @clue {
-  some(Clue { stage: :first_letter, .. }) => []
-  some(Clue { word, .. }) => [word]
-  none => @shown.keys().flat_map(beam => words_named(game.puzzle, beam, @shown[beam], game.field))
-}
-
-live given_away =
-  @spelled_out.filter(word => not hunt.found.has(word) and not hunt.helped.has(word))
 
 pub live marks = Tint.all[..game.readings.size].flat_map(
   tint => turns_for(Int(tint)).map(((cell, tilt)) => Mark { cell, tilt, tint })
@@ -58,21 +49,17 @@ task forget_last_field {
   close()
 }
 
-// An open hint follows the spares, so it can come to name a word without being pressed.
-task mark_help {
-  restart on game.place, @given_away
-
-  if not @given_away.is_empty() { hunt.note_help(@given_away) }
-}
-
 pub fn ask(beam: Int) {
-  var hints = @shown
-  match next_hint(game.puzzle, beam, hints.get(beam), game.field) {
-    some(hint) => hints[beam] = hint
-    none => _ = hints.swap_remove(beam)
+  game.catch_up()
+  pressed = press_bulb(game.puzzle, beam, @bulbs.get(beam), game.field, hunt.found)
+  var open = @bulbs
+  match pressed {
+    some(bulb) => open[beam] = bulb
+    none => _ = open.swap_remove(beam)
   }
 
-  @last_asked = Asked { place: game.place, hints }
+  @last_asked = Asked { place: game.place, bulbs: open }
+  if pressed is some(:showing(hint)) { hunt.note_help(words_named(game.puzzle, beam, hint)) }
 }
 
 // Each press for the same word says more, until it has shown the way.
@@ -84,12 +71,13 @@ pub fn ask_about(word: Str) {
   }
 
   @last_asked = Asked { place: game.place, clue: Clue { word, stage } }
+  if stage != :first_letter { hunt.note_help([word]) }
 }
 
 pub fn close() { @last_asked = Asked { place: game.place } }
 
 fn turns_for(beam: Int) -> Setting {
   if @directions is some(way) and way.beam == beam { return way.turns }
-  if @shown.get(beam) is not some(:word | :spare) { return [] }
+  if @bulbs.get(beam) is not some(:showing(:word | :spare)) { return [] }
   mirrors_to_turn(game.puzzle, beam, game.field)
 }

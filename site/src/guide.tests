@@ -20,6 +20,8 @@ test "a beam's hints say a little more each time, and are left behind with their
   tab.click("Hide the hint for beam 2")
   deliver_wit(tab)
   tab.click("Hint for beam 1")
+  expect tab.texts(css(".hint")) == ["Press again to have a word spelled out."]
+  tab.click("Hint for beam 1")
   expect tab.texts(css(".hint")) == ["A spare turns WIT into WILT."]
   tab.click("Fields")
   tab.click("Wick End, 0 stars")

@@ -35,9 +35,8 @@ fn award_medal() {
   @saved.change(it => it.award(id, all, known))
 }
 
-// Another tab may have found one of these words without this one hearing of it.
 pub fn note_help(spelled_out: List<Text>) {
-  game.catch_up()
   (id, known) = (game.place.id(), game.record.words)
+  if spelled_out.all(word => known.has(word)) { return }
   @saved.change(it => it.note_help(id, spelled_out, known))
 }

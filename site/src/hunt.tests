@@ -28,14 +28,12 @@ test "a word that a bulb spells out is helped at once, unless it has been found"
   expect in_book(tab, "li:has(.with-help) .word") == "WIT"
 }
 
-test "an open hint that comes to name another word helps with that one too" {
+test "the last hint helps with both of its words" {
   set_time_limit(120s)
   tab = open_field("1")
   press_bulb(tab, 1, 2)
-  put(tab, "L", "D1")
-  expect tab.has_text(css(".hint"), "Try WILT.") and helped_words(tab) == "WIT WILT"
   press_bulb(tab, 2, 3)
-  expect helped_words(tab) == "RAG WIT RANG WILT"
+  expect helped_words(tab) == "RAG WIT RANG"
 }
 
 test "a longer word that the player thinks of isn't helped, though a hint is open" {
@@ -99,6 +97,17 @@ test "help isn't a move, and knows what another tab has only just saved" {
   tab.store(:local, "logbook", `{"helped":{"1":["RAT"]}}`, is_heard: false)
   press_bulb(tab, 2, 2)
   expect helped_words(tab) == "RAG RAT" and tab.stored(:local, "progress") == theirs
+}
+
+test "a first press knows the position and the words that another tab has only just saved" {
+  set_time_limit(120s)
+  tab = open_field("1")
+  win_first_field(tab)
+  theirs = tab.stored(:local, "progress")
+  tab.store(:local, "progress", none)
+  tab.store(:local, "progress", theirs, is_heard: false)
+  press_bulb(tab, 2, 1)
+  expect hints(tab) == ["A spare turns RAG into RANG."] and helped_words(tab) == ""
 }
 
 test "two tabs keep each other's help marks and words" {

@@ -20,7 +20,7 @@ fn way_shown(entry: Entry, now: Position) -> Text {
 }
 
 fn hint_shown(puzzle: Puzzle, beam: Int, hint: Hint, now: Position) -> Text {
-  wording.hint(puzzle, beam, hint, now.field, now.locks)
+  wording.hint(puzzle, beam, :showing(hint), now.field, now.locks)
 }
 
 fn spots_on(beam: Int, field: Field) -> List<Cell> {

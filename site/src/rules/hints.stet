@@ -7,9 +7,37 @@ import ./puzzle { Puzzle, swiveled }
 
 pub type Hint = first_letter | word | spare
 
+// What an open bulb shows. An offer keeps its hint back until the next press.
+pub type Bulb = offering(Hint) | showing(Hint)
+
+pub fn Bulb.hint(self) -> Hint? {
+  if self is :showing(hint) { hint } else { none }
+}
+
+// Returns none if the press closes the bulb.
+pub fn press_bulb(puzzle: Puzzle, beam: Int, was: Bulb?, field: Field, found: [Text]) -> Bulb? {
+  // A first press may be a slip, so it spells out no word that the player has yet to find.
+  claim if was is none and result is some(:showing(hint)) {
+    every word in words_named(puzzle, beam, hint) { found.has(word) }
+  }
+
+  // No hint is kept back needlessly, or for a second time.
+  claim if result is some(:offering(hint)) {
+    was is none and any word in words_named(puzzle, beam, hint) { not found.has(word) }
+  }
+
+  claim if was is some(:offering(hint)) { result == :showing(hint) }
+  claim (result is none) == (was == :showing(:spare))
+
+  if was is some(:offering(hint)) { return :showing(hint) }
+  hint = try next_hint(puzzle, beam, was?.hint(), field)
+  gives_away = words_named(puzzle, beam, hint).any(word => not found.has(word))
+  if was is none and gives_away { :offering(hint) } else { :showing(hint) }
+}
+
 // Returns none after the last hint. Those that have nothing left to tell are skipped. A beam can
 // spell its word and still miss the tower, or take a way that has no room for the spare.
-pub fn next_hint(puzzle: Puzzle, beam: Int, shown: Hint?, field: Field) -> Hint? {
+fn next_hint(puzzle: Puzzle, beam: Int, shown: Hint?, field: Field) -> Hint? {
   if shown == :spare { return none }
   if shown == :word { return :spare }
   spelling = shine(field)[beam].text()
@@ -29,20 +57,21 @@ pub fn hint_text(puzzle: Puzzle, beam: Int, hint: Hint, field: Field) -> Text {
   match hint {
     :first_letter => "Try {word.size} letters, starting with {word[..1]}."
     :word if in_the_way.is_empty() => "Try {word}. {dashes}"
-    :word if field.letters_along(route(puzzle, beam)) == longer => "Try {longer}. {dashes}"
+    :word if field.letters_along(route(puzzle, beam)) == longer =>
+      "Try {word}. {dashes} Your spare then makes it longer."
     :word => "Try {word}. {dashes} Then take the spare {in_the_way.join(" and ")} out of the beam."
     :spare if longer == word => "{word} needs no spare."
     :spare => "A spare turns {word} into {longer}."
   }
 }
 
-// The words that the hint's text spells out.
-pub fn words_named(puzzle: Puzzle, beam: Int, hint: Hint, field: Field) -> List<Text> {
+// The words that the hint's text spells out. They're the same in every position, so no move can
+// make an open hint give another away.
+pub fn words_named(puzzle: Puzzle, beam: Int, hint: Hint) -> List<Text> {
   word = shine(puzzle.solved())[beam].text()
   longer = shine(puzzle.brightest())[beam].text()
   match hint {
     :first_letter => []
-    :word if field.letters_along(route(puzzle, beam)) == longer => [longer]
     :word => [word]
     :spare => [word, longer]
   }

@@ -29,7 +29,7 @@ test "a hint names the spares that would spoil its word, and allows for one that
   dashes = "Dashes mark the mirrors to turn."
   cases: List<(List<Move>, Text)> = [
     ([:place(l, at(0, 3))], "Try WIT. {dashes}"),
-    ([:place(l, at(3, 0))], "Try WILT. {dashes}"),
+    ([:place(l, at(3, 0))], "Try WIT. {dashes} Your spare then makes it longer."),
     ([:place(n, at(3, 0))], "Try WIT. {dashes} Then take the spare N out of the beam."),
   ]
 
@@ -59,6 +59,15 @@ test "the hints that a beam's spelling has outrun are skipped" {
   expect fields.map(field => shine(field)[1].text()) == ["RA", "RAG", "RANG"]
   expect fields.map(field => next_hint(built, 1, none, field))
     == [some(Hint.first_letter), some(Hint.spare), some(Hint.spare)]
+}
+
+test "a first press offers a hint that has any unfound word, and the next gives that very hint" {
+  built = Place.stop(1).puzzle()
+  found: List<Text> = each([], ["RAG"], ["RANG"])
+  offer = press_bulb(built, 1, none, built.brightest(), found)
+  expect offer == :offering(:spare)
+  expect press_bulb(built, 1, offer, built.start, found) == :showing(:spare)
+  expect press_bulb(built, 1, none, built.start, found) == :showing(:first_letter)
 }
 
 test "the hint about mirrors is skipped just when there's nothing for it to tell" {
@@ -95,7 +104,7 @@ fn drawn_position(built: Puzzle, edit rng: Rng) -> Field {
   built.start.after(moves)
 }
 
-// Does what the hint's words and dashes tell a player to do, and returns the word that it named.
+// Does what the hint's words and dashes tell a player to do, and returns the word that it promised.
 fn obey(built: Puzzle, beam: Int, edit field: Field) -> Text {
   text = hint_text(built, beam, :word, field)
   sentences = text.split_text(". ").list()
@@ -108,7 +117,12 @@ fn obey(built: Puzzle, beam: Int, edit field: Field) -> Text {
     }
   }
 
-  sentences[0].strip_prefix("Try ") else panic("the hint names no word")
+  word = sentences[0].strip_prefix("Try ") else panic("the hint names no word")
+  expect word == shine(built.solved())[beam].text()
+  if sentences.get(2) != "Your spare then makes it longer." { return word }
+  longer = shine(built.brightest())[beam].text()
+  expect longer.size > word.size
+  longer
 }
 
 test "from the middle of play, each hint leads to its word, and together they deliver every beam" {
@@ -139,7 +153,7 @@ test "the words that a hint is said to name are just those in its text" {
       for hint in Hint.all {
         text = hint_text(built, beam, hint, field).replace(".", "")
         written = text.words().list().filter(word => words.is_word(word)).map(word => "{word}")
-        expect Set.of(words_named(built, beam, hint, field)) == Set.of(written)
+        expect Set.of(words_named(built, beam, hint)) == Set.of(written)
       }
     }
   }

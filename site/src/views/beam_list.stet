@@ -27,8 +27,8 @@ view BeamRow(index: Int, reading: Reading) {
         if reading.beam.letters.is_empty() { <small>"No letters"</small> }
       </p>
       <p class="outcome">{wording.outcome(reading)}</p>
-      if guide.shown.get(index) is some(hint) {
-        <p class="hint">{wording.hint(game.puzzle, index, hint, game.field, game.locks)}</p>
+      if guide.bulbs.get(index) is some(bulb) {
+        <p class="hint">{wording.hint(game.puzzle, index, bulb, game.field, game.locks)}</p>
       }
     </div>
     if can_lock(reading.beam) { <LockButton beam={index}/> }
@@ -53,7 +53,7 @@ view LockButton(beam: Int) {
 }
 
 view HintButton(beam: Int) {
-  live is_last = guide.shown.get(beam) == :spare
+  live is_last = guide.bulbs.get(beam) == :showing(:spare)
   live label = "{if @is_last { "Hide the hint" } else { "Hint" }} for beam {beam + 1}"
 
   <button

@@ -2,7 +2,7 @@
 import ../rules/directions { Directions }
 import ../rules/field { Field, Move }
 import ../rules/grid { Cell, Tilt }
-import ../rules/hints { Hint, hint_text, locks_against }
+import ../rules/hints { Bulb, hint_text, locks_against }
 import ../rules/locks { Locks }
 import ../rules/puzzle { Puzzle }
 import ../rules/tower { Reading }
@@ -68,7 +68,8 @@ pub fn word_count(found: Int, words: Int, with_help: Int) -> Text {
   "Words found: {found} of {words}{help}"
 }
 
-pub fn hint(puzzle: Puzzle, beam: Int, shown: Hint, field: Field, locks: Locks) -> Text {
+pub fn hint(puzzle: Puzzle, beam: Int, bulb: Bulb, field: Field, locks: Locks) -> Text {
+  shown = bulb.hint() else return "Press again to have a word spelled out."
   with_unlocking(
     hint_text(puzzle, beam, shown, field),
     locks_against(puzzle, beam, shown, field, locks),
