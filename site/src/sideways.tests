@@ -1,13 +1,12 @@
 // A phone on its side shows the field and all that a move changes, without scrolling.
-import json
 import random
-import test_tabs { BrowserTab, css, open_blank_tab }
+import test_tabs { BrowserTab, css }
 
 import ./places { Place }
 import ./playing {
-  ask_for_clues, open_field, outcomes, padlocks, spellings, square, win_first_field,
+  ask_for_clues, open_field, open_on_phone, outcomes, padlocks, show, spellings, square,
+  win_first_field,
 }
-import ./progress { Progress }
 import ./rules/beam { shine }
 import ./rules/book { book_of }
 import ./rules/directions { directions_to }
@@ -110,22 +109,6 @@ fn expect_to_fit(tab: BrowserTab) {
     tab.resize(screen.width, screen.height)
     expect faults(tab, screen) == []
   }
-}
-
-// A touch screen has larger buttons.
-fn open_on_phone(place: Place, has_touch: Bool) -> BrowserTab {
-  tab = open_blank_tab()
-  if has_touch { tab.add_touch_screen() }
-  tab.visit("/?field={place.id()}")
-  tab.set_frame_rate(5)
-  tab.resize(667, 375)
-  tab
-}
-
-fn show(tab: BrowserTab, place: Place, field: Field) {
-  var saved = Progress()
-  saved.note(place.id(), place.puzzle(), field)
-  tab.store(:local, "progress", json.encode(saved))
 }
 
 test "four locked beams fit with their padlocks, even with their longest hints open" {
