@@ -1,8 +1,8 @@
 // Only the newest refusal shows, and it leaves the squares and the padlocks clear.
-import test_tabs { BrowserTab, css, wait }
+import test_tabs { BoundingBox, BrowserTab, css, wait }
 
 import ./places { Place }
-import ./playing { deliver_rag, open_on_phone, square }
+import ./playing { deliver_rag, open_on_phone, show, square }
 
 with test_tabs
 
@@ -37,4 +37,42 @@ test "three refused taps leave one notice, clear of the padlock, and the next ta
   expect tab.has_text(css("[role=status], [aria-live]"), no_spot)
   wait(2s)
   expect refusals(tab) == []
+}
+
+// Upright phones and tablets, windows that barely hold the field, sideways phones and desktops.
+const screens = [
+  (320, 568), (375, 667), (390, 800), (768, 1024), (600, 640), (800, 600), (568, 320), (640, 360),
+  (640, 550), (932, 430), (1280, 550), (820, 560), (1366, 768),
+]
+
+fn is_on_screen(box: BoundingBox, width: Int, height: Int) -> Bool {
+  0.0 <= box.x < box.x + box.width <= F64(width)
+    and 0.0 <= box.y < box.y + box.height <= F64(height)
+}
+
+test "on any screen, however it's scrolled, one refusal shows and covers no square or padlock" {
+  set_time_limit(240s)
+  place = Place.stop(each(1, 20))
+  tab = open_on_phone(place, true)
+  show(tab, place, place.puzzle().brightest())
+  tab.click("Lock beam 1")
+  tab.click(css(".tray button:not([aria-label$=locked])"))
+  for (width, height) in screens {
+    tab.resize(width, height)
+
+    // The first is refused by the lock, and the second has no room for the spare.
+    for (name, text) in [("E1", "Beam 1 is locked."), ("B2", no_spot)] {
+      tab.press_in(square(name), "enter")
+      tab.scroll_by(css(".field"), 0.0, -2000.0)
+      wait(200ms)
+      field = tab.bounding_box(css(".field"))
+      slack = F64(height) - field.height
+      for top in [slack, slack / 2.0, 0.0] {
+        tab.scroll_by(css(".field"), 0.0, max(tab.bounding_box(css(".field")).y - top, 0.0))
+        wait(200ms)
+        expect refusals(tab) == [text] and not covers_play(tab)
+        expect is_on_screen(tab.bounding_box(css(".toast")), width, height)
+      }
+    }
+  }
 }
