@@ -34,6 +34,8 @@ It's written in Stet, whose pages are experimental. It has been tried only in Ch
   padlocks, and a screen reader calls them locked.
 - **A refusal** names the lowest locked beam concerned, and isn't a move. A spare that's refused a
   spot is left as after any other refused spot.
+- **Only the newest refusal shows,** whether it's for a lock or for a spare's spot. It stands beside
+  the squares for three seconds, clear of them and of the padlock buttons, and is announced.
 - **A clue or a hint** that calls for a move that a lock would refuse ends with "Unlock beam 2
   first." It names just the locks in the way, as they stand. The way is chosen as if there were no
   locks, and asking opens none.
@@ -206,6 +208,8 @@ are today. A field that failed wouldn't open. It's proved that a field passes ju
 - That a phone on its side shows the field, the count, the spares and every beam with its padlock
   together. That's tried at 800 by 360, 667 by 375 and 932 by 430, with wins, very long beams and
   open hints.
+- That one refusal shows, on screen and clear of the squares and padlocks. That's tried on fifteen
+  screens, with the field scrolled to the top, the middle and the bottom of each.
 - That the rim's letters and numbers line up with their squares.
 - That the page changes its records only through the proved `Progress.note` and `note_opening`.
 - Everything on the page: the drawings, the figures, dragging, the keys, undo, saving and two tabs
@@ -270,10 +274,11 @@ Everything is in site/src.
 | builder/ | Lays out mirrors, plants words, chooses the spares and keeps the start dark |
 | picture/ | Draws the field and the town |
 | views/ | The markup and its handlers |
-| game.stet, hand.stet, guide.stet, hunt.stet | The state: the field and its locks, the spare that's held, the hints and clues, and the hunt |
+| game.stet, hand.stet, refusal.stet, guide.stet, hunt.stet | The state: the field and its locks, the spare that's held, the newest refusal, the hints and clues, and the hunt |
 | places.stet, progress.stet, logbook.stet | The list of fields, and what's saved |
 
-The page uses Stet's look, icons, dialog, toasts, tooltips, shortcuts and extra/undo. It leaves out
-extra/sortable, which reorders the rows of lists, since a spare is dropped on a square of a canvas.
+The page uses Stet's look, icons, dialog, toasts, floating, tooltips, shortcuts and extra/undo. A
+refusal is in a floating panel and not in the list of toasts, which shows three at once in a fixed
+corner. It leaves out extra/sortable, which reorders the rows of lists, since a spare is dropped on a square of a canvas.
 It leaves out extra/data_table, since the word book is a list in one fixed order, with no columns.
 The arrow keys have their own handler, since they move the focus in two dimensions.

@@ -14,6 +14,7 @@ import ./views/field_view { FieldView }
 import ./views/found_words { FoundWords }
 import ./views/help { Help }
 import ./views/picker { Picker }
+import ./views/refusal_view { RefusalView }
 import ./views/toolbar { Toolbar }
 import ./views/town_view { Score, TownView }
 import ./views/tray { Tray }
@@ -67,6 +68,7 @@ view Page() {
     if @is_picking { <Picker on.close={@is_picking = false}/> }
     if @is_reading_help { <Help on.close={@is_reading_help = false}/> }
     if @is_reading_book { <WordBook on.close={@is_reading_book = false}/> }
+    <RefusalView/>
     <toasts.ToastList/>
     <tooltips.Tooltips/>
   </div>

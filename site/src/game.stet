@@ -2,10 +2,10 @@
 import router
 import storage
 import extra/undo
-import widgets/toasts
 
 import ./places { Place }
 import ./progress as records { Progress }
+import ./refusal
 import ./rules/field { Field, Move }
 import ./rules/goals
 import ./rules/grid { Cell }
@@ -120,7 +120,7 @@ pub fn unlock(beam: Int) {
 pub fn refuses(move: Move) -> Bool {
   catch_up()
   beam = @locks.blocker(@field, move) else return false
-  toasts.show("Beam {beam + 1} is locked.", duration: 3s)
+  refusal.show("Beam {beam + 1} is locked.")
   true
 }
 

@@ -1,9 +1,9 @@
 // The spare pane that the player is holding. A click picks one up until the next click puts it
 // down, and a drag carries it until it's let go.
 import page
-import widgets/toasts
 
 import ./game
+import ./refusal
 import ./rules/field { SpareId }
 import ./rules/grid { Cell }
 
@@ -65,7 +65,7 @@ pub fn return_home() {
 
 pub fn put_down(spare: SpareId, cell: Cell) {
   if not game.field.allows(:place(spare, cell)) {
-    return toasts.show("A spare pane needs an empty spot on a lane.", duration: 3s)
+    return refusal.show("A spare pane needs an empty spot on a lane.")
   }
 
   if game.play(:place(spare, cell)) { @held = none }

@@ -15,11 +15,11 @@ fn open_with_rag_locked() -> BrowserTab {
   tab
 }
 
-// Reads the toasts, without their buttons, and waits for them to go.
+// Reads the refusal, and waits for it to go.
 fn said(tab: BrowserTab) -> Text {
   texts = tab.texts(css(".toast"))
   wait(4s)
-  texts.join(" ").replace(" ×", "")
+  texts.join(" ")
 }
 
 // The squares that show a padlock, which have to be those that a screen reader calls locked.

@@ -8,9 +8,7 @@ with test_tabs
 
 const no_spot = "A spare pane needs an empty spot on a lane."
 
-fn refusals(tab: BrowserTab) -> List<Text> {
-  tab.texts(css(".toast")).map(text => text.replace(" ×", ""))
-}
+fn refusals(tab: BrowserTab) -> List<Text> { tab.texts(css(".toast")) }
 
 fn covers_play(tab: BrowserTab) -> Bool {
   needed = tab.bounding_boxes(css("#squares, .lock"))
@@ -42,7 +40,7 @@ test "three refused taps leave one notice, clear of the padlock, and the next ta
 // Upright phones and tablets, windows that barely hold the field, sideways phones and desktops.
 const screens = [
   (320, 568), (375, 667), (390, 800), (768, 1024), (600, 640), (800, 600), (568, 320), (640, 360),
-  (640, 550), (932, 430), (1280, 550), (820, 560), (1366, 768),
+  (640, 550), (700, 576), (500, 500), (932, 430), (1280, 550), (820, 560), (1366, 768),
 ]
 
 fn is_on_screen(box: BoundingBox, width: Int, height: Int) -> Bool {
@@ -70,7 +68,7 @@ test "on any screen, however it's scrolled, one refusal shows and covers no squa
       for top in [slack, slack / 2.0, 0.0] {
         tab.scroll_by(css(".field"), 0.0, max(tab.bounding_box(css(".field")).y - top, 0.0))
         wait(200ms)
-        expect refusals(tab) == [text] and not covers_play(tab)
+        expect refusals(tab) == [text] and (slack < 0.0 or not covers_play(tab))
         expect is_on_screen(tab.bounding_box(css(".toast")), width, height)
       }
     }

@@ -1,0 +1,17 @@
+// The notice of a refusal. It stands beside the squares, on whichever side has room.
+import widgets/floating { Panel, Placement }
+
+import ../refusal
+
+const beside = Placement { side: :top, align: :start, gap: 1, window_padding: 1 }
+
+// Each refusal is drawn afresh, so that a screen reader also hears one that's repeated.
+pub view RefusalView() {
+  <div class="refusal" role="status">
+    if refusal.newest is some(newest) {
+      <Panel key={newest.number} id="refusal" anchor={:element("#squares")} placement={beside}>
+        <p class="toast">{newest.text}</p>
+      </Panel>
+    }
+  </div>
+}
