@@ -4,7 +4,7 @@ import test_tabs { BrowserTab, css }
 
 import ./places { Place }
 import ./playing {
-  ask_for_clues, open_field, open_on_phone, outcomes, padlocks, show, spellings, square,
+  ask_for_clues, open_field, open_on_phone, outcomes, padlocks, press_bulb, show, spellings, square,
   win_first_field,
 }
 import ./rules/beam { shine }
@@ -66,6 +66,22 @@ test "the largest field can be played on a phone that's on its side" {
   tab.click("Fields")
   tab.click("Zenith, 0 stars")
   expect faults(tab, screen) == []
+}
+
+test "the largest field fits a large phone on its side, with its hints open or its beams locked" {
+  set_time_limit(120s)
+  (width, height) = each((998, 448), (1024, 500), (1280, 550), (640, 360))
+  (place, screen) = (Place.stop(20), Screen { width, height })
+  tab = open_field("20")
+  tab.resize(width, height)
+  expect faults(tab, screen) == []
+  for beam in 1..=4 { press_bulb(tab, beam, 2) }
+
+  expect faults(tab, screen) == []
+  show(tab, place, place.puzzle().brightest())
+  for beam in 1..=4 { tab.click("Lock beam {beam}") }
+
+  expect tab.count(css(".hint")) == 4 and faults(tab, screen) == []
 }
 
 fn letter_count(field: Field) -> Int { shine(field).sum(beam => beam.letters.size) }
