@@ -4,8 +4,8 @@ import test_tabs { BrowserTab, css }
 
 import ./places { Place }
 import ./playing {
-  ask_for_clues, open_field, open_on_phone, outcomes, padlocks, press_bulb, show, spellings, square,
-  win_first_field,
+  ask_for_clues, hints, open_field, open_on_phone, outcomes, padlocks, press_bulb, show, spellings,
+  square, win_first_field,
 }
 import ./rules/beam { shine }
 import ./rules/book { book_of }
@@ -13,20 +13,33 @@ import ./rules/directions { directions_to }
 import ./rules/field { Field, Move }
 import ./rules/grid { Tilt }
 import ./rules/locks { Locks }
-import ./rules/puzzle { swiveled }
+import ./rules/puzzle { Puzzle, swiveled }
 import ./views/wording
 
 with test_tabs
 
 data Screen { width: Int, height: Int }
 
-const phones = [Screen { width: 800, height: 360 }, Screen { width: 667, height: 375 }]
+const phones = [
+  Screen { width: 800, height: 360 },
+  Screen { width: 667, height: 375 },
+  Screen { width: 640, height: 360 },
+]
 
-const essentials =
-  ".square:first-child, .square:last-child, .tally, .tray button, .spelling > *, .outcome, .lock"
+// The other corners of the range that has to fit, a large phone, and some drawn from in between.
+fn wide_windows(drawn: Int) -> List<Screen> {
+  var rng = random.new(1)
+  sizes = [(640, 550), (1920, 360), (1920, 550), (932, 430)]
+  sizes.map(((width, height)) => Screen { width, height }) + List.filled_by(drawn, _ => Screen {
+    width: 640 + rng.below(400),
+    height: 360 + rng.below(191),
+  })
+}
 
-// Says which of the field's corners, the count, the spares, and the beams' letters, outcomes and
-// padlocks aren't wholly on the screen, or cover another.
+const essentials = ".square:first-child, .square:last-child, .tally, .tray button, .spelling > *, .outcome, .hint, .lock"
+
+// Says which of the field's corners, the count, the spares, and the beams' letters, outcomes, hints
+// and padlocks aren't wholly on the screen, or cover another.
 fn faults(tab: BrowserTab, screen: Screen) -> List<Text> {
   boxes = tab.bounding_boxes(css(essentials))
   field = tab.bounding_box(css(".field"))
@@ -48,7 +61,7 @@ fn faults(tab: BrowserTab, screen: Screen) -> List<Text> {
   // Only what's visible has a box.
   beams = spellings(tab).sum(text => 1 + if text == "No letters" { 1 } else { text.size })
   words = outcomes(tab).count(text => text.starts_with("Lights") or text == "Already delivered")
-  if boxes.size != 5 + beams + words { found.push("something is hidden") }
+  if boxes.size != 5 + beams + words + hints(tab).size { found.push("something is hidden") }
   if tab.overflows_horizontally(css("html")) { found.push("the page is too wide") }
   found
 }
@@ -86,8 +99,10 @@ test "the largest field fits a large phone on its side, with its hints open or i
 
 fn letter_count(field: Field) -> Int { shine(field).sum(beam => beam.letters.size) }
 
-// Makes drawn moves, and keeps each that costs the beams no letters.
-fn with_long_beams(start: Field) -> Field {
+fn with_long_beams(start: Field) -> Field { with_most(start, field => letter_count(field)) }
+
+// Makes drawn moves, and keeps each that doesn't lower the score.
+fn with_most(start: Field, score: fn(Field) -> Int) -> Field {
   (mirrors, cells) = (start.board.mirrors(), start.board.cells())
   var field = start, rng = random.new(1)
   for _ in 0..3000 {
@@ -96,7 +111,7 @@ fn with_long_beams(start: Field) -> Field {
       :swivel(mirrors[rng.below(mirrors.size)], Tilt.all[rng.below(4)]),
       :place(rng.below(2), cells[rng.below(cells.size)]),
     ])
-    if letter_count(next) >= letter_count(field) { field = next }
+    if score(next) >= score(field) { field = next }
   }
 
   field
@@ -120,8 +135,46 @@ test "it all stays on screen when a field is won, its beams are very long, or it
   expect_to_fit(tab)
 }
 
-fn expect_to_fit(tab: BrowserTab) {
-  for screen in phones[..] + [Screen { width: 932, height: 430 }] {
+fn all_locked(field: Field) -> Locks {
+  var locks = Locks()
+  for beam in 0..field.suns.size { locks.lock(field, beam) }
+
+  locks
+}
+
+fn lock_all(tab: BrowserTab) {
+  for beam in 1..=4 {
+    if padlocks(tab).contains("Lock beam {beam}") { tab.click("Lock beam {beam}") }
+  }
+}
+
+fn hints_length(puzzle: Puzzle, field: Field) -> Int {
+  locks = all_locked(field)
+  [0, 1, 2, 3].sum(beam => wording.hint(puzzle, beam, :showing(:word), field, locks).size)
+}
+
+test "the longest hints fit any wide window, with spares to take out and locks to open" {
+  set_time_limit(240s)
+  place = Place.stop(each(17..=20))
+  puzzle = place.puzzle()
+  tab = open_on_phone(place, true)
+  for beam in 1..=4 { press_bulb(tab, beam, 2) }
+
+  // The second position has long beams as well.
+  for weight in [0, 4] {
+    show(
+      tab,
+      place,
+      with_most(puzzle.solved(), it => hints_length(puzzle, it) + weight * letter_count(it)),
+    )
+    lock_all(tab)
+    expect hints(tab).any(hint => hint.contains("out of the beam. Unlock"))
+    expect_to_fit(tab, drawn: 10)
+  }
+}
+
+fn expect_to_fit(tab: BrowserTab, drawn: Int = 0) {
+  for screen in phones[..] + wide_windows(drawn) {
     tab.resize(screen.width, screen.height)
     expect faults(tab, screen) == []
   }
@@ -200,8 +253,11 @@ fn shows_clue_and_field(tab: BrowserTab, screen: Screen) -> Bool {
 
 // The book is opened afresh on each screen, since reaching it scrolls the page.
 fn expect_clues_to_fit(tab: BrowserTab, word: Int) {
-  for screen in phones[..]
-      + [Screen { width: 390, height: 800 }, Screen { width: 320, height: 568 }] {
+  for screen in phones[..] + [
+    Screen { width: 1280, height: 550 },
+    Screen { width: 390, height: 800 },
+    Screen { width: 320, height: 568 },
+  ] {
     tab.resize(screen.width, screen.height)
     ask_for_clues(tab, word, 1)
     for stage in 1..=3 {
@@ -221,7 +277,7 @@ test "an open clue is on screen with the whole field, on a phone that's upright 
   expect_clues_to_fit(tab, 5)
 }
 
-test "so is the longest clue, when a large field is won or its beams are very long" {
+test "so is the longest clue, when a large field is won and locked, or its beams are very long" {
   set_time_limit(240s)
   place = Place.stop(each(15, 18, 20))
   puzzle = place.puzzle()
@@ -229,8 +285,10 @@ test "so is the longest clue, when a large field is won or its beams are very lo
   tab = open_field(place.id())
   for field in [with_long_beams(puzzle.start), puzzle.brightest()] {
     show(tab, place, field)
+    lock_all(tab)
+    locks = all_locked(field)
     longest = book.find_max_by(
-      entry => wording.way(entry.word, directions_to(entry, field), field, Locks()).size
+      entry => wording.way(entry.word, directions_to(entry, field), field, locks).size
     )
     expect_clues_to_fit(tab, (longest else panic("every field has words")) + 1)
   }
