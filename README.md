@@ -199,15 +199,15 @@ are today. A field that failed wouldn't open. It's proved that a field passes ju
   longest searches add about a tenth to the time that the field takes to open.
 - Which words a bulb or a clue spells out, when a clue closes, and when the page saves help or
   awards the medal. In drawn play, the marks are compared with the words that each step put on show.
-- That an open clue is on screen with the whole field, at 800 by 360, 667 by 375, 390 by 800 and 320
-  by 568, and on a sideways phone with the count, the spares and every beam too.
+- That an open clue is on screen with the whole field, at 640 by 360, 800 by 360, 667 by 375, 1280
+  by 550, 390 by 800 and 320 by 568, and on a sideways phone with the count, the spares and every beam too.
 - What Escape does. Drawn play with the spares, Undo and another tab is compared with a plain model.
 - That locking, unlocking and refusals leave Undo alone, that play with nothing locked is as it was,
   and that leaving a field drops its locks. Drawn play with locks, Undo, Redo, Start over and another
   tab is compared with a plain model.
 - That a phone on its side shows the field, the count, the spares and every beam with its padlock
-  together. That's tried at 800 by 360, 667 by 375 and 932 by 430, with wins, very long beams and
-  open hints.
+  together. That's tried from 640 by 360 to 1920 by 550, with wins, very long beams and the longest
+  hints that a search finds, in the fonts of the machine that runs the tests.
 - That one refusal shows, on screen and clear of the squares and padlocks. That's tried on fifteen
   screens, with the field scrolled to the top, the middle and the bottom of each.
 - That the rim's letters and numbers line up with their squares.
@@ -250,8 +250,10 @@ are today. A field that failed wouldn't open. It's proved that a field passes ju
   it asks for as few locks as it can, and then the lowest.
 - A lock opens when its tab hears of the change. So if a frozen tab misses both a change to the beam
   and the change back, its lock stays.
-- A window that's wider than it's tall, and at most 960 by 480, counts as a phone on its side. The
-  town is then below the field.
+- A window that's wider than it's tall counts as a phone on its side if it's at most 550 high, or
+  480 if it's under 640 wide. The town is then below the field. From 640 by 360 up, the field, the
+  count, the spares and every beam show together, with any hints or clue. On a smaller screen, open
+  hints may need a scroll.
 - Asking for a clue closes the book and scrolls to the field. A word's clues start again from the
   first each time that they're opened, even if it's already helped.
 - The way crosses out a spare that has to move or come out. If the spares have to trade places, it

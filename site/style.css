@@ -136,7 +136,7 @@ button:not(.plain, .primary):enabled:hover { background: #3a2f5c; }
 
 /* A phone on its side has the field on the left. Beside it, what changes with each move comes
    first, and the rest is a scroll away. The views' own styles have this query too. */
-@media (orientation: landscape) and (max-width: 60rem) and (max-height: 30rem) {
+@media (orientation: landscape) and (max-height: 30rem), (min-width: 40rem) and (max-height: 550px) {
   :root { --field-size: min(100dvh - 0.5rem, 100vw - 19.5rem); }
 
   .page { display: grid; }

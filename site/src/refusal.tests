@@ -68,7 +68,7 @@ test "on any screen, however it's scrolled, one refusal shows and covers no squa
       for top in [slack, slack / 2.0, 0.0] {
         tab.scroll_by(css(".field"), 0.0, max(tab.bounding_box(css(".field")).y - top, 0.0))
         wait(200ms)
-        expect refusals(tab) == [text] and (slack < 0.0 or not covers_play(tab))
+        expect refusals(tab) == [text] and not covers_play(tab)
         expect is_on_screen(tab.bounding_box(css(".toast")), width, height)
       }
     }

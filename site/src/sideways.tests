@@ -26,14 +26,19 @@ const phones = [
   Screen { width: 640, height: 360 },
 ]
 
-// The other corners of the range that has to fit, a large phone, and some drawn from in between.
-fn wide_windows(drawn: Int) -> List<Screen> {
+// A large phone, and the other corners of the range that has to fit.
+const wide_windows = [
+  Screen { width: 932, height: 430 },
+  Screen { width: 640, height: 550 },
+  Screen { width: 1920, height: 360 },
+  Screen { width: 1920, height: 550 },
+]
+
+// The first two are the smallest that don't set their hints tighter.
+fn drawn_windows() -> List<Screen> {
   var rng = random.new(1)
-  sizes = [(640, 550), (1920, 360), (1920, 550), (932, 430)]
-  sizes.map(((width, height)) => Screen { width, height }) + List.filled_by(drawn, _ => Screen {
-    width: 640 + rng.below(400),
-    height: 360 + rng.below(191),
-  })
+  [Screen { width: 801, height: 360 }, Screen { width: 640, height: 433 }]
+    + List.filled_by(10, _ => Screen { width: 640 + rng.below(400), height: 360 + rng.below(191) })
 }
 
 const essentials = ".square:first-child, .square:last-child, .tally, .tray button, .spelling > *, .outcome, .hint, .lock"
@@ -99,8 +104,6 @@ test "the largest field fits a large phone on its side, with its hints open or i
 
 fn letter_count(field: Field) -> Int { shine(field).sum(beam => beam.letters.size) }
 
-fn with_long_beams(start: Field) -> Field { with_most(start, field => letter_count(field)) }
-
 // Makes drawn moves, and keeps each that doesn't lower the score.
 fn with_most(start: Field, score: fn(Field) -> Int) -> Field {
   (mirrors, cells) = (start.board.mirrors(), start.board.cells())
@@ -122,7 +125,7 @@ test "it all stays on screen when a field is won, its beams are very long, or it
   place = Place.stop(each(1, 13, 17, 18, 19, 20))
   puzzle = place.puzzle()
   tab = open_field(place.id())
-  for field in [puzzle.start, puzzle.brightest(), with_long_beams(puzzle.start)] {
+  for field in [puzzle.start, puzzle.brightest(), with_most(puzzle.start, letter_count)] {
     show(tab, place, field)
     expect_to_fit(tab)
   }
@@ -148,9 +151,13 @@ fn lock_all(tab: BrowserTab) {
   }
 }
 
+const wordiest = "out of the beam. Unlock"
+
+// A hint that has both a spare to take out and a lock to open outweighs the rest.
 fn hints_length(puzzle: Puzzle, field: Field) -> Int {
   locks = all_locked(field)
-  [0, 1, 2, 3].sum(beam => wording.hint(puzzle, beam, :showing(:word), field, locks).size)
+  texts = [0, 1, 2, 3].map(beam => wording.hint(puzzle, beam, :showing(:word), field, locks))
+  texts.sum(text => text.size + if text.contains(wordiest) { 1000 } else { 0 })
 }
 
 test "the longest hints fit any wide window, with spares to take out and locks to open" {
@@ -168,13 +175,13 @@ test "the longest hints fit any wide window, with spares to take out and locks t
       with_most(puzzle.solved(), it => hints_length(puzzle, it) + weight * letter_count(it)),
     )
     lock_all(tab)
-    expect hints(tab).any(hint => hint.contains("out of the beam. Unlock"))
-    expect_to_fit(tab, drawn: 10)
+    expect hints(tab).any(hint => hint.contains(wordiest))
+    expect_to_fit(tab, also: drawn_windows())
   }
 }
 
-fn expect_to_fit(tab: BrowserTab, drawn: Int = 0) {
-  for screen in phones[..] + wide_windows(drawn) {
+fn expect_to_fit(tab: BrowserTab, also: [Screen] = []) {
+  for screen in phones[..] + wide_windows + also {
     tab.resize(screen.width, screen.height)
     expect faults(tab, screen) == []
   }
@@ -283,7 +290,7 @@ test "so is the longest clue, when a large field is won and locked, or its beams
   puzzle = place.puzzle()
   book = book_of(puzzle.start)
   tab = open_field(place.id())
-  for field in [with_long_beams(puzzle.start), puzzle.brightest()] {
+  for field in [with_most(puzzle.start, letter_count), puzzle.brightest()] {
     show(tab, place, field)
     lock_all(tab)
     locks = all_locked(field)

@@ -113,34 +113,38 @@ button, small { color: var(--faint); }
 }
 
 /* On a phone that's on its side, all four beams have to fit beside the field, hints and all. */
-@media (orientation: landscape) and (max-width: 60rem) and (max-height: 30rem) {
+@media (orientation: landscape) and (max-height: 30rem), (min-width: 40rem) and (max-height: 550px) {
   .beams { gap: 0.2rem; }
 
+  /* A hint goes below the rest, where it has the row's whole width. */
   .beam {
-    gap: 0.4rem;
+    grid-template:
+      "sun spelling lock bulb"
+      "sun outcome  lock bulb"
+      "hint hint    hint hint" / auto minmax(0, 1fr) auto auto;
+    gap: 0;
     padding: 0.15rem 0 0.1rem 0.4rem;
   }
 
-  .beam div {
-    display: block;
-    grid-area: 1 / 2;
-  }
+  .beam div { display: contents; }
+  .sun { grid-area: sun; margin-right: 0.4rem; }
+  .spelling { grid-area: spelling; }
+  .outcome { grid-area: outcome; }
+  .hint { grid-area: hint; width: auto; margin-right: 0.3rem; }
+  .bulb { grid-area: bulb; }
 
-  /* The padlock takes a corner of the text's column, so that a hint still has all of its width. */
   .lock {
-    grid-area: 1 / 2;
-    justify-self: end;
+    grid-area: lock;
     width: 2.25rem;
     min-width: 0;
+    margin-right: 0.4rem;
   }
 
-  .beam:has(.hint) .lock {
-    align-self: start;
-    height: 2.25rem;
+  .beam:has(.hint) button {
+    align-self: stretch;
+    height: auto;
     min-height: 0;
   }
-
-  .beam:has(.lock) :is(.spelling, .outcome) { margin-right: 2.25rem; }
 
   .spelling {
     min-height: 1.4rem;
@@ -169,5 +173,19 @@ button, small { color: var(--faint); }
     padding: 1px 0 0;
     font-size: 0.75rem;
     line-height: 1.15;
+  }
+}
+
+/* On the smallest of them a hint can take three lines, so its row is set tighter. */
+@media (orientation: landscape) and (max-width: 50rem) and (max-height: 27rem) {
+  .beam:has(.hint) { padding-block: 1px; }
+  .beam:has(.hint) .spelling { min-height: 1.1rem; }
+  .beam:has(.hint) .spelling > * { line-height: 1.1rem; }
+  .beam:has(.hint) .spelling:has(> :nth-child(10)) span { line-height: 0.7rem; }
+
+  .beam:has(.hint) :is(.outcome, .hint) {
+    padding: 0;
+    font-size: 0.7rem;
+    line-height: 0.75rem;
   }
 }

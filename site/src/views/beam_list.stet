@@ -57,7 +57,7 @@ view HintButton(beam: Int) {
   live label = "{if @is_last { "Hide the hint" } else { "Hint" }} for beam {beam + 1}"
 
   <button
-    class="ghost icon"
+    class="ghost icon bulb"
     aria-label={@label}
     data-tip={@label}
     data-tip-side="top"

@@ -15,7 +15,7 @@ p {
 
 button { flex: none; }
 
-@media (orientation: landscape) and (max-width: 60rem) and (max-height: 30rem) {
+@media (orientation: landscape) and (max-height: 30rem), (min-width: 40rem) and (max-height: 550px) {
   .clue {
     gap: 0;
     padding: 0.15rem 0 0.15rem 0.5rem;

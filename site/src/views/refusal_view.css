@@ -37,6 +37,6 @@
 }
 
 /* Beside the field it stops short of the spares too. */
-@media (orientation: landscape) and (max-width: 60rem) and (max-height: 30rem) {
+@media (orientation: landscape) and (max-height: 30rem), (min-width: 40rem) and (max-height: 550px) {
   .toast { max-width: 11.5rem; }
 }

@@ -57,7 +57,7 @@ canvas {
   40% { transform: scale(1.8) rotate(36deg); }
 }
 
-@media (orientation: landscape) and (max-width: 60rem) and (max-height: 30rem) {
+@media (orientation: landscape) and (max-height: 30rem), (min-width: 40rem) and (max-height: 550px) {
   .score { display: contents; }
 
   .tally {

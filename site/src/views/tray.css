@@ -48,7 +48,7 @@ small { color: var(--faint); }
   pointer-events: none;
 }
 
-@media (orientation: landscape) and (max-width: 60rem) and (max-height: 30rem) {
+@media (orientation: landscape) and (max-height: 30rem), (min-width: 40rem) and (max-height: 550px) {
   .tray { display: contents; }
 
   /* The margin leaves room for a held spare to tilt. */
