@@ -79,6 +79,21 @@ test "neither a move nor Undo erases a position that another tab has only just s
   expect spellings(tab) == ["WIT", "RA"]
 }
 
+test "a mirror turns from its saved tilt, even if this tab hasn't heard of that" {
+  set_time_limit(120s)
+  is_clockwise = each(true, false)
+  tab = open_field("1")
+  click_squares(tab, "A5 A5")
+  theirs = tab.stored(:local, "progress")
+  tab.store(:local, "progress", none)
+  tab.store(:local, "progress", theirs, is_heard: false)
+  expect tab.is_visible("A5: mirror, west to east")
+  if is_clockwise { tab.click(square("A5")) } else { tab.right_click(square("A5")) }
+
+  bearing = if is_clockwise { "southwest to northeast" } else { "northwest to southeast" }
+  expect tab.is_visible("A5: mirror, {bearing}")
+}
+
 data Stored is Json { records: Map<Text, records.Record> = Map(), last_played: Text = "" }
 
 test "play on one field keeps what's saved for all the others" {
