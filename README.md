@@ -194,6 +194,8 @@ are today. A field that failed wouldn't open. It's proved that a field passes ju
 - That damage to one part of a save loses only that part.
 - That a tab neither erases another's moves nor loses its own Undo needlessly. Drawn play in two
   tabs is compared with a plain model.
+- That every move is made on the newest saved position. Drawn clicks, keys and drags are compared
+  between a tab that hears of another's moves and one that doesn't.
 - The book's tags. They're compared with a slow model on the twenty fields and five daily ones.
 - That the search for a field's words ends, and soon. Of 3,000 daily fields from 2027 on, the
   longest searches add about a tenth to the time that the field takes to open.
@@ -232,8 +234,8 @@ are today. A field that failed wouldn't open. It's proved that a field passes ju
   or already makes the solution's longer word.
 - A beam that already spells its word skips the first hint. It skips the second too, if it has no
   mirror left to turn.
-- A move is made on the newest saved position, even if the tab hadn't shown that yet. Undo is
-  forgotten when another tab changes the same field, and when you leave the field or reload.
+- A move is made on the newest saved position, even if the tab hadn't shown that yet. So a click or
+  a drag finds whatever is on its square there. Undo is forgotten when another tab changes the same field, and when you leave the field or reload.
 - If a field's saved position, stars or words can't be read, that part starts afresh and the rest is
   kept. A save that isn't JSON at all is set aside whole.
 - Escape returns the held spare to the spot that it was picked up from, and Undo treats that as a

@@ -100,7 +100,8 @@ fn step_to(field: Field) {
   }
 }
 
-// A tab that was frozen may have missed another's moves, so each change begins with this.
+// A tab that was frozen may have missed another's moves, so each change begins with this, before
+// anything looks at the field.
 pub fn catch_up() { @saved.read_again() }
 
 pub fn lock(beam: Int) {
@@ -139,6 +140,7 @@ pub fn start_over() {
 }
 
 pub fn turn_mirror(cell: Cell, steps: Int) {
+  catch_up()
   if @field.board.tilt_at(cell) is some(tilt) { play(:swivel(cell, tilt.turned(steps))) }
 }
 

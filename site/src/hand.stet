@@ -27,8 +27,10 @@ pub live carried: SpareId? = if @drag is some(drag) and drag.has_moved { drag.sp
 tested claim if @held is some(spare) { game.field.spares[spare].cell is none }
 
 // Undo, Redo or another tab can place the spare that's held.
+live has_been_placed = @held is some(spare) and game.field.spares[spare].cell is not none
+
 task let_go_once_placed {
-  run while @held is some(spare) and game.field.spares[spare].cell is not none
+  run while @has_been_placed
 
   @held = none
 }
@@ -39,13 +41,19 @@ task arrive_empty_handed {
   empty()
 }
 
+// A handler can't wait for the task to let go of a spare that it has only just heard is placed.
+pub fn catch_up() {
+  game.catch_up()
+  if @has_been_placed { @held = none }
+}
+
 pub fn empty() {
   @held = none
   @drag = none
 }
 
 pub fn pick_up_or_put_back(spare: SpareId) {
-  game.catch_up()
+  catch_up()
   spot = game.field.spares[spare].cell
   if not game.play(:lift(spare)) { return }
   @home = spot
@@ -55,9 +63,9 @@ pub fn pick_up_or_put_back(spare: SpareId) {
 // The held spare stays in the tray if its spot has been taken or is in a locked beam, or a drag has
 // picked up the other. If another tab has placed it meanwhile, it stays there.
 pub fn return_home() {
-  game.catch_up()
+  catch_up()
   if @held is some(spare) and @home is some(cell) and @carried == spare {
-    if game.field.spares[spare].cell is none { game.play(:place(spare, cell)) }
+    game.play(:place(spare, cell))
   }
 
   empty()
@@ -99,6 +107,7 @@ pub fn end_drag(event: PointerEvent) {
   if is_from_other_pointer(event) { return }
   @drag = none
   if has_stayed_put(event) { return }
+  catch_up()
   if is_locked(spare) and game.refuses(:lift(spare)) { return }
   @held = none
   if cell_under(event) is some(cell) { put_down(spare, cell) } else { game.play(:lift(spare)) }

@@ -69,6 +69,16 @@ test "a spare that Undo or another tab puts back on the field is no longer in th
   expect tab.is_visible("A4: spare N") and tab.is_visible("B1: empty")
 }
 
+test "nor is one that another tab has only just placed" {
+  tab = open_field("1")
+  tab.drag("Spare N", square("A4"))
+  placed = tab.stored(:local, "progress")
+  click_squares(tab, "A4")
+  tab.store(:local, "progress", placed, is_heard: false)
+  tab.press_in(square("B1"), "enter")
+  expect tab.is_visible("A4: spare N") and tab.is_visible("B1: empty")
+}
+
 test "a finger drags a spare, unless the touch is interrupted" {
   tab = open_field("1")
   tab.finger_down("Spare N", 20.0, 20.0)

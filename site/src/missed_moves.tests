@@ -6,41 +6,23 @@ import test_tabs { BrowserTab, css }
 import ./places { Place }
 import ./playing { open_field, square }
 import ./progress { Progress }
-import ./rules/field { Move }
-import ./rules/grid { Tilt }
-import ./rules/puzzle { Puzzle }
+import ./rules/field { Field, Move }
+import ./rules/grid { Cell }
 import ./rules/sketch { at }
+import ./views/wording { square_name }
 
-type Step =
-  | click
-  | right_click
-  | enter
-  | shift_enter
-  | tray
-  | number_key
-  | escape
-  | undo
-  | drag
-  | drop
+type Step = click | right_click | menu_key | enter | tray | number_key | escape | undo | drag | drop
 
-// With one mirror and two spots in use, the other tab has often changed the square that's chosen.
-const names = ["A5", "A4", "D1", "A4", "D1"]
+const spots = [at(0, 3), at(1, 0), at(3, 0)]
 
-fn drawn_move(edit rng: Rng) -> Move {
-  match rng.below(4) {
-    0 => :swivel(at(0, 4), Tilt.all[rng.below(4)])
-    1 => :lift(rng.below(2))
-    else => :place(rng.below(2), [at(0, 3), at(3, 0)][rng.below(2)])
-  }
+// The other tab always changes the square that's about to be used.
+fn drawn_move(field: Field, cell: Cell, edit rng: Rng) -> Move {
+  if field.board.tilt_at(cell) is some(tilt) { return :swivel(cell, tilt.turned(rng.below(3) + 1)) }
+  if field.spare_at(cell) is some(spare) { :lift(spare) } else { :place(rng.below(2), cell) }
 }
 
-fn saved_after(move: Move, tab: BrowserTab, puzzle: Puzzle) -> Text {
-  var theirs = json.decode<Progress>(tab.stored(:local, "progress") else `{}`)
-  theirs.note("1", puzzle, puzzle.origin.after(theirs.record("1", puzzle).moves + [move]))
-  json.encode(theirs)
-}
-
-fn hand(tab: BrowserTab) -> List<Text> { tab.texts(css(".tray [aria-pressed=true], .dragged")) }
+// The spare that's held, and any refusal.
+fn shown(tab: BrowserTab) -> List<Text> { tab.texts(css(".tray [aria-pressed=true], .toast")) }
 
 test "every move, by pointer or key, is the same whether or not the tab had heard of the last"
     with test_tabs {
@@ -48,36 +30,40 @@ test "every move, by pointer or key, is the same whether or not the tab had hear
   puzzle = Place.stop(1).puzzle()
   (hearing, deaf) = (open_field("1", browser: "hearing"), open_field("1", browser: "deaf"))
   var rng = random.new(1)
-  for _ in 0..150 {
+  for _ in 0..100 {
     step = Step.all[rng.below(Step.all.size)]
-    (here, there) = (square(names[rng.below(names.size)]), square(names[rng.below(names.size)]))
-    number = rng.below(2) + 1
+    is_turn = step is :right_click | :menu_key or (step is :click | :enter and rng.below(4) == 0)
+    cell = if is_turn { at(0, 4) } else { spots[rng.below(3)] }
+    (here, number) = (square(square_name(cell)), rng.below(2) + 1)
     pane = css(".tray button:nth-child({number})")
-    theirs = saved_after(drawn_move(edit rng), hearing, puzzle)
+
+    var theirs = json.decode<Progress>(hearing.stored(:local, "progress") else `{}`)
+    field = puzzle.origin.after(theirs.record("1", puzzle).moves)
+    theirs.note("1", puzzle, field.after([drawn_move(field, cell, edit rng)]))
     for tab in [hearing, deaf] {
       // The other tab moves in the middle of this drag.
       if step == :drop {
         tab.point_at(pane, 20.0, 20.0)
         tab.pointer_down()
-        tab.point_at(there, 40.0, 40.0)
+        tab.point_at(here, 40.0, 40.0)
       }
 
-      tab.store(:local, "progress", theirs, is_heard: tab == hearing)
+      tab.store(:local, "progress", json.encode(theirs), is_heard: tab == hearing)
       match step {
         :click => tab.click(here)
         :right_click => tab.right_click(here)
+        :menu_key => tab.fire_event(here, "contextmenu")
         :enter => tab.press_in(here, "enter")
-        :shift_enter => tab.press_in(here, "shift+enter")
         :tray => tab.click(pane)
         :number_key => tab.press("{number}")
         :escape => tab.press("escape")
         :undo => tab.press("ctrl+z")
-        :drag => tab.drag(here, there)
+        :drag => tab.drag(here, square("A2"))
         :drop => tab.pointer_up()
       }
     }
 
     expect (step, deaf.stored(:local, "progress")) == (step, hearing.stored(:local, "progress"))
-    expect (step, hand(deaf)) == (step, hand(hearing))
+    expect (step, shown(deaf)) == (step, shown(hearing))
   }
 }

@@ -81,6 +81,7 @@ pub fn move_cursor(event: KeyEvent) {
 }
 
 fn use_square(cell: Cell, steps: Int) {
+  hand.catch_up()
   if game.field.board.has_mirror(cell) {
     game.turn_mirror(cell, steps)
   } else if game.field.spare_at(cell) is some(spare) {
@@ -88,6 +89,11 @@ fn use_square(cell: Cell, steps: Int) {
   } else if hand.held is some(spare) {
     hand.put_down(spare, cell)
   }
+}
+
+fn press_square(cell: Cell, event: PointerEvent) {
+  hand.catch_up()
+  hand.press(game.field.spare_at(cell), event)
 }
 
 fn can_play(move: Move) -> Bool {
@@ -114,7 +120,7 @@ view Square(cell: Cell) {
     }
     on.focus={@cursor = cell}
     on.contextmenu.prevent={game.turn_mirror(cell, -1)}
-    on.pointerdown={hand.press(@spare, event)}
+    on.pointerdown={press_square(cell, event)}
     on.pointermove={hand.move_drag(event)}
     on.pointerup={hand.end_drag(event)}
     on.pointercancel={hand.cancel_drag(event)}
