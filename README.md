@@ -34,8 +34,9 @@ It's written in Stet, whose pages are experimental. It has been tried only in Ch
   padlocks, and a screen reader calls them locked.
 - **A refusal** names the lowest locked beam concerned, and isn't a move. A spare that's refused a
   spot is left as after any other refused spot.
-- **Only the newest refusal shows,** whether it's for a lock or for a spare's spot. It stands beside
-  the squares for three seconds, clear of them and of the padlock buttons, and is announced.
+- **Only the newest refusal shows,** whether it's for a lock or for a spare's spot. It stays for
+  three seconds, and a screen reader hears it. While the whole field is on screen, it covers no
+  square and no padlock button.
 - **A clue or a hint** that calls for a move that a lock would refuse ends with "Unlock beam 2
   first." It names just the locks in the way, as they stand. The way is chosen as if there were no
   locks, and asking opens none.
@@ -73,9 +74,9 @@ with regular endings added by rule, so they still lack some real words and have 
 - **Never edit `everyday.txt` or `other.txt`.** Every field is built from them.
 
 Mending the words leaves every field's squares, starting tilts, spares, town and hints alone, and
-costs no saved position, star, word or medal. There's one limit: a town starts dark, so if an added word
-would light it before the first move, that field starts with some mirrors turned differently. Its
-saves still open in their own positions. Of the daily fields from 2027 to 2041, that happens to
+costs no saved position, star, word or medal. There's one limit: a town starts dark, so if an added
+word would light it before the first move, that field starts with some mirrors turned differently.
+Its saves still open in their own positions. Of the daily fields from 2027 to 2041, that happens to
 four, and first on 2033-04-30. It happens to none of the twenty.
 
 ## Where progress is kept
@@ -136,8 +137,8 @@ back. The proofs take the word list's answers on trust, and don't rule out a cra
   word once, shortest first and then alphabetically.
 - From any position, following the way to a word in the book delivers that word, so none is
   impossible. No other way changes fewer pieces, and a tie goes to the lowest beam.
-- With any beams locked, opening the locks that are found to be in the way lets all of its moves
-  through, and leaving any one of them shut doesn't. Wording that as a clue is only tested.
+- With any beams locked, opening the locks that are listed for a way lets all of its moves through,
+  and leaving any one of them shut doesn't. Putting that list into the clue's text is only tested.
 
 **Progress**
 
@@ -202,7 +203,8 @@ are today. A field that failed wouldn't open. It's proved that a field passes ju
 - Which words a bulb or a clue spells out, when a clue closes, and when the page saves help or
   awards the medal. In drawn play, the marks are compared with the words that each step put on show.
 - That an open clue is on screen with the whole field, at 640 by 360, 800 by 360, 667 by 375, 1280
-  by 550, 390 by 800 and 320 by 568, and on a sideways phone with the count, the spares and every beam too.
+  by 550, 390 by 800 and 320 by 568, and on a sideways phone with the count, the spares and every
+  beam too.
 - What Escape does. Drawn play with the spares, Undo and another tab is compared with a plain model.
 - That locking, unlocking and refusals leave Undo alone, that play with nothing locked is as it was,
   and that leaving a field drops its locks. Drawn play with locks, Undo, Redo, Start over and another
@@ -235,7 +237,8 @@ are today. A field that failed wouldn't open. It's proved that a field passes ju
 - A beam that already spells its word skips the first hint. It skips the second too, if it has no
   mirror left to turn.
 - A move is made on the newest saved position, even if the tab hadn't shown that yet. So a click or
-  a drag finds whatever is on its square there. Undo is forgotten when another tab changes the same field, and when you leave the field or reload.
+  a drag finds whatever is on its square there. Undo is forgotten when another tab changes the same
+  field, and when you leave the field or reload.
 - If a field's saved position, stars or words can't be read, that part starts afresh and the rest is
   kept. A save that isn't JSON at all is set aside whole.
 - Escape returns the held spare to the spot that it was picked up from, and Undo treats that as a
@@ -283,6 +286,7 @@ Everything is in site/src.
 
 The page uses Stet's look, icons, dialog, toasts, floating, tooltips, shortcuts and extra/undo. A
 refusal is in a floating panel and not in the list of toasts, which shows three at once in a fixed
-corner. It leaves out extra/sortable, which reorders the rows of lists, since a spare is dropped on a square of a canvas.
-It leaves out extra/data_table, since the word book is a list in one fixed order, with no columns.
-The arrow keys have their own handler, since they move the focus in two dimensions.
+corner. It leaves out extra/sortable, which reorders the rows of lists, since a spare is dropped on
+a square of a canvas. It leaves out extra/data_table, since the word book is a list in one fixed
+order, with no columns. The arrow keys have their own handler, since they move the focus in two
+dimensions.

@@ -1,4 +1,4 @@
-.refusal { display: contents; }
+.refusal { position: absolute; }
 
 .refusal :global(.floating-panel) {
   min-width: 0;
