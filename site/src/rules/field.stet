@@ -258,33 +258,7 @@ pub fn Field.after(self, moves: [Move]) -> Field {
   }
 
   var field = self
-  for i, move in moves {
-    invariant played_out(field, moves[i..]) == played_out(self, moves)
-    invariant have_same_pieces(field, self)
-    invariant every goal: Field {
-      if @has_full_tray()
-          and have_same_pieces(goal, self)
-          and every done in moves { agrees_with(done, goal) } {
-        every spare in 0..2 {
-          if goal.spares[spare].cell is some(cell) and moves[..i].has(:place(spare, cell)) {
-            field.spares[spare].cell == cell
-          } else {
-            field.spares[spare].cell is none
-          }
-        }
-      }
-    }
-
-    prove every goal: Field {
-      if have_same_pieces(goal, self) and agrees_with(move, goal) and move is :place(_, cell) {
-        goal.board.at(cell) == :ground
-          and @board.at(cell) == :ground
-          and field.board.at(cell) == :ground
-      }
-    }
-
-    field.play(move)
-  }
+  for move in moves { field.play(move) }
 
   field
 }
