@@ -1,7 +1,8 @@
 import test_tabs { TestColor, css, wait }
 
 import ./playing {
-  click_squares, color_in, deliver_rag, deliver_wit, open_field, outcomes, spellings, square,
+  click_squares, color_in, deliver_rag, deliver_wit, open_field, outcomes, padlocks, spellings,
+  square, tally,
 }
 
 with test_tabs
@@ -94,4 +95,12 @@ test "muting is remembered" {
 test "random play never breaks the page" {
   set_time_limit(120s)
   open_field("6").run_random_steps(40)
+}
+
+test "a beam that loops shows one lap, lights nothing and can't be locked" {
+  tab = open_field("5")
+  click_squares(tab, "A7")
+  expect spellings(tab) == ["SSAEEA", "MEL"]
+  expect outcomes(tab) == ["Loops forever", "Leaves the field"]
+  expect padlocks(tab) == "" and tally(tab) == "0 of 20 windows lit"
 }

@@ -4,7 +4,7 @@ import random { Rng }
 import test_tabs { BrowserTab, css }
 
 import ./places { Place }
-import ./playing { click_squares, deliver_rag, open_field, spellings, square, tally }
+import ./playing { click_squares, deliver_rag, open_field, put, spellings, square, tally }
 import ./progress { Progress }
 import ./rules/field { Field, Move, SpareId }
 import ./rules/grid { Cell }
@@ -182,4 +182,17 @@ test "in drawn play, Escape is the same as putting the spare on the spot that it
     expect stored(tab).record("1", here).moves == model.field.moves_from(here.origin)
     expect is_empty_handed(tab) == (model.held is none)
   }
+}
+
+test "Start over empties the hand, so Escape then has nothing to put back" {
+  tab = open_field("1")
+  deliver_rag(tab)
+  put(tab, "N", "A4")
+  click_squares(tab, "A4")
+  tab.click("Start over")
+  tab.press("escape")
+  expect tab.is_visible("A4: empty") and is_empty_handed(tab) and spellings(tab) == ["WW", "RA"]
+  tab.click("Undo")
+  expect spellings(tab)[1] == "RAG" and tab.count(css(".square.spare")) == 0
+  expect is_empty_handed(tab)
 }

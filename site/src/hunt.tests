@@ -126,9 +126,8 @@ fn medal() -> Text { role(:img, "Medal for finding every word") }
 
 const cheer = "Every word found! Wick End's medal is yours."
 
-test "finding every word earns the medal without a win, and starting over keeps it" {
-  set_time_limit(120s)
-  tab = open_field("2")
+// This is on field 2, and leaves HID arriving.
+fn find_all_but_hind(tab: BrowserTab) {
   click_squares(tab, "E1 E1 E1 E3")
   put(tab, "W", "B1")
   tab.click("Start over")
@@ -136,6 +135,12 @@ test "finding every word earns the medal without a win, and starting over keeps 
   put(tab, "N", "B5")
   tab.click("Start over")
   click_squares(tab, "E1 E1 E1 E5 C5 C5 C5")
+}
+
+test "finding every word earns the medal without a win, and starting over keeps it" {
+  set_time_limit(120s)
+  tab = open_field("2")
+  find_all_but_hind(tab)
   expect word_count(tab) == "Words found: 5 of 6" and not tab.is_visible(medal())
   put(tab, "N", "D5")
   expect word_count(tab) == "Words found: 6 of 6" and tab.is_visible(medal())
@@ -162,4 +167,28 @@ test "an older save that has every word earns the medal as it opens, and new wor
   expect word_count(tab) == "Words found: 5 of 6" and tab.is_visible(medal())
   tab.visit("/?field=1")
   expect not tab.is_visible(medal())
+}
+
+test "the hint that was kept back comes next whatever has moved, and then the bulb starts afresh" {
+  set_time_limit(120s)
+  tab = open_field("1")
+  deliver_rag(tab)
+  press_bulb(tab, 2, 1)
+  expect hints(tab) == ["Press again to have a word spelled out."]
+  click_squares(tab, "A3")
+  expect spellings(tab)[1] == "RAAR" and hints(tab) == ["Press again to have a word spelled out."]
+  press_bulb(tab, 2, 1)
+  expect hints(tab) == ["A spare turns RAG into RANG."] and helped_words(tab) == "RANG"
+  tab.click("Hide the hint for beam 2")
+  press_bulb(tab, 2, 1)
+  expect hints(tab) == ["Try 3 letters, starting with R."]
+}
+
+test "a refusal doesn't take the place of the medal's notice" {
+  set_time_limit(120s)
+  tab = open_field("2")
+  find_all_but_hind(tab)
+  put(tab, "N", "D5")
+  put(tab, "W", "B2")
+  expect tab.is_visible(cheer) and tab.is_visible("A spare pane needs an empty spot on a lane.")
 }

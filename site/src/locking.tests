@@ -2,8 +2,8 @@
 import test_tabs { BrowserTab, css, role, wait }
 
 import ./playing {
-  click_squares, deliver_rag, deliver_wit, open_field, padlocks, put, spellings, square, tally,
-  win_first_field,
+  click_squares, deliver_rag, deliver_wit, open_field, outcomes, padlocks, put, spellings, square,
+  tally, win_first_field, word_count,
 }
 
 with test_tabs
@@ -219,4 +219,30 @@ test "leaving the field drops its locks, and so does starting over" {
   for button in ["Lock beam 2", "Start over", "Undo"] { tab.click(button) }
 
   expect padlocks(tab) == "Lock beam 2"
+}
+
+test "a word that two beams bring counts once, and either beam can be locked" {
+  set_time_limit(120s)
+  tab = open_field("6")
+  click_squares(tab, "A5 A5 E3 E3")
+  expect spellings(tab) == ["NAG", "NAG"]
+  expect outcomes(tab) == ["Lights 3 windows", "Already delivered"]
+  expect tab.texts(css(".met")) == ["One word"] and tally(tab) == "3 of 25 windows lit"
+  expect word_count(tab) == "Words found: 1 of 13" and padlocks(tab) == "Lock beam 1, Lock beam 2"
+  tab.click("Lock beam 2")
+  click_squares(tab, "E3")
+  expect said(tab) == "Beam 2 is locked."
+}
+
+test "a beam that another tab has only just spoiled isn't locked" {
+  set_time_limit(120s)
+  tab = open_field("1")
+  click_squares(tab, "A5 A3 A3")
+  theirs = saved(tab)
+  tab.click("Undo")
+  tab.store(:local, "progress", theirs, is_heard: false)
+  tab.click("Lock beam 2")
+  expect said(tab) == "" and locked_squares(tab) == "" and padlocks(tab) == ""
+  expect tab.is_visible("A3: mirror, west to east") and spellings(tab)[1] == "RAAR"
+  expect tab.is_disabled("Undo")
 }

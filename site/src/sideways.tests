@@ -1,6 +1,6 @@
 // A phone on its side shows the field and all that a move changes, without scrolling.
 import random
-import test_tabs { BrowserTab, css }
+import test_tabs { BoundingBox, BrowserTab, css }
 
 import ./places { Place }
 import ./playing {
@@ -309,5 +309,33 @@ test "a clue leaves the stars and Undo on a sideways screen, even below four bea
   ask_for_clues(tab, 18, 3)
   for box in [tab.bounding_box(css(".goals")), tab.bounding_box("Undo")] {
     expect 0.0 <= box.y < box.y + box.height <= F64(screen.height)
+  }
+}
+
+fn layout(tab: BrowserTab) -> Text {
+  (field, beams) = (tab.bounding_box(css(".field")), tab.bounding_box(css(".beams")))
+  town = tab.bounding_box(css("#town"))
+  "beams {side_of(field, beams)}, town {side_of(field, town)}"
+}
+
+fn side_of(field: BoundingBox, box: BoundingBox) -> Str {
+  if box.x >= field.x + field.width { return "beside" }
+  if box.y >= field.y + field.height { return "below" }
+  if box.y + box.height <= field.y { "above" } else { "over" }
+}
+
+test "a wide window is sideways up to 550 high, or up to 480 if it's under 640 wide" {
+  set_time_limit(120s)
+  tab = open_field("1")
+  for (width, height, expected) in [
+    (1280, 550, "beams beside, town below"),
+    (640, 550, "beams beside, town below"),
+    (639, 480, "beams beside, town below"),
+    (1280, 551, "beams beside, town above"),
+    (639, 550, "beams below, town above"),
+    (639, 481, "beams below, town above"),
+  ] {
+    tab.resize(width, height)
+    expect layout(tab) == expected
   }
 }

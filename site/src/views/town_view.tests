@@ -1,6 +1,6 @@
 import test_tabs { BrowserTab, TestColor, css, wait }
 
-import ../playing { click_squares, deliver_rag, deliver_wit, open_field, tally }
+import ../playing { click_squares, deliver_rag, deliver_wit, open_field, put, spellings, tally }
 
 with test_tabs
 
@@ -33,4 +33,15 @@ test "the town lights as many windows as the tally says, and darkens when a word
   expect tally(tab) == "3 of 12 windows lit" and lit_windows(tab) == 3
   expect tab.texts(css(".met")) == ["One word"]
   expect tab.bounding_box(css(".meter div")).width * 4.0 == tab.bounding_box(css(".meter")).width
+}
+
+test "words that light more than the whole town win it, and the surplus is shown" {
+  set_time_limit(120s)
+  tab = open_field("16")
+  click_squares(tab, "A7 A9 C7 C7 E1 E3 E3 E7 E7 E7 E9 E9 E9 G1 G1 G3 G3 G7 G9")
+  put(tab, "S", "E6")
+  put(tab, "R", "E8")
+  expect spellings(tab) == ["FORT", "DREADS", "LEAN"]
+  expect tally(tab) == "26 of 26 windows lit, and light for 1 more"
+  expect tab.is_visible("Gloaming is aglow!")
 }
