@@ -5,6 +5,7 @@ import widgets/tooltips
 import ./game
 import ./guide
 import ./hunt
+import ./player
 import ./sound
 import ./views/beam_list { BeamList }
 import ./views/clue_view { ClueView }
@@ -33,6 +34,18 @@ claim never uses Storage.set except [
 
 // Only a press of a bulb or a clue marks a word as helped.
 claim never uses hunt.note_help except [guide.ask, guide.ask_about]
+
+// Every move is made by way of player.stet, where the tab first catches up with the others.
+claim never uses game.save except [
+  player.click_square,
+  player.turn_mirror_back,
+  player.choose_spare,
+  player.return_spare,
+  player.release,
+  player.undo,
+  player.redo,
+  player.start_over,
+]
 
 var is_picking = false
 var is_reading_help = false

@@ -100,14 +100,11 @@ fn step_to(field: Field) {
   }
 }
 
-// A tab that was frozen may have missed another's moves, so each change begins with this, before
-// anything looks at the field.
-pub fn catch_up() { @saved.read_again() }
+pub fn reread_save() { @saved.read_again() }
 
 pub fn lock(beam: Int) {
   claim never uses Storage.set
 
-  catch_up()
   @locks.lock(@field, beam)
 }
 
@@ -117,41 +114,34 @@ pub fn unlock(beam: Int) {
   @locks.unlock(beam)
 }
 
-// Catches up, and if a lock then rules the move out, tells the player which.
-pub fn refuses(move: Move) -> Bool {
-  catch_up()
-  beam = @locks.blocker(@field, move) else return false
-  refusal.show("Beam {beam + 1} is locked.")
-  true
-}
+// The lowest locked beam that rules the move out.
+pub fn blocker(move: Move) -> Int? { @locks.blocker(@field, move) }
 
 // Returns false if a lock refused the move.
 pub fn play(move: Move) -> ignorable Bool {
-  if refuses(move) { return false }
+  if blocker(move) is some(beam) {
+    refusal.show(:locked(beam))
+    return false
+  }
+
   var next = copy @field
   next.play(move)
   step_to(next)
   true
 }
 
-pub fn start_over() {
-  catch_up()
-  step_to(@puzzle.start)
-}
+pub fn start_over() { step_to(@puzzle.start) }
 
 pub fn turn_mirror(cell: Cell, steps: Int) {
-  catch_up()
   if @field.board.tilt_at(cell) is some(tilt) { play(:swivel(cell, tilt.turned(steps))) }
 }
 
 pub fn undo_move() {
-  catch_up()
   var earlier = copy @field
   if @history.undo(edit earlier) { save(earlier) }
 }
 
 pub fn redo_move() {
-  catch_up()
   var later = copy @field
   if @history.redo(edit later) { save(later) }
 }

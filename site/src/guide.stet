@@ -50,7 +50,6 @@ task forget_last_field {
 }
 
 pub fn ask(beam: Int) {
-  game.catch_up()
   pressed = press_bulb(game.puzzle, beam, @bulbs.get(beam), game.field, hunt.found)
   var open = @bulbs
   match pressed {
@@ -64,7 +63,6 @@ pub fn ask(beam: Int) {
 
 // Each press for the same word says more, until it has shown the way.
 pub fn ask_about(word: Str) {
-  game.catch_up()
   stage: Stage = match @clue {
     some(open) if open.word == word => if open.stage == :first_letter { :word } else { :way }
     else => :first_letter

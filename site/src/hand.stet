@@ -42,8 +42,7 @@ task arrive_empty_handed {
 }
 
 // A handler can't wait for the task to let go of a spare that it has only just heard is placed.
-pub fn catch_up() {
-  game.catch_up()
+pub fn let_go_if_placed() {
   if @has_been_placed { @held = none }
 }
 
@@ -53,7 +52,6 @@ pub fn empty() {
 }
 
 pub fn pick_up_or_put_back(spare: SpareId) {
-  catch_up()
   spot = game.field.spares[spare].cell
   if not game.play(:lift(spare)) { return }
   @home = spot
@@ -63,7 +61,6 @@ pub fn pick_up_or_put_back(spare: SpareId) {
 // The held spare stays in the tray if its spot has been taken or is in a locked beam, or a drag has
 // picked up the other. If another tab has placed it meanwhile, it stays there.
 pub fn return_home() {
-  catch_up()
   if @held is some(spare) and @home is some(cell) and @carried == spare {
     game.play(:place(spare, cell))
   }
@@ -72,16 +69,11 @@ pub fn return_home() {
 }
 
 pub fn put_down(spare: SpareId, cell: Cell) {
-  if not game.field.allows(:place(spare, cell)) {
-    return refusal.show("A spare pane needs an empty spot on a lane.")
-  }
-
+  if not game.field.allows(:place(spare, cell)) { return refusal.show(:no_spot) }
   if game.play(:place(spare, cell)) { @held = none }
 }
 
-pub fn is_locked(spare: SpareId) -> Bool {
-  game.locks.blocker(game.field, :lift(spare)) is not none
-}
+pub fn is_locked(spare: SpareId) -> Bool { game.blocker(:lift(spare)) is not none }
 
 // A press on a spare starts to drag it. One that's locked stays put, and is refused at the end.
 pub fn press(pressed: SpareId?, event: PointerEvent) {
@@ -101,14 +93,19 @@ pub fn move_drag(event: PointerEvent) {
   }
 }
 
-// A pane that's let go outside the field goes back to the tray.
-pub fn end_drag(event: PointerEvent) {
-  Drag { spare, .. } = @drag else return
-  if is_from_other_pointer(event) { return }
+// Returns the spare to drop, or none if the press was only a click or isn't the drag's.
+pub fn end_drag(event: PointerEvent) -> SpareId? {
+  Drag { spare, .. } = try @drag
+  if is_from_other_pointer(event) { return none }
   @drag = none
-  if has_stayed_put(event) { return }
-  catch_up()
-  if is_locked(spare) and game.refuses(:lift(spare)) { return }
+  if has_stayed_put(event) { none } else { spare }
+}
+
+// A spare that's let go outside the field goes back to the tray.
+pub fn drop(spare: SpareId, event: PointerEvent) {
+  // A locked spare never left its spot, so where it's let go doesn't matter, and if the other spare
+  // is held it stays held.
+  if game.blocker(:lift(spare)) is some(beam) { return refusal.show(:locked(beam)) }
   @held = none
   if cell_under(event) is some(cell) { put_down(spare, cell) } else { game.play(:lift(spare)) }
 }

@@ -4,6 +4,7 @@ import icons { Icon }
 import ../game
 import ../guide
 import ../picture/paint { Tint }
+import ../player
 import ../rules/locks { can_lock }
 import ../rules/tower { Reading }
 import ./wording
@@ -46,7 +47,7 @@ view LockButton(beam: Int) {
     aria-label={@label}
     data-tip={@label}
     data-tip-side="top"
-    on.click={if @is_locked { game.unlock(beam) } else { game.lock(beam) }}
+    on.click={player.press_padlock(beam)}
   >
     <Icon name={if @is_locked { icons.lock } else { icons.lock_open }}/>
   </button>
@@ -61,7 +62,7 @@ view HintButton(beam: Int) {
     aria-label={@label}
     data-tip={@label}
     data-tip-side="top"
-    on.click={guide.ask(beam)}
+    on.click={player.press_bulb(beam)}
   >
     <Icon name={if @is_last { icons.lightbulb_off } else { icons.lightbulb }}/>
   </button>

@@ -3,11 +3,12 @@ import icons { Icon }
 
 import ../game
 import ../guide { Clue }
+import ../player
 import ./wording
 
 // On a phone the book is opened from further down the page, and the focus would go back there.
 pub fn ask_about(word: Str) {
-  guide.ask_about(word)
+  player.ask_for_clue(word)
   Window.focus(if guide.directions is none { "next-clue" } else { "clue" })
   Window.scroll_to("field")
   Window.scroll_into_view("clue")

@@ -1,8 +1,7 @@
 // The page's keyboard shortcuts.
 import widgets/shortcuts { Command }
 
-import ../game
-import ../hand
+import ../player
 
 pub type Action = first_spare | second_spare | put_back | undo | redo
 
@@ -18,10 +17,10 @@ var listener = shortcuts.Listener()
 
 pub fn press(event: KeyEvent) {
   match @listener.press(event, all) else return {
-    :first_spare => hand.pick_up_or_put_back(0)
-    :second_spare => hand.pick_up_or_put_back(1)
-    :put_back => hand.return_home()
-    :undo => game.undo_move()
-    :redo => game.redo_move()
+    :first_spare => player.choose_spare(0)
+    :second_spare => player.choose_spare(1)
+    :put_back => player.return_spare()
+    :undo => player.undo()
+    :redo => player.redo()
   }
 }

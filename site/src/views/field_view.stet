@@ -10,6 +10,7 @@ import ../picture/ground
 import ../picture/motion { Motion }
 import ../picture/paint { Tint }
 import ../picture/scene { Scene }
+import ../player
 import ../rules/field { Move }
 import ../rules/grid { Cell, Heading }
 import ./frames
@@ -80,25 +81,7 @@ pub fn move_cursor(event: KeyEvent) {
   Window.focus(square_id(if game.field.board.has(next) { next } else { @tab_stop }))
 }
 
-fn use_square(cell: Cell, steps: Int) {
-  hand.catch_up()
-  if game.field.board.has_mirror(cell) {
-    game.turn_mirror(cell, steps)
-  } else if game.field.spare_at(cell) is some(spare) {
-    hand.pick_up_or_put_back(spare)
-  } else if hand.held is some(spare) {
-    hand.put_down(spare, cell)
-  }
-}
-
-fn press_square(cell: Cell, event: PointerEvent) {
-  hand.catch_up()
-  hand.press(game.field.spare_at(cell), event)
-}
-
-fn can_play(move: Move) -> Bool {
-  game.field.allows(move) and game.locks.blocker(game.field, move) is none
-}
+fn can_play(move: Move) -> Bool { game.field.allows(move) and game.blocker(move) is none }
 
 view Square(cell: Cell) {
   live spare = game.field.spare_at(cell)
@@ -115,14 +98,14 @@ view Square(cell: Cell) {
     aria-label={wording.with_lock(wording.square_label(game.field, cell), @holder is not none)}
     on.click={
       if hand.is_real_click(event) {
-        use_square(cell, if event.shift { -1 } else { 1 })
+        player.click_square(cell, if event.shift { -1 } else { 1 })
       }
     }
     on.focus={@cursor = cell}
-    on.contextmenu.prevent={game.turn_mirror(cell, -1)}
-    on.pointerdown={press_square(cell, event)}
+    on.contextmenu.prevent={player.turn_mirror_back(cell)}
+    on.pointerdown={player.press_square(cell, event)}
     on.pointermove={hand.move_drag(event)}
-    on.pointerup={hand.end_drag(event)}
+    on.pointerup={player.release(event)}
     on.pointercancel={hand.cancel_drag(event)}
   >
     if @holder is some(beam) {

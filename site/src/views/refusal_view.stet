@@ -2,6 +2,7 @@
 import widgets/floating { Panel, Placement }
 
 import ../refusal
+import ./wording
 
 const beside = Placement { side: :top, align: :start, gap: 1, window_padding: 1 }
 
@@ -10,7 +11,7 @@ pub view RefusalView() {
   <div class="refusal" role="status">
     if refusal.newest is some(newest) {
       <Panel key={newest.number} id="refusal" anchor={:element("#squares")} placement={beside}>
-        <p class="toast">{newest.text}</p>
+        <p class="toast">{wording.refusal_text(newest.reason)}</p>
       </Panel>
     }
   </div>

@@ -1,6 +1,7 @@
 // The two spare panes.
 import ../game
 import ../hand
+import ../player
 import ../rules/field { SpareId }
 import ./wording
 
@@ -32,10 +33,10 @@ view SparePane(spare: SpareId) {
     class.away={game.field.spares[spare].cell is not none}
     aria-label={wording.with_lock("Spare {letter_of(spare)}", hand.is_locked(spare))}
     aria-pressed={hand.held == spare}
-    on.click={if hand.is_real_click(event) { hand.pick_up_or_put_back(spare) }}
+    on.click={if hand.is_real_click(event) { player.choose_spare(spare) }}
     on.pointerdown={hand.press(spare, event)}
     on.pointermove={hand.move_drag(event)}
-    on.pointerup={hand.end_drag(event)}
+    on.pointerup={player.release(event)}
     on.pointercancel={hand.cancel_drag(event)}
   >
     {letter_of(spare)}

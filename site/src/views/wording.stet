@@ -1,4 +1,5 @@
 // What the page calls the things in a field.
+import ../refusal { Reason }
 import ../rules/directions { Directions }
 import ../rules/field { Field, Move }
 import ../rules/grid { Cell, Tilt }
@@ -54,6 +55,13 @@ pub fn outcome(reading: Reading) -> Text {
     :not_a_word => "Not a word the tower knows"
     :escaped => "Leaves the field"
     :looped => "Loops forever"
+  }
+}
+
+pub fn refusal_text(reason: Reason) -> Text {
+  match reason {
+    :locked(beam) => "Beam {beam + 1} is locked."
+    :no_spot => "A spare pane needs an empty spot on a lane."
   }
 }
 
