@@ -4,18 +4,16 @@ import random
 import test_tabs { BrowserTab, css }
 
 import ./logbook { Logbook }
+import ./page_tests/helpers/playing {
+  ask_for_clues, click_squares, clue, hints, open_field, square,
+}
+import ./page_tests/helpers/saving { save_in_other_tab, saved_record }
 import ./places { Place }
-import ./playing { ask_for_clues, click_squares, clue, hints, open_field, square }
-import ./progress { Progress }
 import ./rules/book { book_of }
 
 type Step = bulb | clue | turn | drag | undo | other_tab_solves
 
 const steps = Step.all[..] + [:bulb, :bulb, :bulb, :drag, :drag]
-
-fn stored(tab: BrowserTab) -> Progress {
-  json.decode<Progress>(tab.stored(:local, "progress") else `{}`)
-}
 
 fn helped(tab: BrowserTab, words: [Text]) -> List<Text> {
   logbook = json.decode<Logbook>(tab.stored(:local, "logbook") else `{}`)
@@ -49,21 +47,17 @@ test "in drawn play, an unfound word is helped just when a later press spells it
         }
         :clue => {
           number = rng.below(words.size)
-          if stored(tab).record("1", puzzle).words.has(words[number]) { continue }
+          if saved_record(tab, "1", puzzle).words.has(words[number]) { continue }
           may_mark = true
           ask_for_clues(tab, number + 1, if clue(tab) == "" { rng.below(3) + 1 } else { 1 })
         }
         :turn => click_squares(tab, ["A3", "A5", "C1", "E1"][rng.below(4)])
         :drag => tab.drag(["Spare N", "Spare L"][rng.below(2)], square(["A4", "D1"][rng.below(2)]))
         :undo => tab.press("ctrl+z")
-        :other_tab_solves => {
-          var theirs = stored(tab)
-          theirs.note("1", puzzle, puzzle.solved())
-          tab.store(:local, "progress", json.encode(theirs))
-        }
+        :other_tab_solves => save_in_other_tab(tab, "1", puzzle, puzzle.solved())
       }
 
-      found = stored(tab).record("1", puzzle).words
+      found = saved_record(tab, "1", puzzle).words
       given_away =
         spelled_out(tab, words).filter(word => not found.has(word) and not before.has(word))
       expect may_mark or given_away == []

@@ -1,11 +1,12 @@
 // Escape puts the held spare back where it came from.
-import json
 import random { Rng }
 import test_tabs { BrowserTab, css }
 
+import ./page_tests/helpers/playing {
+  click_squares, deliver_rag, open_field, put, spellings, square, tally,
+}
+import ./page_tests/helpers/saving { read_save, save_in_other_tab, saved_record, show, write_save }
 import ./places { Place }
-import ./playing { click_squares, deliver_rag, open_field, put, spellings, square, tally }
-import ./progress { Progress }
 import ./rules/field { Field, Move, SpareId }
 import ./rules/grid { Cell }
 import ./rules/puzzle { Puzzle }
@@ -58,10 +59,10 @@ test "Escape leaves a spare where another tab has put it, whether or not this on
   set_time_limit(120s)
   tab = open_with_rang()
   tab.drag(square("A4"), square("B1"))
-  theirs = tab.stored(:local, "progress")
+  theirs = read_save(tab)
   tab.click("Undo")
   click_squares(tab, "A4")
-  tab.store(:local, "progress", theirs, is_heard: each(true, false))
+  write_save(tab, theirs, is_heard: each(true, false))
   tab.press("escape")
   expect tab.is_visible("B1: spare N") and is_empty_handed(tab)
 }
@@ -115,10 +116,6 @@ fn Model.escape(edit self) {
 // With only three spots in use, a spare's own is often taken.
 fn drawn_spot(edit rng: Rng) -> Cell { [at(0, 3), at(1, 0), at(3, 0)][rng.below(3)] }
 
-fn stored(tab: BrowserTab) -> Progress {
-  json.decode<Progress>(tab.stored(:local, "progress") else `{}`)
-}
-
 fn place_in_other_tab(
   tab: BrowserTab,
   here: Puzzle,
@@ -128,9 +125,7 @@ fn place_in_other_tab(
 ) {
   next = model.field.after([move])
   if next == model.field { return }
-  var theirs = stored(tab)
-  theirs.note("1", here, next)
-  tab.store(:local, "progress", json.encode(theirs), is_heard: is_heard)
+  save_in_other_tab(tab, "1", here, next, is_heard: is_heard)
   model.show(next)
   model.past.clear()
 }
@@ -179,7 +174,7 @@ test "in drawn play, Escape is the same as putting the spare on the spot that it
       :other_tab => place_in_other_tab(tab, here, edit model, :place(spare, spot), true)
     }
 
-    expect stored(tab).record("1", here).moves == model.field.moves_from(here.origin)
+    expect saved_record(tab, "1", here).moves == model.field.moves_from(here.origin)
     expect is_empty_handed(tab) == (model.held is none)
   }
 }

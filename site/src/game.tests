@@ -1,10 +1,12 @@
 import json { Json }
-import test_tabs { css }
+import test_tabs
 
-import ./playing {
+import ./page_tests/helpers/playing {
   click_squares, deliver_rag, deliver_wit, found_words, in_book, open_field, spellings, square,
   tally, word_count,
 }
+import ./page_tests/helpers/saving { read_save, write_save }
+import ./progress { Record }
 
 with test_tabs
 
@@ -51,9 +53,9 @@ test "a save that's damaged, or is of another field, is left aside" {
   other =
     `{"records":{"1":{"letters":"XYZ","moves":[{"swivel":[{"column":4,"row":2},"upright"]}]}}}`
   tab = open_field("1")
-  tab.store(:local, "progress", other.replace("XYZ", "TIGWAR"))
+  write_save(tab, other.replace("XYZ", "TIGWAR"))
   expect spellings(tab) == ["WIIW", "RA"]
-  tab.store(:local, "progress", each(other, "\{nonsense"))
+  write_save(tab, each(other, "\{nonsense"))
   tab.reload()
   expect spellings(tab) == ["WW", "RA"]
 }
@@ -61,7 +63,7 @@ test "a save that's damaged, or is of another field, is left aside" {
 test "a move keeps the stars and words that another tab has only just saved" {
   tab = open_field("1")
   theirs = `{"records":{"1":{"letters":"TIGWAR","stars":2,"words":["WIT","RAG"]},"2":{"stars":3}}}`
-  tab.store(:local, "progress", theirs, is_heard: false)
+  write_save(tab, theirs, is_heard: false)
   click_squares(tab, "A1")
   expect found_words(tab) == "RAG WIT"
   tab.click("Fields")
@@ -71,10 +73,10 @@ test "a move keeps the stars and words that another tab has only just saved" {
 test "neither a move nor Undo erases a position that another tab has only just saved" {
   tab = open_field("1")
   deliver_wit(tab)
-  theirs = tab.stored(:local, "progress")
+  theirs = read_save(tab)
   tab.click("Start over")
   click_squares(tab, "A1")
-  tab.store(:local, "progress", theirs, is_heard: false)
+  write_save(tab, theirs, is_heard: false)
   tab.click(each(square("A1"), "Undo"))
   expect spellings(tab) == ["WIT", "RA"]
 }
@@ -84,9 +86,9 @@ test "a mirror turns from its saved tilt, even if this tab hasn't heard of that"
   is_clockwise = each(true, false)
   tab = open_field("1")
   click_squares(tab, "A5 A5")
-  theirs = tab.stored(:local, "progress")
-  tab.store(:local, "progress", none)
-  tab.store(:local, "progress", theirs, is_heard: false)
+  theirs = read_save(tab)
+  write_save(tab, none)
+  write_save(tab, theirs, is_heard: false)
   expect tab.is_visible("A5: mirror, west to east")
   if is_clockwise { tab.click(square("A5")) } else { tab.right_click(square("A5")) }
 
@@ -94,13 +96,13 @@ test "a mirror turns from its saved tilt, even if this tab hasn't heard of that"
   expect tab.is_visible("A5: mirror, {bearing}")
 }
 
-data Stored is Json { records: Map<Text, records.Record> = Map(), last_played: Text = "" }
+data Stored is Json { records: Map<Text, Record> = Map(), last_played: Text = "" }
 
 test "play on one field keeps what's saved for all the others" {
   var others = Stored {}
   for number in 2..=20 {
     for id in ["{number}", "2027-01-{number.zero_pad(2)}"] {
-      others.records[id] = records.Record {
+      others.records[id] = Record {
         letters: id,
         moves: [:lift(0)],
         stars: number % 4,
@@ -110,19 +112,18 @@ test "play on one field keeps what's saved for all the others" {
   }
 
   tab = open_field("1")
-  tab.store(:local, "progress", json.encode(others))
+  write_save(tab, json.encode(others))
   deliver_rag(tab)
   for button in ["Undo", "Redo", "Start over", "Mute"] { tab.click(button) }
 
-  var stored = json.decode<Stored>(tab.stored(:local, "progress") else "")
-  expect stored.records.swap_remove("1")
-    == records.Record { letters: "TIGWAR", stars: 1, words: ["RAG"] }
+  var stored = json.decode<Stored>(read_save(tab) else "")
+  expect stored.records.swap_remove("1") == Record { letters: "TIGWAR", stars: 1, words: ["RAG"] }
   expect stored.records == others.records
 }
 
 test "a field that has been rebuilt with other letters keeps its stars, but not its words" {
   tab = open_field("1")
-  tab.store(:local, "progress", `{"records":{"1":{"letters":"XYZ","stars":3,"words":["SUN"]}}}`)
+  write_save(tab, `{"records":{"1":{"letters":"XYZ","stars":3,"words":["SUN"]}}}`)
   for _ in 0..2 {
     expect word_count(tab) == "Words found: 0 of 10" and in_book(tab, ".strays") == ""
     tab.click("Fields")
@@ -134,7 +135,7 @@ test "a field that has been rebuilt with other letters keeps its stars, but not 
 test "one damaged record doesn't cost the other fields their stars" {
   tab = open_field("1")
   damaged = `{"records":{"2":{"stars":3},"3":{"stars":4}}}`
-  tab.store(:local, "progress", damaged)
+  write_save(tab, damaged)
   tab.reload()
   click_squares(tab, "A1")
   tab.click("Fields")
@@ -144,18 +145,15 @@ test "one damaged record doesn't cost the other fields their stars" {
 
 test "whichever part of a save is damaged, that part alone is lost" {
   set_time_limit(120s)
-  kept = records.Record { letters: "KEPT", moves: [:lift(0)], stars: 3, words: ["SUN"] }
-  hit = records.Record { letters: "HIT", moves: [:lift(1)], stars: 2, words: ["HAT"] }
+  kept = Record { letters: "KEPT", moves: [:lift(0)], stars: 3, words: ["SUN"] }
+  hit = Record { letters: "HIT", moves: [:lift(1)], stars: 2, words: ["HAT"] }
   whole = with_records([kept, hit, kept])
   parts_and_remains: List<(Text, Stored)> = [
-    (`"letters":"HIT"`, with_records([kept, records.Record { ..hit, letters: "" }, kept])),
-    (
-      `"moves":` + json.encode(hit.moves),
-      with_records([kept, records.Record { ..hit, moves: [] }, kept]),
-    ),
-    (`"stars":2`, with_records([kept, records.Record { ..hit, stars: 0 }, kept])),
-    (`"words":["HAT"]`, with_records([kept, records.Record { ..hit, words: [] }, kept])),
-    (`"3":` + json.encode(hit), with_records([kept, records.Record {}, kept])),
+    (`"letters":"HIT"`, with_records([kept, Record { ..hit, letters: "" }, kept])),
+    (`"moves":` + json.encode(hit.moves), with_records([kept, Record { ..hit, moves: [] }, kept])),
+    (`"stars":2`, with_records([kept, Record { ..hit, stars: 0 }, kept])),
+    (`"words":["HAT"]`, with_records([kept, Record { ..hit, words: [] }, kept])),
+    (`"3":` + json.encode(hit), with_records([kept, Record {}, kept])),
     (`"last_played":"1"`, whole),
     (`"records":` + json.encode(whole.records), with_records([])),
   ]
@@ -165,10 +163,10 @@ test "whichever part of a save is damaged, that part alone is lost" {
     for junk in ["-1", "1e99", "true", `[{"polish":[0]}]`] {
       damaged = json.encode(whole).replace(part, "{part.cut(':').0}:{junk}")
       expect json.try_decode<Stored>(damaged) is none
-      tab.store(:local, "progress", damaged)
+      write_save(tab, damaged)
       click_squares(tab, "A1")
 
-      var stored = json.decode<Stored>(tab.stored(:local, "progress") else "")
+      var stored = json.decode<Stored>(read_save(tab) else "")
       expect stored.records.swap_remove("1") is not none
       expect stored == remains
     }
@@ -176,7 +174,7 @@ test "whichever part of a save is damaged, that part alone is lost" {
 }
 
 // The records are those of field 2 and onward.
-fn with_records(list: [records.Record]) -> Stored {
+fn with_records(list: [Record]) -> Stored {
   var stored = Stored { last_played: "1" }
   for i, found in list { stored.records["{i + 2}"] = found }
 

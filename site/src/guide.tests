@@ -1,6 +1,6 @@
 import test_tabs { TestColor, css, wait }
 
-import ./playing {
+import ./page_tests/helpers/playing {
   click_squares, color_in, deliver_rag, deliver_wit, open_field, outcomes, spellings, square,
 }
 

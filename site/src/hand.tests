@@ -1,8 +1,9 @@
 import test_tabs { BrowserTab, css }
 
-import ./playing {
+import ./page_tests/helpers/playing {
   click_squares, deliver_rag, deliver_wit, open_field, outcomes, spellings, square, tally,
 }
+import ./page_tests/helpers/saving { read_save, write_save }
 
 with test_tabs
 
@@ -62,9 +63,9 @@ test "a spare leaves the field when it's dragged off it, or clicked" {
 test "a spare that Undo or another tab puts back on the field is no longer in the hand" {
   tab = open_field("1")
   tab.drag("Spare N", square("A4"))
-  placed = tab.stored(:local, "progress")
+  placed = read_save(tab)
   click_squares(tab, "A4")
-  if each(true, false) { tab.click("Undo") } else { tab.store(:local, "progress", placed) }
+  if each(true, false) { tab.click("Undo") } else { write_save(tab, placed) }
   click_squares(tab, "B1")
   expect tab.is_visible("A4: spare N") and tab.is_visible("B1: empty")
 }
@@ -72,9 +73,9 @@ test "a spare that Undo or another tab puts back on the field is no longer in th
 test "nor is one that another tab has only just placed" {
   tab = open_field("1")
   tab.drag("Spare N", square("A4"))
-  placed = tab.stored(:local, "progress")
+  placed = read_save(tab)
   click_squares(tab, "A4")
-  tab.store(:local, "progress", placed, is_heard: false)
+  write_save(tab, placed, is_heard: false)
   tab.press_in(square("B1"), "enter")
   expect tab.is_visible("A4: spare N") and tab.is_visible("B1: empty")
 }

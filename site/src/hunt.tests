@@ -1,9 +1,10 @@
 import test_tabs { BrowserTab, css, role }
 
-import ./playing {
+import ./page_tests/helpers/playing {
   ask_for_clues, click_squares, deliver_rag, deliver_wit, hints, in_book, open_field, outcomes,
   press_bulb, put, spellings, win_first_field, word_count,
 }
+import ./page_tests/helpers/saving { read_save, write_save }
 
 with test_tabs
 
@@ -88,24 +89,24 @@ test "help isn't a move, and knows what another tab has only just saved" {
   set_time_limit(120s)
   tab = open_field("1")
   deliver_wit(tab)
-  theirs = tab.stored(:local, "progress")?.replace("moves", "forgotten")
-  tab.store(:local, "progress", none)
+  theirs = read_save(tab)?.replace("moves", "forgotten")
+  write_save(tab, none)
   press_bulb(tab, 1, 1)
-  tab.store(:local, "progress", theirs, is_heard: false)
+  write_save(tab, theirs, is_heard: false)
   press_bulb(tab, 1, 1)
-  expect helped_words(tab) == "" and tab.stored(:local, "progress") == theirs
+  expect helped_words(tab) == "" and read_save(tab) == theirs
   tab.store(:local, "logbook", `{"helped":{"1":["RAT"]}}`, is_heard: false)
   press_bulb(tab, 2, 2)
-  expect helped_words(tab) == "RAG RAT" and tab.stored(:local, "progress") == theirs
+  expect helped_words(tab) == "RAG RAT" and read_save(tab) == theirs
 }
 
 test "a first press knows the position and the words that another tab has only just saved" {
   set_time_limit(120s)
   tab = open_field("1")
   win_first_field(tab)
-  theirs = tab.stored(:local, "progress")
-  tab.store(:local, "progress", none)
-  tab.store(:local, "progress", theirs, is_heard: false)
+  theirs = read_save(tab)
+  write_save(tab, none)
+  write_save(tab, theirs, is_heard: false)
   press_bulb(tab, 2, 1)
   expect hints(tab) == ["A spare turns RAG into RANG."] and helped_words(tab) == ""
 }
@@ -156,13 +157,13 @@ test "an older save that has every word earns the medal as it opens, and new wor
   set_time_limit(120s)
   save = `{"records":{"2":{"letters":"HIKMID","words":["HIM","WHIM","KID","KIND","HID","HIND"]}}}`
   tab = open_field("1")
-  tab.store(:local, "progress", save)
+  write_save(tab, save)
   tab.click("Fields")
   tab.click("Wick End, 0 stars")
   expect tab.is_visible(medal()) and tab.is_visible(cheer)
 
   // This is how the save would stand if HIND had only just become a word.
-  tab.store(:local, "progress", save.replace(`,"HIND"`, ""))
+  write_save(tab, save.replace(`,"HIND"`, ""))
   tab.reload()
   expect word_count(tab) == "Words found: 5 of 6" and tab.is_visible(medal())
   tab.visit("/?field=1")

@@ -1,11 +1,10 @@
 // Plays the first field with locks while another tab plays too, and compares it with a plain model.
-import json
 import random
-import test_tabs { BrowserTab, css }
+import test_tabs { css }
 
+import ./page_tests/helpers/playing { open_field, padlocks, square }
+import ./page_tests/helpers/saving { read_save, save_in_other_tab, saved_record, show }
 import ./places { Place }
-import ./playing { open_field, padlocks, square }
-import ./progress { Progress }
 import ./rules/beam { shine }
 import ./rules/field { Field, Move, SpareId }
 import ./rules/sketch { at }
@@ -66,10 +65,6 @@ fn Model.padlocks(self) -> List<Text> {
   labels
 }
 
-fn stored(tab: BrowserTab) -> Progress {
-  json.decode<Progress>(tab.stored(:local, "progress") else `{}`)
-}
-
 test "in drawn play, only Undo, Redo, Start over or another tab changes a locked beam"
     with test_tabs {
   set_time_limit(240s)
@@ -86,9 +81,9 @@ test "in drawn play, only Undo, Redo, Start over or another tab changes a locked
       :padlock => {
         labels = model.padlocks()
         label = labels.get(rng.below(2)) else continue
-        before = tab.stored(:local, "progress")
+        before = read_save(tab)
         tab.click(css("button[aria-label='{label}']"))
-        expect tab.stored(:local, "progress") == before
+        expect read_save(tab) == before
         beam = Int(label[label.size - 1] - '1')
         if model.locked.has(beam) {
           model.locked.retain(other => other != beam)
@@ -127,16 +122,14 @@ test "in drawn play, only Undo, Redo, Start over or another tab changes a locked
       :other_tab_moves | :other_tab_wins => {
         next = if step == :other_tab_wins { puzzle.brightest() } else { model.field.after([turn]) }
         if next == model.field { continue }
-        var theirs = stored(tab)
-        theirs.note("1", puzzle, next)
-        tab.store(:local, "progress", json.encode(theirs))
+        save_in_other_tab(tab, "1", puzzle, next)
         model.show(next)
         model.past.clear()
         model.future.clear()
       }
     }
 
-    expect stored(tab).record("1", puzzle).moves == model.field.moves_from(puzzle.origin)
+    expect saved_record(tab, "1", puzzle).moves == model.field.moves_from(puzzle.origin)
     expect padlocks(tab) == model.padlocks().join(", ")
     expect tab.is_enabled("Undo") == not model.past.is_empty()
     expect tab.is_enabled("Redo") == not model.future.is_empty()

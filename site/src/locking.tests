@@ -1,10 +1,11 @@
 // A locked beam keeps its word.
 import test_tabs { BrowserTab, css, role, wait }
 
-import ./playing {
+import ./page_tests/helpers/playing {
   click_squares, deliver_rag, deliver_wit, open_field, outcomes, padlocks, put, spellings, square,
   tally, win_first_field, word_count,
 }
+import ./page_tests/helpers/saving { read_save, write_save }
 
 with test_tabs
 
@@ -31,15 +32,13 @@ fn locked_squares(tab: BrowserTab) -> Text {
   called_locked.join(" ")
 }
 
-fn saved(tab: BrowserTab) -> Text? { tab.stored(:local, "progress") }
-
 test "a locked beam's mirrors won't turn, and the others will" {
   set_time_limit(120s)
   tab = open_field("1")
   expect padlocks(tab) == ""
   deliver_rag(tab)
   expect padlocks(tab) == "Lock beam 2" and locked_squares(tab) == ""
-  before = saved(tab)
+  before = read_save(tab)
   tab.click("Lock beam 2")
   expect padlocks(tab) == "Unlock beam 2" and locked_squares(tab) == "A3 A5"
   click_squares(tab, "A3")
@@ -47,7 +46,7 @@ test "a locked beam's mirrors won't turn, and the others will" {
   tab.right_click(square("A3"))
   expect said(tab) == "Beam 2 is locked."
   tab.press_in(square("A3"), "enter")
-  expect said(tab) == "Beam 2 is locked." and saved(tab) == before
+  expect said(tab) == "Beam 2 is locked." and read_save(tab) == before
   deliver_wit(tab)
   expect spellings(tab) == ["WIT", "RAG"] and tally(tab) == "6 of 12 windows lit"
   expect said(tab) == "" and padlocks(tab) == "Lock beam 1, Unlock beam 2"
@@ -183,10 +182,10 @@ test "a lock that another tab has only just opened refuses nothing" {
   set_time_limit(120s)
   tab = open_field("1")
   click_squares(tab, "A5")
-  theirs = saved(tab)
+  theirs = read_save(tab)
   click_squares(tab, "A3")
   tab.click("Lock beam 2")
-  tab.store(:local, "progress", theirs, is_heard: false)
+  write_save(tab, theirs, is_heard: false)
   put(tab, "N", "A4")
   expect said(tab) == "" and tab.is_visible("A4: spare N")
 }
@@ -238,9 +237,9 @@ test "a beam that another tab has only just spoiled isn't locked" {
   set_time_limit(120s)
   tab = open_field("1")
   click_squares(tab, "A5 A3 A3")
-  theirs = saved(tab)
+  theirs = read_save(tab)
   tab.click("Undo")
-  tab.store(:local, "progress", theirs, is_heard: false)
+  write_save(tab, theirs, is_heard: false)
   tab.click("Lock beam 2")
   expect said(tab) == "" and locked_squares(tab) == "" and padlocks(tab) == ""
   expect tab.is_visible("A3: mirror, west to east") and spellings(tab)[1] == "RAAR"

@@ -1,11 +1,10 @@
 // Plays the first field alike in two browsers, of which only one hears of another tab's moves.
-import json
 import random { Rng }
 import test_tabs { BrowserTab, css }
 
+import ./page_tests/helpers/playing { open_field, square }
+import ./page_tests/helpers/saving { read_save, save_in_other_tab, saved_field }
 import ./places { Place }
-import ./playing { open_field, square }
-import ./progress { Progress }
 import ./rules/field { Field, Move }
 import ./rules/grid { Cell }
 import ./rules/sketch { at }
@@ -37,9 +36,8 @@ test "every move, by pointer or key, is the same whether or not the tab had hear
     (here, number) = (square(square_name(cell)), rng.below(2) + 1)
     pane = css(".tray button:nth-child({number})")
 
-    var theirs = json.decode<Progress>(hearing.stored(:local, "progress") else `{}`)
-    field = puzzle.origin.after(theirs.record("1", puzzle).moves)
-    theirs.note("1", puzzle, field.after([drawn_move(field, cell, edit rng)]))
+    field = saved_field(hearing, "1", puzzle)
+    theirs = field.after([drawn_move(field, cell, edit rng)])
     for tab in [hearing, deaf] {
       // The other tab moves in the middle of this drag.
       if step == :drop {
@@ -48,7 +46,7 @@ test "every move, by pointer or key, is the same whether or not the tab had hear
         tab.point_at(here, 40.0, 40.0)
       }
 
-      tab.store(:local, "progress", json.encode(theirs), is_heard: tab == hearing)
+      save_in_other_tab(tab, "1", puzzle, theirs, is_heard: tab == hearing)
       match step {
         :click => tab.click(here)
         :right_click => tab.right_click(here)
@@ -63,7 +61,7 @@ test "every move, by pointer or key, is the same whether or not the tab had hear
       }
     }
 
-    expect (step, deaf.stored(:local, "progress")) == (step, hearing.stored(:local, "progress"))
+    expect (step, read_save(deaf)) == (step, read_save(hearing))
     expect (step, shown(deaf)) == (step, shown(hearing))
   }
 }

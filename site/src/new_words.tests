@@ -1,10 +1,11 @@
 // Words that the tower has learned since its fields were made.
 import test_tabs { css }
 
-import ./places { Place }
-import ./playing {
+import ./page_tests/helpers/playing {
   click_squares, found_words, open_field, outcomes, solve, spellings, square, tally,
 }
+import ./page_tests/helpers/saving { write_save }
+import ./places { Place }
 
 with test_tabs
 
@@ -38,9 +39,8 @@ test "RUCK lights a daily field, whose old solution still lights it all" {
 
 test "a save from before RAPT was a word keeps its position, its stars and its words" {
   tab = open_field("8")
-  tab.store(
-    :local,
-    "progress",
+  write_save(
+    tab,
     `{"records":{"8":{"letters":"RWAKITTLPTAS","moves":[{"swivel":[{"column":0,"row":4},"falling"]}],"stars":2,"words":["PARK","WILT"]}},"last_played":"8"}`,
   )
   tab.reload()
@@ -81,7 +81,7 @@ test "a save that won a field before its start moved still wins it" {
     + `"stars":3,"words":["KNEEL","BOMB","MEANT"]}}}`
 
   tab = open_field(moved)
-  tab.store(:local, "progress", save)
+  write_save(tab, save)
   tab.reload()
   expect spellings(tab) == ["KNEEL", "BOMB", "MEANT"] and tab.is_visible(css(".victory"))
   expect found_words(tab) == "BOMB KNEEL MEANT"

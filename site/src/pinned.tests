@@ -7,8 +7,9 @@ import sha256
 import test_tabs { css }
 import time { Date }
 
+import ./page_tests/helpers/playing { open_field, spellings }
+import ./page_tests/helpers/saving { write_save }
 import ./places { Place }
-import ./playing { open_field, spellings }
 import ./progress { Progress }
 import ./rules/beam { shine }
 import ./rules/sketch { sketch_of }
@@ -57,7 +58,7 @@ test "a browser builds the pinned fields too, and finds each won in a save that 
   }
 
   tab = open_field("1")
-  tab.store(:local, "progress", json.encode(won))
+  write_save(tab, json.encode(won))
   for id, words in expected {
     tab.visit("/?field={id}")
     expect spellings(tab) == words and tab.is_visible(css(".victory"))

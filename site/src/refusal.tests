@@ -1,8 +1,9 @@
 // Only the newest refusal shows, and it leaves the squares and the padlocks clear.
 import test_tabs { BoundingBox, BrowserTab, css, wait }
 
+import ./page_tests/helpers/playing { deliver_rag, open_on_phone, square }
+import ./page_tests/helpers/saving { show }
 import ./places { Place }
-import ./playing { deliver_rag, open_on_phone, show, square }
 
 with test_tabs
 

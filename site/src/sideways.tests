@@ -2,15 +2,16 @@
 import random
 import test_tabs { BoundingBox, BrowserTab, css }
 
-import ./places { Place }
-import ./playing {
-  ask_for_clues, hints, open_field, open_on_phone, outcomes, padlocks, press_bulb, show, spellings,
+import ./page_tests/helpers/playing {
+  ask_for_clues, hints, open_field, open_on_phone, outcomes, padlocks, press_bulb, spellings,
   square, win_first_field,
 }
+import ./page_tests/helpers/saving { show }
+import ./places { Place }
 import ./rules/beam { shine }
 import ./rules/book { book_of }
 import ./rules/directions { directions_to }
-import ./rules/field { Field, Move }
+import ./rules/field { Field }
 import ./rules/grid { Tilt }
 import ./rules/locks { Locks }
 import ./rules/puzzle { Puzzle, swiveled }

@@ -1,11 +1,10 @@
 // Plays the first field while another tab plays too, and compares it with a plain model.
-import json
 import random
 import test_tabs { BrowserTab }
 
+import ./page_tests/helpers/playing { open_field, square }
+import ./page_tests/helpers/saving { save_in_other_tab, saved_field, saved_record }
 import ./places { Place }
-import ./playing { open_field, square }
-import ./progress { Progress }
 import ./rules/field { Field }
 import ./rules/grid { Cell }
 import ./rules/puzzle { Puzzle }
@@ -33,19 +32,10 @@ fn turned(field: Field, mirror: Cell) -> Field {
   field.after([:swivel(mirror, tilt.turned(1))])
 }
 
-fn stored(tab: BrowserTab) -> Progress {
-  json.decode<Progress>(tab.stored(:local, "progress") else `{}`)
-}
-
-fn stored_field(tab: BrowserTab, id: Str, puzzle: Puzzle) -> Field {
-  puzzle.origin.after(stored(tab).record(id, puzzle).moves)
-}
-
 // The other tab keeps to the mirror at C1.
 fn play_in_other_tab(tab: BrowserTab, id: Str, puzzle: Puzzle, is_heard: Bool) {
-  var theirs = stored(tab)
-  theirs.note(id, puzzle, turned(stored_field(tab, id, puzzle), at(2, 0)))
-  tab.store(:local, "progress", json.encode(theirs), is_heard: is_heard)
+  theirs = turned(saved_field(tab, id, puzzle), at(2, 0))
+  save_in_other_tab(tab, id, puzzle, theirs, is_heard: is_heard)
 }
 
 test "a tab can undo its own moves, until another tab moves on the same field" with test_tabs {
@@ -80,6 +70,6 @@ test "a tab can undo its own moves, until another tab moves on the same field" w
       :other_tab_elsewhere => play_in_other_tab(tab, "2", elsewhere, is_heard)
     }
 
-    expect stored(tab).record("1", here).moves == model.field.moves_from(here.origin)
+    expect saved_record(tab, "1", here).moves == model.field.moves_from(here.origin)
   }
 }

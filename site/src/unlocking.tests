@@ -1,7 +1,7 @@
 // A clue or a hint names the locks that are in its way.
 import test_tabs
 
-import ./playing {
+import ./page_tests/helpers/playing {
   ask_for_clues, click_squares, clue, deliver_rag, hints, open_field, padlocks, press_bulb,
   spellings,
 }

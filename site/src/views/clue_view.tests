@@ -1,9 +1,10 @@
 import test_tabs { BrowserTab, TestColor, css, wait }
 
-import ../playing {
+import ../page_tests/helpers/playing {
   ask_for_clues, click_squares, clue, color_in, in_book, open_field, outcomes, put, spellings,
   win_first_field, word_count,
 }
+import ../page_tests/helpers/saving { read_save, write_save }
 
 with test_tabs
 
@@ -33,11 +34,11 @@ test "the way says what to do with each spare, and asking leaves the position an
   set_time_limit(120s)
   tab = open_field("1")
   win_first_field(tab)
-  saved = tab.stored(:local, "progress")
+  saved = read_save(tab)
   ask_for_clues(tab, 5, 3)
   mirrors = "Beam 2 can bring RAIL. Turn A1, A3, C1, E3 to the dashes."
   expect clue(tab) == "{mirrors} The N on A4 must come out. Move the L from D1 to D3."
-  expect tab.stored(:local, "progress") == saved
+  expect read_save(tab) == saved
   tab.click("Undo")
   expect tab.is_visible("D1: empty")
   expect clue(tab) == "{mirrors} The N on A4 must come out. Move the L from the tray to D3."
@@ -132,10 +133,10 @@ test "the way starts from a position that another tab has only just saved" {
   set_time_limit(120s)
   tab = open_field("10")
   click_squares(tab, "C3")
-  theirs = tab.stored(:local, "progress")
+  theirs = read_save(tab)
   tab.click("Undo")
   ask_for_clues(tab, 4, 2)
-  tab.store(:local, "progress", theirs, is_heard: false)
+  write_save(tab, theirs, is_heard: false)
   tab.click("Next clue")
   expect clue(tab) == "Beam 2 can bring BEAN. Turn E7 to the dashes."
 }

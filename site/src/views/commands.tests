@@ -1,6 +1,6 @@
 import test_tabs { css }
 
-import ../playing { deliver_rag, open_field, spellings, square }
+import ../page_tests/helpers/playing { deliver_rag, open_field, spellings, square }
 
 with test_tabs
 

@@ -1,6 +1,6 @@
 import test_tabs { css }
 
-import ../playing { deliver_rag, open_field, solve, spellings, tally }
+import ../page_tests/helpers/playing { deliver_rag, open_field, solve, spellings, tally }
 
 with test_tabs
 

@@ -1,6 +1,8 @@
 import test_tabs { BrowserTab, TestColor, css, wait }
 
-import ../playing { click_squares, deliver_rag, deliver_wit, open_field, put, spellings, tally }
+import ../page_tests/helpers/playing {
+  click_squares, deliver_rag, deliver_wit, open_field, put, spellings, tally,
+}
 
 with test_tabs
 

@@ -1,8 +1,9 @@
 import test_tabs { css }
 
-import ../playing {
+import ../page_tests/helpers/playing {
   click_squares, found_words, in_book, open_field, spellings, win_first_field, word_count,
 }
+import ../page_tests/helpers/saving { read_save, write_save }
 
 with test_tabs
 
@@ -13,7 +14,7 @@ test "the first field's book starts blank, and a win fills in four of its ten wo
   expect in_book(tab, ".word") == "___ ___ ___ ___ ____ ____ ____ ____ ____ ____"
   expect in_book(tab, "li:nth-child(-n + 4) .tag") == ""
   expect in_book(tab, "li:nth-child(n + 5) .tag") == List.filled(6, "needs a spare").join(" ")
-  expect tab.stored(:local, "progress") is none
+  expect read_save(tab) is none
   win_first_field(tab)
   expect word_count(tab) == "Words found: 4 of 10" and tab.count(css(".medal")) == 0
   expect in_book(tab, ".word") == "RAG ___ ___ WIT ____ ____ RANG ____ WILT ____"
@@ -48,13 +49,13 @@ const old_save = `{"records":{"8":{"letters":"RWAKITTLPTAS","moves":[{"swivel":[
 test "an older save's words count, with the one that's arriving, and a refused one is apart" {
   set_time_limit(120s)
   tab = open_field("1")
-  tab.store(:local, "progress", old_save)
+  write_save(tab, old_save)
   tab.visit("/?field=8")
   expect spellings(tab)[1] == "RAPT" and word_count(tab) == "Words found: 3 of 10"
   expect found_words(tab) == "PARK RAPT WILT" and in_book(tab, ".strays") == "ABETED"
 
   // Opening it wasn't a move.
-  expect tab.stored(:local, "progress") == old_save.replace(`"ABETED"`, `"ABETED","RAPT"`)
+  expect read_save(tab) == old_save.replace(`"ABETED"`, `"ABETED","RAPT"`)
   expect tab.is_disabled("Undo")
   click_squares(tab, "A5")
   tab.reload()

@@ -6,13 +6,10 @@
 //     3 | G # . -
 //     4 .   .   W
 //     5 - A R < ^
-import json
 import test_tabs { BrowserTab, TestColor, css, open_blank_tab, open_tab, role }
 
-import ./places { Place }
-import ./progress { Progress }
-import ./rules/field { Field }
-import ./views/wording { square_name }
+import ../../places { Place }
+import ../../views/wording { square_name }
 
 pub fn open_field(id: Str, browser: Str = "tab") -> BrowserTab {
   tab = open_tab("/?field={id}", browser: browser)
@@ -28,12 +25,6 @@ pub fn open_on_phone(place: Place, has_touch: Bool) -> BrowserTab {
   tab.set_frame_rate(5)
   tab.resize(667, 375)
   tab
-}
-
-pub fn show(tab: BrowserTab, place: Place, field: Field) {
-  var saved = Progress()
-  saved.note(place.id(), place.puzzle(), field)
-  tab.store(:local, "progress", json.encode(saved))
 }
 
 pub fn square(name: Str) -> Text { css("#square-{name[0] - 'A'}-{name[1] - '1'}") }
