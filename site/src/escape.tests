@@ -3,7 +3,8 @@ import random { Rng }
 import test_tabs { BrowserTab, css }
 
 import ./page_tests/helpers/playing {
-  click_squares, deliver_rag, open_field, put, spellings, square, tally,
+  begin_drag, click_squares, deliver_rag, open_field, put, spellings, square, square_at, tally,
+  tray_pane,
 }
 import ./page_tests/helpers/saving { read_save, save_in_other_tab, saved_record, show, write_save }
 import ./places { Place }
@@ -11,7 +12,6 @@ import ./rules/field { Field, Move, SpareId }
 import ./rules/grid { Cell }
 import ./rules/puzzle { Puzzle }
 import ./rules/sketch { at }
-import ./views/wording { square_name }
 
 with test_tabs
 
@@ -70,9 +70,7 @@ test "Escape leaves a spare where another tab has put it, whether or not this on
 test "Escape during a drag of the other spare leaves the first in the tray" {
   tab = open_with_rang()
   click_squares(tab, "A4")
-  tab.point_at("Spare L", 20.0, 20.0)
-  tab.pointer_down()
-  tab.point_at(square("B1"), 40.0, 40.0)
+  begin_drag(tab, "Spare L", square("B1"))
   tab.press("escape")
   tab.pointer_up()
   expect tab.count(css(".square.spare")) == 0 and is_empty_handed(tab)
@@ -152,11 +150,11 @@ test "in drawn play, Escape is the same as putting the spare on the spot that it
 
     match step {
       :click_spot => {
-        tab.click(square(square_name(spot)))
+        tab.click(square_at(spot))
         model.click(spot)
       }
       :click_tray => {
-        tab.click(css(".tray button:nth-child({spare + 1})"))
+        tab.click(tray_pane(spare))
         model.choose(spare)
       }
       :number_key => {

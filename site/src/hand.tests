@@ -1,18 +1,12 @@
 import test_tabs { BrowserTab, css }
 
 import ./page_tests/helpers/playing {
-  click_squares, deliver_rag, deliver_wit, open_field, outcomes, spellings, square, tally,
+  begin_drag, click_squares, deliver_rag, deliver_wit, no_spot, open_field, outcomes, spellings,
+  square, tally, tray_pane,
 }
 import ./page_tests/helpers/saving { read_save, write_save }
 
 with test_tabs
-
-fn begin_dragging_n(tab: BrowserTab) {
-  tab.point_at("Spare N", 20.0, 20.0)
-  tab.pointer_down()
-  tab.point_at(square("A4"), 40.0, 40.0)
-  expect tab.texts(css(".dragged")) == ["N"]
-}
 
 test "spares are placed by clicking or by dragging, and light the whole town" {
   tab = open_field("1")
@@ -22,7 +16,8 @@ test "spares are placed by clicking or by dragging, and light the whole town" {
   expect tab.count(css(".free")) == 6
   click_squares(tab, "D1")
   expect spellings(tab) == ["WILT", "RAG"] and tally(tab) == "9 of 12 windows lit"
-  begin_dragging_n(tab)
+  begin_drag(tab, "Spare N", square("A4"))
+  expect tab.texts(css(".dragged")) == ["N"]
   tab.pointer_up()
   expect spellings(tab) == ["WILT", "RANG"] and tally(tab) == "12 of 12 windows lit"
   expect outcomes(tab) == ["Lights 6 windows", "Lights 6 windows"]
@@ -33,7 +28,7 @@ test "a spare is refused by a square that's taken, and stays in the hand" {
   tab = open_field("1")
   tab.click("Spare L")
   click_squares(tab, "C2 B2 C3 E5")
-  expect tab.is_visible("A spare pane needs an empty spot on a lane.")
+  expect tab.is_visible(no_spot)
   click_squares(tab, "B1")
   expect tab.is_visible("B1: spare L") and tab.is_visible("C2: pane T")
 }
@@ -161,7 +156,7 @@ fn travel(tab: BrowserTab, pointer: Pointer, stops: [Text]) {
 test "a drag leaves its spare where it's let go, wherever it began, unless that square is taken" {
   set_time_limit(240s)
   pointer = each(Pointer.all)
-  (tray, outside, taken) = (css(".tray button:first-child"), css("h1"), square("A3"))
+  (tray, outside, taken) = (tray_pane(0), css("h1"), square("A3"))
   tab = open_field("1")
   for from in [tray, square("A4")] {
     for to in [tray, outside, taken, square("A4"), square("A2")] {
@@ -183,7 +178,7 @@ test "a drag leaves its spare where it's let go, wherever it began, unless that 
 test "a press that wobbles without leaving its spare picks it up" {
   tab = open_field("1")
   pointer = each(Pointer.all)
-  for target in [css(".tray button:first-child"), square("A4")] {
+  for target in [tray_pane(0), square("A4")] {
     travel(tab, pointer, [target])
     expect tab.is_visible("Put N on an outlined spot.")
     click_squares(tab, "A4")

@@ -1,14 +1,12 @@
 import test_tabs { BrowserTab, css, role }
 
 import ./page_tests/helpers/playing {
-  ask_for_clues, click_squares, deliver_rag, deliver_wit, hints, in_book, open_field, outcomes,
-  press_bulb, put, spellings, win_first_field, word_count,
+  ask_for_clues, click_squares, deliver_rag, deliver_wit, helped_words, hints, in_book, no_spot,
+  open_field, outcomes, press_bulb, put, spellings, win_first_field, word_count,
 }
 import ./page_tests/helpers/saving { read_save, write_save }
 
 with test_tabs
-
-fn helped_words(tab: BrowserTab) -> Text { in_book(tab, ".helped .word") }
 
 test "a word that a bulb spells out is helped at once, unless it has been found" {
   set_time_limit(120s)
@@ -191,5 +189,5 @@ test "a refusal doesn't take the place of the medal's notice" {
   find_all_but_hind(tab)
   put(tab, "N", "D5")
   put(tab, "W", "B2")
-  expect tab.is_visible(cheer) and tab.is_visible("A spare pane needs an empty spot on a lane.")
+  expect tab.is_visible(cheer) and tab.is_visible(no_spot)
 }

@@ -2,14 +2,13 @@
 import random
 import test_tabs { css }
 
-import ./page_tests/helpers/playing { open_field, padlocks, square }
+import ./page_tests/helpers/playing { open_field, padlocks, square_at, tray_pane }
 import ./page_tests/helpers/saving { read_save, save_in_other_tab, saved_record, show }
 import ./places { Place }
 import ./rules/beam { shine }
 import ./rules/field { Field, Move, SpareId }
 import ./rules/sketch { at }
 import ./rules/words { is_word }
-import ./views/wording { square_name }
 
 type Step = padlock | turn | drag | undo | redo | start_over | other_tab_moves | other_tab_wins
 
@@ -92,13 +91,13 @@ test "in drawn play, only Undo, Redo, Start over or another tab changes a locked
         }
       }
       :turn => {
-        tab.click(square(square_name(mirror)))
+        tab.click(square_at(mirror))
         model.play([turn])
       }
       :drag => {
         spare = SpareId(rng.below(2))
         spot = [at(0, 1), at(0, 3), at(1, 0), at(3, 0)][rng.below(4)]
-        tab.drag(css(".tray button:nth-child({spare + 1})"), square(square_name(spot)))
+        tab.drag(tray_pane(spare), square_at(spot))
         if model.field.spare_at(spot) is none { model.play([:lift(spare), :place(spare, spot)]) }
       }
       :undo => {

@@ -2,8 +2,8 @@
 import test_tabs { BrowserTab, css, role, wait }
 
 import ./page_tests/helpers/playing {
-  click_squares, deliver_rag, deliver_wit, open_field, outcomes, padlocks, put, spellings, square,
-  tally, win_first_field, word_count,
+  begin_drag, click_squares, deliver_rag, deliver_wit, open_field, outcomes, padlocks, put,
+  refusals, spellings, square, tally, win_first_field, word_count,
 }
 import ./page_tests/helpers/saving { read_save, write_save }
 
@@ -18,7 +18,7 @@ fn open_with_rag_locked() -> BrowserTab {
 
 // Reads the refusal, and waits for it to go.
 fn said(tab: BrowserTab) -> Text {
-  texts = tab.texts(css(".toast"))
+  texts = refusals(tab)
   wait(4s)
   texts.join(" ")
 }
@@ -98,9 +98,7 @@ test "trying for a locked spare doesn't carry it, or make the hand forget the on
   win_first_field(tab)
   tab.click("Lock beam 1")
   click_squares(tab, "A4 D1")
-  tab.point_at(square("D1"), 40.0, 40.0)
-  tab.pointer_down()
-  tab.point_at(square("B1"), 40.0, 40.0)
+  begin_drag(tab, square("D1"), square("B1"))
   expect tab.count(css(".dragged")) == 0
   tab.pointer_up()
   tab.press("escape")
@@ -111,9 +109,7 @@ test "a drag that began before the lock can't take the spare out" {
   set_time_limit(120s)
   tab = open_field("1")
   win_first_field(tab)
-  tab.point_at(square("D1"), 40.0, 40.0)
-  tab.pointer_down()
-  tab.point_at(square("B1"), 40.0, 40.0)
+  begin_drag(tab, square("D1"), square("B1"))
   tab.press_in("Lock beam 1", "enter")
   tab.pointer_up()
   expect said(tab) == "Beam 1 is locked." and spellings(tab) == ["WILT", "RANG"]

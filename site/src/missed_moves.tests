@@ -2,13 +2,12 @@
 import random { Rng }
 import test_tabs { BrowserTab, css }
 
-import ./page_tests/helpers/playing { open_field, square }
+import ./page_tests/helpers/playing { begin_drag, open_field, square, square_at, tray_pane }
 import ./page_tests/helpers/saving { read_save, save_in_other_tab, saved_field }
 import ./places { Place }
 import ./rules/field { Field, Move }
 import ./rules/grid { Cell }
 import ./rules/sketch { at }
-import ./views/wording { square_name }
 
 type Step = click | right_click | menu_key | enter | tray | number_key | escape | undo | drag | drop
 
@@ -33,19 +32,14 @@ test "every move, by pointer or key, is the same whether or not the tab had hear
     step = Step.all[rng.below(Step.all.size)]
     is_turn = step is :right_click | :menu_key or (step is :click | :enter and rng.below(4) == 0)
     cell = if is_turn { at(0, 4) } else { spots[rng.below(3)] }
-    (here, number) = (square(square_name(cell)), rng.below(2) + 1)
-    pane = css(".tray button:nth-child({number})")
+    (here, number) = (square_at(cell), rng.below(2) + 1)
+    pane = tray_pane(number - 1)
 
     field = saved_field(hearing, "1", puzzle)
     theirs = field.after([drawn_move(field, cell, edit rng)])
     for tab in [hearing, deaf] {
       // The other tab moves in the middle of this drag.
-      if step == :drop {
-        tab.point_at(pane, 20.0, 20.0)
-        tab.pointer_down()
-        tab.point_at(here, 40.0, 40.0)
-      }
-
+      if step == :drop { begin_drag(tab, pane, here) }
       save_in_other_tab(tab, "1", puzzle, theirs, is_heard: tab == hearing)
       match step {
         :click => tab.click(here)

@@ -1,15 +1,12 @@
 // Only the newest refusal shows, and it leaves the squares and the padlocks clear.
-import test_tabs { BoundingBox, BrowserTab, css, wait }
+import test_tabs { BrowserTab, css, wait }
 
-import ./page_tests/helpers/playing { deliver_rag, open_on_phone, square }
+import ./page_tests/helpers/playing { deliver_rag, no_spot, refusals, square }
 import ./page_tests/helpers/saving { show }
+import ./page_tests/helpers/screens { Screen, is_on_screen, open_on_phone, use_screen }
 import ./places { Place }
 
 with test_tabs
-
-const no_spot = "A spare pane needs an empty spot on a lane."
-
-fn refusals(tab: BrowserTab) -> List<Text> { tab.texts(css(".toast")) }
 
 fn covers_play(tab: BrowserTab) -> Bool {
   needed = tab.bounding_boxes(css("#squares, .lock"))
@@ -18,9 +15,9 @@ fn covers_play(tab: BrowserTab) -> Bool {
 
 test "three refused taps leave one notice, clear of the padlock, and the next takes its place" {
   set_time_limit(120s)
-  (width, height) = each((390, 800), (375, 667), (667, 375))
+  screen = each((390, 800), (375, 667), (667, 375))
   tab = open_on_phone(Place.stop(1), true)
-  tab.resize(width, height)
+  use_screen(tab, screen)
   deliver_rag(tab)
   tab.tap("Lock beam 2")
   for _ in 0..3 { tab.tap(square("A3")) }
@@ -39,15 +36,10 @@ test "three refused taps leave one notice, clear of the padlock, and the next ta
 }
 
 // Upright phones and tablets, windows that barely hold the field, sideways phones and desktops.
-const screens = [
+const varied_screens: List<Screen> = [
   (320, 568), (375, 667), (390, 800), (768, 1024), (600, 640), (800, 600), (568, 320), (640, 360),
   (640, 550), (700, 576), (500, 500), (932, 430), (1280, 550), (820, 560), (1366, 768),
 ]
-
-fn is_on_screen(box: BoundingBox, width: Int, height: Int) -> Bool {
-  0.0 <= box.x < box.x + box.width <= F64(width)
-    and 0.0 <= box.y < box.y + box.height <= F64(height)
-}
 
 test "on any screen, however it's scrolled, one refusal shows and covers no square or padlock" {
   set_time_limit(240s)
@@ -56,8 +48,9 @@ test "on any screen, however it's scrolled, one refusal shows and covers no squa
   show(tab, place, place.puzzle().brightest())
   tab.click("Lock beam 1")
   tab.click(css(".tray button:not([aria-label$=locked])"))
-  for (width, height) in screens {
-    tab.resize(width, height)
+  for screen in varied_screens {
+    (_, height) = screen
+    use_screen(tab, screen)
 
     // The first is refused by the lock, and the second has no room for the spare.
     for (name, text) in [("E1", "Beam 1 is locked."), ("B2", no_spot)] {
@@ -70,7 +63,7 @@ test "on any screen, however it's scrolled, one refusal shows and covers no squa
         tab.scroll_by(css(".field"), 0.0, max(tab.bounding_box(css(".field")).y - top, 0.0))
         wait(200ms)
         expect refusals(tab) == [text] and not covers_play(tab)
-        expect is_on_screen(tab.bounding_box(css(".toast")), width, height)
+        expect is_on_screen(tab.bounding_box(css(".toast")), screen)
       }
     }
   }

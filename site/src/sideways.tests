@@ -3,10 +3,12 @@ import random
 import test_tabs { BoundingBox, BrowserTab, css }
 
 import ./page_tests/helpers/playing {
-  ask_for_clues, hints, open_field, open_on_phone, outcomes, padlocks, press_bulb, spellings,
-  square, win_first_field,
+  ask_for_clues, hints, open_field, padlocks, press_bulb, spellings, square, win_first_field,
 }
 import ./page_tests/helpers/saving { show }
+import ./page_tests/helpers/screens {
+  Screen, essentials, faults, is_on_screen, open_on_phone, sideways_phones, use_screen,
+}
 import ./places { Place }
 import ./rules/beam { shine }
 import ./rules/book { book_of }
@@ -14,69 +16,25 @@ import ./rules/directions { directions_to }
 import ./rules/field { Field }
 import ./rules/grid { Tilt }
 import ./rules/locks { Locks }
-import ./rules/puzzle { Puzzle, swiveled }
+import ./rules/puzzle { Puzzle }
 import ./views/wording
 
 with test_tabs
 
-data Screen { width: Int, height: Int }
-
-const phones = [
-  Screen { width: 800, height: 360 },
-  Screen { width: 667, height: 375 },
-  Screen { width: 640, height: 360 },
-]
-
 // A large phone, and the other corners of the range that has to fit.
-const wide_windows = [
-  Screen { width: 932, height: 430 },
-  Screen { width: 640, height: 550 },
-  Screen { width: 1920, height: 360 },
-  Screen { width: 1920, height: 550 },
-]
+const wide_windows: List<Screen> = [(932, 430), (640, 550), (1920, 360), (1920, 550)]
 
 // The first two are the smallest that don't set their hints tighter.
 fn drawn_windows() -> List<Screen> {
   var rng = random.new(1)
-  [Screen { width: 801, height: 360 }, Screen { width: 640, height: 433 }]
-    + List.filled_by(10, _ => Screen { width: 640 + rng.below(400), height: 360 + rng.below(191) })
-}
-
-const essentials = ".square:first-child, .square:last-child, .tally, .tray button, .spelling > *, .outcome, .hint, .lock"
-
-// Says which of the field's corners, the count, the spares, and the beams' letters, outcomes, hints
-// and padlocks aren't wholly on the screen, or cover another.
-fn faults(tab: BrowserTab, screen: Screen) -> List<Text> {
-  boxes = tab.bounding_boxes(css(essentials))
-  field = tab.bounding_box(css(".field"))
-  var found = List<Text>()
-  for i, box in boxes {
-    fits_across = 0.0 <= box.x < box.x + box.width <= F64(screen.width)
-    fits_down = 0.0 <= box.y < box.y + box.height <= F64(screen.height)
-    if not fits_across or not fits_down {
-      found.push("what's at {box.x}, {box.y} is off the screen")
-    }
-
-    if boxes[..i].any(other => other.overlaps(box)) {
-      found.push("what's at {box.x}, {box.y} covers another")
-    }
-  }
-
-  if boxes.count(box => box.overlaps(field)) != 2 { found.push("something covers the field") }
-
-  // Only what's visible has a box.
-  beams = spellings(tab).sum(text => 1 + if text == "No letters" { 1 } else { text.size })
-  words = outcomes(tab).count(text => text.starts_with("Lights") or text == "Already delivered")
-  if boxes.size != 5 + beams + words + hints(tab).size { found.push("something is hidden") }
-  if tab.overflows_horizontally(css("html")) { found.push("the page is too wide") }
-  found
+  [(801, 360), (640, 433)] + List.filled_by(10, _ => (640 + rng.below(400), 360 + rng.below(191)))
 }
 
 test "the largest field can be played on a phone that's on its side" {
   set_time_limit(120s)
-  screen = each(phones)
+  screen = each(sideways_phones)
   tab = open_field("20")
-  tab.resize(screen.width, screen.height)
+  use_screen(tab, screen)
   expect spellings(tab)[1] == "WITASTO" and faults(tab, screen) == []
   tab.drag("Spare B", square("A3"))
   expect spellings(tab)[1] == "WIBTASTO" and faults(tab, screen) == []
@@ -89,10 +47,10 @@ test "the largest field can be played on a phone that's on its side" {
 
 test "the largest field fits a large phone on its side, with its hints open or its beams locked" {
   set_time_limit(120s)
-  (width, height) = each((998, 448), (1024, 500), (1280, 550), (640, 360))
-  (place, screen) = (Place.stop(20), Screen { width, height })
+  screen = each((998, 448), (1024, 500), (1280, 550), (640, 360))
+  place = Place.stop(20)
   tab = open_field("20")
-  tab.resize(width, height)
+  use_screen(tab, screen)
   expect faults(tab, screen) == []
   for beam in 1..=4 { press_bulb(tab, beam, 2) }
 
@@ -132,9 +90,7 @@ test "it all stays on screen when a field is won, its beams are very long, or it
   }
 
   // The second hint is the longest.
-  for beam in 1..=puzzle.start.suns.size {
-    for _ in 0..2 { tab.click("Hint for beam {beam}") }
-  }
+  for beam in 1..=puzzle.start.suns.size { press_bulb(tab, beam, 2) }
 
   expect_to_fit(tab)
 }
@@ -182,8 +138,8 @@ test "the longest hints fit any wide window, with spares to take out and locks t
 }
 
 fn expect_to_fit(tab: BrowserTab, also: [Screen] = []) {
-  for screen in phones[..] + wide_windows + also {
-    tab.resize(screen.width, screen.height)
+  for screen in sideways_phones + wide_windows + also {
+    use_screen(tab, screen)
     expect faults(tab, screen) == []
   }
 }
@@ -192,9 +148,7 @@ test "four locked beams fit with their padlocks, even with their longest hints o
   set_time_limit(120s)
   place = Place.stop(20)
   tab = open_on_phone(place, each(false, true))
-  for beam in 1..=4 {
-    for _ in 0..2 { tab.click("Hint for beam {beam}") }
-  }
+  for beam in 1..=4 { press_bulb(tab, beam, 2) }
 
   show(tab, place, place.puzzle().brightest())
   for beam in 1..=4 { tab.click("Lock beam {beam}") }
@@ -202,7 +156,7 @@ test "four locked beams fit with their padlocks, even with their longest hints o
   expect padlocks(tab) == "Unlock beam 1, Unlock beam 2, Unlock beam 3, Unlock beam 4"
   expect_to_fit(tab)
   for beam in 1..=4 {
-    tab.click("Hint for beam {beam}")
+    press_bulb(tab, beam, 1)
     tab.click("Hide the hint for beam {beam}")
   }
 
@@ -217,11 +171,10 @@ test "a padlock leaves eight letters on one line, and takes no room from a hint"
   entry = book_of(start).last() else panic("every field has words")
   way = directions_to(entry, start)
   tab = open_on_phone(place, each(false, true))
-  for _ in 0..2 { tab.click("Hint for beam {way.beam + 1}") }
-
+  press_bulb(tab, way.beam + 1, 2)
   row = ".beam:nth-child({way.beam + 1})"
   before = tab.bounding_box(css("{row} .hint")).width
-  show(tab, place, swiveled(start, way.turns).after(way.carries))
+  show(tab, place, start.after(way.moves()))
   expect spellings(tab)[way.beam] == "DESERVES" and tab.count(css("{row} .lock")) == 1
   letters = tab.bounding_boxes(css("{row} .spelling span"))
   expect letters.all(letter => letter.y == letters[0].y)
@@ -234,8 +187,8 @@ test "the rim names each column and row, and takes no room from the squares" {
   set_time_limit(120s)
   (id, across, down) = each(("1", "ABCDE", "12345"), ("20", "ABCDEFGHI", "123456789"))
   tab = open_field(id)
-  for screen in phones[..] + [Screen { width: 390, height: 800 }] {
-    tab.resize(screen.width, screen.height)
+  for screen in sideways_phones + [(390, 800)] {
+    use_screen(tab, screen)
     expect tab.texts(css(".rim span")).join("") == across + down
     field = tab.bounding_box(css(".field"))
     names = tab.bounding_boxes(css(".rim span"))
@@ -253,25 +206,19 @@ test "the rim names each column and row, and takes no room from the squares" {
 fn shows_clue_and_field(tab: BrowserTab, screen: Screen) -> Bool {
   (clue, field) = (tab.bounding_box(css(".clue")), tab.bounding_box(css(".field")))
   covered = tab.bounding_boxes(css(essentials)).any(box => box.overlaps(clue))
-  not covered and [clue, field].all(box => {
-    0.0 <= box.x < box.x + box.width <= F64(screen.width)
-      and 0.0 <= box.y < box.y + box.height <= F64(screen.height)
-  })
+  not covered and [clue, field].all(box => is_on_screen(box, screen))
 }
 
 // The book is opened afresh on each screen, since reaching it scrolls the page.
 fn expect_clues_to_fit(tab: BrowserTab, word: Int) {
-  for screen in phones[..] + [
-    Screen { width: 1280, height: 550 },
-    Screen { width: 390, height: 800 },
-    Screen { width: 320, height: 568 },
-  ] {
-    tab.resize(screen.width, screen.height)
+  for screen in sideways_phones + [(1280, 550), (390, 800), (320, 568)] {
+    (width, height) = screen
+    use_screen(tab, screen)
     ask_for_clues(tab, word, 1)
     for stage in 1..=3 {
       if stage > 1 { tab.click("Next clue") }
       expect shows_clue_and_field(tab, screen)
-      if screen.width > screen.height { expect faults(tab, screen) == [] }
+      if width > height { expect faults(tab, screen) == [] }
     }
 
     tab.click("Dismiss the clue")
@@ -304,12 +251,12 @@ test "so is the longest clue, when a large field is won and locked, or its beams
 
 test "a clue leaves the stars and Undo on a sideways screen, even below four beams" {
   set_time_limit(120s)
-  screen = each(phones)
+  screen = each(sideways_phones)
   tab = open_field("20")
-  tab.resize(screen.width, screen.height)
+  use_screen(tab, screen)
   ask_for_clues(tab, 18, 3)
   for box in [tab.bounding_box(css(".goals")), tab.bounding_box("Undo")] {
-    expect 0.0 <= box.y < box.y + box.height <= F64(screen.height)
+    expect is_on_screen(box, screen)
   }
 }
 
@@ -328,15 +275,15 @@ fn side_of(field: BoundingBox, box: BoundingBox) -> Str {
 test "a wide window is sideways up to 550 high, or up to 480 if it's under 640 wide" {
   set_time_limit(120s)
   tab = open_field("1")
-  for (width, height, expected) in [
-    (1280, 550, "beams beside, town below"),
-    (640, 550, "beams beside, town below"),
-    (639, 480, "beams beside, town below"),
-    (1280, 551, "beams beside, town above"),
-    (639, 550, "beams below, town above"),
-    (639, 481, "beams below, town above"),
+  for (screen, expected) in [
+    ((1280, 550), "beams beside, town below"),
+    ((640, 550), "beams beside, town below"),
+    ((639, 480), "beams beside, town below"),
+    ((1280, 551), "beams beside, town above"),
+    ((639, 550), "beams below, town above"),
+    ((639, 481), "beams below, town above"),
   ] {
-    tab.resize(width, height)
+    use_screen(tab, screen)
     expect layout(tab) == expected
   }
 }

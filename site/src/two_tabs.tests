@@ -2,14 +2,13 @@
 import random
 import test_tabs { BrowserTab }
 
-import ./page_tests/helpers/playing { open_field, square }
+import ./page_tests/helpers/playing { open_field, square_at }
 import ./page_tests/helpers/saving { save_in_other_tab, saved_field, saved_record }
 import ./places { Place }
 import ./rules/field { Field }
 import ./rules/grid { Cell }
 import ./rules/puzzle { Puzzle }
 import ./rules/sketch { at }
-import ./views/wording { square_name }
 
 type Step = turn | undo | redo | start_over | other_tab_here | other_tab_elsewhere
 
@@ -48,7 +47,7 @@ test "a tab can undo its own moves, until another tab moves on the same field" w
     match Step.all[rng.below(Step.all.size)] {
       :turn => {
         mirror = at(0, 2 * rng.below(3))
-        tab.click(square(square_name(mirror)))
+        tab.click(square_at(mirror))
         model.step_to(turned(model.field, mirror))
       }
       :undo => {

@@ -1,8 +1,8 @@
 import test_tabs { BrowserTab, TestColor, css, wait }
 
 import ../page_tests/helpers/playing {
-  ask_for_clues, click_squares, clue, color_in, in_book, open_field, outcomes, put, spellings,
-  win_first_field, word_count,
+  ask_for_clues, click_squares, clue, color_in, helped_words, in_book, open_field, outcomes,
+  press_bulb, put, spellings, win_first_field, word_count,
 }
 import ../page_tests/helpers/saving { read_save, write_save }
 
@@ -15,7 +15,7 @@ test "three clues lead to a word, which closes them and counts as helped" {
   ask_for_clues(tab, 8, 1)
   expect clue(tab) == "It has 4 letters, and starts with R." and in_book(tab, ".helped") == ""
   tab.click("Next clue")
-  expect clue(tab) == "The word is RANT." and in_book(tab, ".helped .word") == "RANT"
+  expect clue(tab) == "The word is RANT." and helped_words(tab) == "RANT"
   tab.click("Next clue")
   expect clue(tab) == "Beam 2 can bring RANT. Turn A1, A3, C1 to the dashes."
   expect tab.texts(css(".clue .sr-only")) == [
@@ -63,7 +63,7 @@ test "the way keeps up with another tab, and a tie goes to the lowest beam" {
 test "one clue is open at a time, in place of the hints, until it's dismissed or left behind" {
   set_time_limit(120s)
   tab = open_field("1")
-  tab.click("Hint for beam 1")
+  press_bulb(tab, 1, 1)
   expect tab.count(css(".hint")) == 1
   ask_for_clues(tab, 1, 2)
   expect clue(tab) == "The word is RAG." and tab.count(css(".hint")) == 0
@@ -78,7 +78,7 @@ test "one clue is open at a time, in place of the hints, until it's dismissed or
   tab.click("Wick End, 0 stars")
   expect clue(tab) == ""
   tab.back()
-  expect clue(tab) == "" and in_book(tab, ".helped .word") == "RAG RAT WIG"
+  expect clue(tab) == "" and helped_words(tab) == "RAG RAT WIG"
 }
 
 test "the book and its clues work with the keys alone" {

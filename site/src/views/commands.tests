@@ -1,6 +1,6 @@
 import test_tabs { css }
 
-import ../page_tests/helpers/playing { deliver_rag, open_field, spellings, square }
+import ../page_tests/helpers/playing { begin_drag, deliver_rag, open_field, spellings, square }
 
 with test_tabs
 
@@ -25,9 +25,7 @@ test "a word can be delivered and lengthened with the keys alone" {
 
 test "Escape abandons a drag" {
   tab = open_field("1")
-  tab.point_at("Spare N", 20.0, 20.0)
-  tab.pointer_down()
-  tab.point_at(square("A4"), 40.0, 40.0)
+  begin_drag(tab, "Spare N", square("A4"))
   tab.press("escape")
   tab.pointer_up()
   expect tab.is_visible("A4: empty") and tab.count(css(".free")) == 0

@@ -6,9 +6,11 @@
 //     3 | G # . -
 //     4 .   .   W
 //     5 - A R < ^
-import test_tabs { BrowserTab, TestColor, css, open_blank_tab, open_tab, role }
+import test_tabs { BrowserTab, TestColor, css, open_tab, role }
 
 import ../../places { Place }
+import ../../rules/field { SpareId }
+import ../../rules/grid { Cell }
 import ../../views/wording { square_name }
 
 pub fn open_field(id: Str, browser: Str = "tab") -> BrowserTab {
@@ -17,17 +19,11 @@ pub fn open_field(id: Str, browser: Str = "tab") -> BrowserTab {
   tab
 }
 
-// A touch screen has larger buttons.
-pub fn open_on_phone(place: Place, has_touch: Bool) -> BrowserTab {
-  tab = open_blank_tab()
-  if has_touch { tab.add_touch_screen() }
-  tab.visit("/?field={place.id()}")
-  tab.set_frame_rate(5)
-  tab.resize(667, 375)
-  tab
-}
-
 pub fn square(name: Str) -> Text { css("#square-{name[0] - 'A'}-{name[1] - '1'}") }
+
+pub fn square_at(cell: Cell) -> Text { square(square_name(cell)) }
+
+pub fn tray_pane(spare: SpareId) -> Text { css(".tray button:nth-child({spare + 1})") }
 
 pub fn click_squares(tab: BrowserTab, names: Str) {
   for name in names.words() { tab.click(square(name)) }
@@ -48,6 +44,17 @@ pub fn put(tab: BrowserTab, letter: Str, name: Str) {
   tab.click("Spare {letter}")
   tab.click(square(name))
 }
+
+// Leaves the pointer down, so that the test can go on in the middle of the drag.
+pub fn begin_drag(tab: BrowserTab, from: Str, to: Str) {
+  tab.point_at(from, 20.0, 20.0)
+  tab.pointer_down()
+  tab.point_at(to, 40.0, 40.0)
+}
+
+pub const no_spot = "A spare pane needs an empty spot on a lane."
+
+pub fn refusals(tab: BrowserTab) -> List<Text> { tab.texts(css(".toast")) }
 
 // The labels of the beams' padlock buttons.
 pub fn padlocks(tab: BrowserTab) -> Text {
@@ -82,6 +89,8 @@ pub fn press_bulb(tab: BrowserTab, beam: Int, times: Int) {
 
 pub fn hints(tab: BrowserTab) -> List<Text> { tab.texts(css(".hint")) }
 
+pub fn helped_words(tab: BrowserTab) -> Text { in_book(tab, ".helped .word") }
+
 pub fn found_words(tab: BrowserTab) -> Text { in_book(tab, ".found .word") }
 
 pub fn spellings(tab: BrowserTab) -> List<Text> { tab.texts(css(".spelling")) }
@@ -104,11 +113,11 @@ pub fn solve(tab: BrowserTab, place: Place) {
   puzzle = place.puzzle()
   for (cell, wanted) in puzzle.setting {
     tilt = puzzle.start.board.tilt_at(cell) else panic("a setting only names mirrors")
-    for _ in 0..(Int(wanted) - Int(tilt)).floor_mod(4) { click_squares(tab, square_name(cell)) }
+    for _ in 0..(Int(wanted) - Int(tilt)).floor_mod(4) { tab.click(square_at(cell)) }
   }
 
   for i, spare in puzzle.brightest().spares {
-    tab.click(css(".tray button:nth-child({i + 1})"))
-    click_squares(tab, square_name(spare.cell else panic("both spares are used")))
+    tab.click(tray_pane(i))
+    tab.click(square_at(spare.cell else panic("both spares are used")))
   }
 }

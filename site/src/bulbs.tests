@@ -1,7 +1,8 @@
 import test_tabs { TestColor, css, wait }
 
 import ./page_tests/helpers/playing {
-  click_squares, color_in, deliver_rag, deliver_wit, open_field, outcomes, spellings, square,
+  click_squares, color_in, deliver_rag, deliver_wit, hints, open_field, outcomes, press_bulb,
+  spellings, square,
 }
 
 with test_tabs
@@ -13,26 +14,26 @@ test "a beam's hints say a little more each time, and are left behind with their
     "Try RAG. Dashes mark the mirrors to turn.",
     "A spare turns RAG into RANG.",
   ] {
-    tab.click("Hint for beam 2")
-    expect tab.texts(css(".hint")) == [text]
+    press_bulb(tab, 2, 1)
+    expect hints(tab) == [text]
   }
 
   tab.click("Hide the hint for beam 2")
   deliver_wit(tab)
-  tab.click("Hint for beam 1")
-  expect tab.texts(css(".hint")) == ["Press again to have a word spelled out."]
-  tab.click("Hint for beam 1")
-  expect tab.texts(css(".hint")) == ["A spare turns WIT into WILT."]
+  press_bulb(tab, 1, 1)
+  expect hints(tab) == ["Press again to have a word spelled out."]
+  press_bulb(tab, 1, 1)
+  expect hints(tab) == ["A spare turns WIT into WILT."]
   tab.click("Fields")
   tab.click("Wick End, 0 stars")
-  expect tab.texts(css(".hint")) == []
+  expect hints(tab) == []
 }
 
 test "a hinted mirror is marked with the tilt that it needs, until it has it" {
   coral = TestColor { r: 255, g: 128, b: 120, a: 255 }
   tab = open_field("1")
   for is_marked in [false, true] {
-    tab.click("Hint for beam 2")
+    press_bulb(tab, 2, 1)
     wait(600ms)
     expect (color_in(tab, "A3", right: 0.29, down: -0.29) == coral) == is_marked
   }
@@ -54,18 +55,17 @@ test "the first field's advice follows the player" {
 test "a hint follows the spare that's in its word's way" {
   tab = open_field("1")
   tab.drag("Spare L", square("A4"))
-  for _ in 0..2 { tab.click("Hint for beam 2") }
-
-  expect tab.texts(css(".hint"))
+  press_bulb(tab, 2, 2)
+  expect hints(tab)
     == ["Try RAG. Dashes mark the mirrors to turn. Then take the spare L out of the beam."]
   click_squares(tab, "A4")
-  expect tab.texts(css(".hint")) == ["Try RAG. Dashes mark the mirrors to turn."]
+  expect hints(tab) == ["Try RAG. Dashes mark the mirrors to turn."]
 }
 
 test "a beam that spells its word but misses the tower is told which mirrors to turn" {
   tab = open_field("3")
   click_squares(tab, "C1 E3 E3 E3")
   expect spellings(tab)[0] == "BUN" and outcomes(tab)[0] == "Leaves the field"
-  tab.click("Hint for beam 1")
-  expect tab.texts(css(".hint")) == ["Try BUN. Dashes mark the mirrors to turn."]
+  press_bulb(tab, 1, 1)
+  expect hints(tab) == ["Try BUN. Dashes mark the mirrors to turn."]
 }
