@@ -28,7 +28,7 @@ fn spots_on(beam: Int, field: Field) -> List<Cell> {
 }
 
 // It goes from the solution by way of some of the book's words, so that there are beams to lock.
-fn drawn_position(puzzle: Puzzle, book: [Entry], edit rng: Rng) -> Position {
+fn drawn_with_locks(puzzle: Puzzle, book: [Entry], edit rng: Rng) -> Position {
   var field = puzzle.solved()
   for spare in 0..2 {
     spot = rng.choice(spots_on(rng.below(field.suns.size), field)) else continue
@@ -36,8 +36,7 @@ fn drawn_position(puzzle: Puzzle, book: [Entry], edit rng: Rng) -> Position {
   }
 
   for entry in rng.sample(book, rng.below(3)) {
-    way = directions_to(entry, field)
-    field = swiveled(field, way.turns).after(way.carries)
+    field = field.after(directions_to(entry, field).moves())
   }
 
   var locks = Locks()
@@ -97,7 +96,7 @@ test "doing just what the third clue says brings its word, and opens no lock nee
   book = book_of(puzzle.start)
   var rng = random.new(1), obstructed = 0
   for _ in 0..20 {
-    now = drawn_position(puzzle, book, edit rng)
+    now = drawn_with_locks(puzzle, book, edit rng)
     for entry in book {
       (text, way) = (way_shown(entry, now), directions_to(entry, now.field))
       moves = by_hand(now.field, way.turns, way.carries)
@@ -116,7 +115,7 @@ test "the second hint names just the locks that obeying it would open, and the f
   book = book_of(puzzle.start)
   var rng = random.new(2)
   for _ in 0..30 {
-    now = drawn_position(puzzle, book, edit rng)
+    now = drawn_with_locks(puzzle, book, edit rng)
     for beam in 0..now.field.suns.size {
       expect locks_named(hint_shown(puzzle, beam, :first_letter, now)) == []
       text = hint_shown(puzzle, beam, :word, now)
@@ -146,7 +145,7 @@ test "the third hint names locks that are enough for its longer word, and fewer 
   book = book_of(puzzle.start)
   var rng = random.new(3)
   for _ in 0..30 {
-    now = drawn_position(puzzle, book, edit rng)
+    now = drawn_with_locks(puzzle, book, edit rng)
     for beam, goal in shine(puzzle.brightest()) {
       turns = mirrors_to_turn(puzzle, beam, now.field)
       turned = swiveled(now.field, turns)

@@ -5,7 +5,7 @@ import ./page_tests/helpers/playing {
   click_squares, found_words, open_field, outcomes, solve, spellings, square, tally,
 }
 import ./page_tests/helpers/saving { write_save }
-import ./places { Place }
+import ./rules/samples { place_named }
 
 with test_tabs
 
@@ -33,7 +33,7 @@ test "RUCK lights a daily field, whose old solution still lights it all" {
   click_squares(tab, "E7")
   expect spellings(tab)[2] == "RUCK" and outcomes(tab)[2] == "Lights 6 windows"
   tab.click("Start over")
-  solve(tab, Place.from_id("2027-01-08") else panic("there's no such place"))
+  solve(tab, place_named("2027-01-08"))
   expect spellings(tab) == ["STRUCK", "IGNITE", "SWORD"] and tally(tab) == "40 of 40 windows lit"
 }
 
@@ -62,7 +62,7 @@ test "a field that an added word would light starts dark, a click from there, an
   expect spellings(tab)[2] == "MEW" and tally(tab) == "3 of 26 windows lit"
   tab.click("Start over")
   expect tally(tab) == "0 of 26 windows lit"
-  solve(tab, Place.from_id(moved) else panic("there's no such place"))
+  solve(tab, place_named(moved))
   expect spellings(tab) == ["KNEEL", "BOMB", "MEANT"] and tab.is_visible(css(".victory"))
 }
 

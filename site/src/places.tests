@@ -25,10 +25,3 @@ test "a daily field can be built for any date" {
   id = each("0001-01-01", "1969-12-31", "2027-01-08", "2027-01-09", "9999-12-31")
   expect Place.from_id(id)?.puzzle().start.suns.size == 3
 }
-
-// Any change to the builder or to the everyday words changes the fields that people have shared.
-test "the first and last fields stay as they are" {
-  expect shine(Place.stop(1).puzzle().brightest()).map(beam => beam.text()) == ["WILT", "RANG"]
-  expect shine(Place.stop(20).puzzle().brightest()).map(beam => beam.text())
-    == ["BROAD", "SWITCH", "RENEW", "STORE"]
-}

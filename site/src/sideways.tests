@@ -17,6 +17,7 @@ import ./rules/field { Field }
 import ./rules/grid { Tilt }
 import ./rules/locks { Locks }
 import ./rules/puzzle { Puzzle }
+import ./rules/samples { place_named }
 import ./views/wording
 
 with test_tabs
@@ -166,7 +167,7 @@ test "four locked beams fit with their padlocks, even with their longest hints o
 
 test "a padlock leaves eight letters on one line, and takes no room from a hint" {
   set_time_limit(120s)
-  place = Place.from_id("2027-01-06") else panic("that's a date")
+  place = place_named("2027-01-06")
   start = place.puzzle().start
   entry = book_of(start).last() else panic("every field has words")
   way = directions_to(entry, start)

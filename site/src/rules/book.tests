@@ -1,10 +1,8 @@
-import ../places { Place }
+import ./samples { journey_and, place_named }
 import ./sketch { sketched }
 import ./trying { Delivery, deliveries }
 
-fn start_of(id: Str) -> Field {
-  Place.from_id(id)?.puzzle().start else panic("there's no such place")
-}
+fn start_of(id: Str) -> Field { place_named(id).puzzle().start }
 
 fn words_where(id: Str, is_wanted: fn(Entry) -> Bool) -> Text {
   book_of(start_of(id)).filter(is_wanted).map(entry => entry.word).join(" ")
@@ -51,7 +49,7 @@ fn reads_a_pane_again(found: Delivery) -> Bool {
 test "the words and their tags are those that trying the mirrors and the spares finds" {
   set_time_limit(120s)
   days: List<Text> = ["2027-01-08", "2033-04-30", "2028-01-07", "2030-05-21", "2028-11-21"]
-  start = start_of(each(List.filled_by(20, i => "{i + 1}") + days))
+  start = start_of(each(journey_and(days)))
   (book, tried) = (book_of(start), deliveries(start))
   expect book.map(entry => entry.word).sorted()
     == Set.of(tried.map(found => found.beam.text())).keys().sorted()

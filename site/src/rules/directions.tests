@@ -1,10 +1,9 @@
-import random { Rng }
+import random
 
-import ../places { Place }
 import ./beam { shine }
 import ./book { book_of }
-import ./grid { Tilt }
-import ./puzzle { readings, swiveled }
+import ./puzzle { readings }
+import ./samples { drawn_position, journey_and, place_named }
 import ./sketch { at, sketched }
 import ./tower { accepted_words }
 import ./trying { deliveries }
@@ -31,18 +30,12 @@ test "of two spares with one letter, the one that's already in the beam is used"
 }
 
 // The spares mostly stand where some word wants one, since that's where they can get in the way.
-fn drawn_position(start: Field, book: [Entry], edit rng: Rng) -> Field {
+fn spots_to_draw(start: Field, book: [Entry]) -> List<List<Cell>> {
   wanted = book
     .flat_map(entry => entry.ways.flat_map(way => way.steps))
     .filter(step => step.filling.spare is not none)
     .map(step => step.ray.cell)
-  var moves = start.board.mirrors().map(cell => Move.swivel(cell, Tilt.all[rng.below(4)]))
-  for spare in 0..2 {
-    spots = [List<Cell>(), wanted, wanted, start.board.cells()]
-    if rng.choice(spots[rng.below(4)]) is some(cell) { moves.push(:place(spare, cell)) }
-  }
-
-  start.after(moves)
+  [[], wanted, wanted, start.board.cells()]
 }
 
 fn distance(a: Field, b: Field) -> Int {
@@ -52,20 +45,19 @@ fn distance(a: Field, b: Field) -> Int {
 
 test "from drawn positions, the directions deliver each word, and nothing shorter does" {
   set_time_limit(120s)
-  id = each(List.filled_by(20, i => "{i + 1}") + ["2027-01-08", "2028-02-29"])
-  start = Place.from_id(id)?.puzzle().start else panic("there's no such place")
+  start = place_named(each(journey_and(["2027-01-08", "2028-02-29"]))).puzzle().start
   book = book_of(start)
   var rng = random.new(1)
   for _ in 0..if start.board.side < 9 { 40 } else { 4 } {
-    field = drawn_position(start, book, edit rng)
+    field = drawn_position(start, spots_to_draw(start, book), edit rng)
     tried = deliveries(field)
     for entry in book {
-      Directions { beam, turns, carries } = directions_to(entry, field)
-      done = swiveled(field, turns).after(carries)
-      expect shine(done)[beam].text() == entry.word
+      way = directions_to(entry, field)
+      done = field.after(way.moves())
+      expect shine(done)[way.beam].text() == entry.word
         and accepted_words(readings(done)).has(entry.word)
-      expect turns.all(((cell, tilt)) => field.board.tilt_at(cell) != tilt)
-      expect (distance(field, done), beam)
+      expect way.turns.all(((cell, tilt)) => field.board.tilt_at(cell) != tilt)
+      expect (distance(field, done), way.beam)
         == tried
           .filter(found => found.beam.text() == entry.word)
           .map(found => (distance(field, found.field), found.index))

@@ -1,9 +1,10 @@
-import random { Rng }
+import random
 
 import ../places { Place }
 import ./grid { Tilt }
-import ./sketch { at }
 import ./puzzle { readings, swiveled }
+import ./samples { drawn_position, journey_and, place_named }
+import ./sketch { at }
 import ./tower { accepted_words }
 import ./words
 
@@ -88,20 +89,14 @@ test "the hint about mirrors is skipped just when there's nothing for it to tell
   }
 }
 
-// Any tilt for each mirror. Each spare is in the tray, on some beam's way to its word, or anywhere.
-fn drawn_position(built: Puzzle, edit rng: Rng) -> Field {
+// A spare is in the tray, on some beam's way to its word, or anywhere.
+fn spots_to_draw(built: Puzzle) -> List<List<Cell>> {
   board = built.start.board
   ground = board.cells().filter(cell => board.at(cell) == :ground)
   on_routes = shine(built.solved())
     .flat_map(beam => beam.path.map(ray => ray.cell))
     .filter(cell => ground.has(cell))
-  var moves = board.mirrors().map(cell => Move.swivel(cell, Tilt.all[rng.below(4)]))
-  for spare in 0..2 {
-    spots = [List<Cell>(), on_routes, ground]
-    if rng.choice(spots[rng.below(3)]) is some(cell) { moves.push(:place(spare, cell)) }
-  }
-
-  built.start.after(moves)
+  [[], on_routes, ground]
 }
 
 // Does what the hint's words and dashes tell a player to do, and returns the word that it promised.
@@ -127,11 +122,10 @@ fn obey(built: Puzzle, beam: Int, edit field: Field) -> Text {
 
 test "from the middle of play, each hint leads to its word, and together they deliver every beam" {
   set_time_limit(120s)
-  id = each(List.filled_by(20, i => "{i + 1}") + ["2027-01-08", "2028-02-29"])
-  built = Place.from_id(id)?.puzzle() else panic("there's no such place")
+  built = place_named(each(journey_and(["2027-01-08", "2028-02-29"]))).puzzle()
   var rng = random.new(1)
   for _ in 0..100 {
-    var field = drawn_position(built, edit rng), named = List<Text>()
+    var field = drawn_position(built.start, spots_to_draw(built), edit rng), named = List<Text>()
     for beam in 0..built.start.suns.size {
       named.push(obey(built, beam, edit field))
       beams = shine(field)
@@ -148,7 +142,7 @@ test "the words that a hint is said to name are just those in its text" {
   built = Place.stop(each(1..=20)).puzzle()
   var rng = random.new(1)
   for _ in 0..40 {
-    field = drawn_position(built, edit rng)
+    field = drawn_position(built.start, spots_to_draw(built), edit rng)
     for beam in 0..field.suns.size {
       for hint in Hint.all {
         text = hint_text(built, beam, hint, field).replace(".", "")
