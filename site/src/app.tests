@@ -1,14 +1,11 @@
 import test_tabs { TestColor, css, wait }
 
-import ./page_tests/helpers/playing {
-  click_squares, color_in, deliver_rag, deliver_wit, open_field, outcomes, padlocks, spellings,
-  square, tally,
-}
+import ./page_tests/helpers/playing { click_squares, deliver_rag, open_field, square }
+import ./page_tests/helpers/reading { color_in, coral, outcomes, padlocks, spellings, tally }
 
 with test_tabs
 
 const gold = TestColor { r: 255, g: 200, b: 69, a: 255 }
-const coral = TestColor { r: 255, g: 128, b: 120, a: 255 }
 const white = TestColor { r: 255, g: 255, b: 255, a: 255 }
 const lane = TestColor { r: 29, g: 23, b: 48, a: 255 }
 const silver = TestColor { r: 147, g: 167, b: 208, a: 255 }

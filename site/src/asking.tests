@@ -4,9 +4,8 @@ import random
 import test_tabs { BrowserTab, css }
 
 import ./logbook { Logbook }
-import ./page_tests/helpers/playing {
-  ask_for_clues, click_squares, clue, hints, open_field, square,
-}
+import ./page_tests/helpers/playing { ask_for_clues, click_squares, open_field, square }
+import ./page_tests/helpers/reading { clue, hints }
 import ./page_tests/helpers/saving { save_in_other_tab, saved_record }
 import ./places { Place }
 import ./rules/book { book_of }

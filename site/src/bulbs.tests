@@ -1,9 +1,9 @@
-import test_tabs { TestColor, css, wait }
+import test_tabs { css, wait }
 
 import ./page_tests/helpers/playing {
-  click_squares, color_in, deliver_rag, deliver_wit, hints, open_field, outcomes, press_bulb,
-  spellings, square,
+  click_squares, deliver_rag, deliver_wit, open_field, press_bulb, square,
 }
+import ./page_tests/helpers/reading { color_in, coral, hints, outcomes, spellings }
 
 with test_tabs
 
@@ -30,7 +30,6 @@ test "a beam's hints say a little more each time, and are left behind with their
 }
 
 test "a hinted mirror is marked with the tilt that it needs, until it has it" {
-  coral = TestColor { r: 255, g: 128, b: 120, a: 255 }
   tab = open_field("1")
   for is_marked in [false, true] {
     press_bulb(tab, 2, 1)

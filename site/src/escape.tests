@@ -3,10 +3,11 @@ import random { Rng }
 import test_tabs { BrowserTab, css }
 
 import ./page_tests/helpers/playing {
-  begin_drag, click_squares, deliver_rag, open_field, put, spellings, square, square_at, tally,
+  begin_drag, click_squares, deliver_rag, open_field, open_with_rang, put, square, square_at,
   tray_pane,
 }
-import ./page_tests/helpers/saving { read_save, save_in_other_tab, saved_record, show, write_save }
+import ./page_tests/helpers/reading { is_empty_handed, spellings, tally }
+import ./page_tests/helpers/saving { save_in_other_tab, saved_record, show }
 import ./places { Place }
 import ./rules/field { Field, Move, SpareId }
 import ./rules/grid { Cell }
@@ -14,15 +15,6 @@ import ./rules/puzzle { Puzzle }
 import ./rules/sketch { at }
 
 with test_tabs
-
-fn open_with_rang() -> BrowserTab {
-  tab = open_field("1")
-  deliver_rag(tab)
-  tab.drag("Spare N", square("A4"))
-  tab
-}
-
-fn is_empty_handed(tab: BrowserTab) -> Bool { tab.count(css(".free, [aria-pressed=true]")) == 0 }
 
 test "Escape returns a spare to its spot, however it was picked up, or else to the tray" {
   tab = open_with_rang()
@@ -43,28 +35,6 @@ test "Escape returns a spare to its spot, however it was picked up, or else to t
 
   expect tab.count(css(".square.spare")) == 1 and tab.is_visible("A4: spare N")
   expect is_empty_handed(tab)
-}
-
-test "Escape leaves a spare in the tray if another tab has taken its spot" {
-  set_time_limit(120s)
-  tab = open_with_rang()
-  click_squares(tab, "A4")
-  open_field("1").drag("Spare L", square("A4"))
-  tab.press("escape")
-  expect tab.count(css(".square.spare")) == 1 and tab.is_visible("A4: spare L")
-  expect is_empty_handed(tab)
-}
-
-test "Escape leaves a spare where another tab has put it, whether or not this one has heard" {
-  set_time_limit(120s)
-  tab = open_with_rang()
-  tab.drag(square("A4"), square("B1"))
-  theirs = read_save(tab)
-  tab.click("Undo")
-  click_squares(tab, "A4")
-  write_save(tab, theirs, is_heard: each(true, false))
-  tab.press("escape")
-  expect tab.is_visible("B1: spare N") and is_empty_handed(tab)
 }
 
 test "Escape during a drag of the other spare leaves the first in the tray" {

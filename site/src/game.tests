@@ -1,10 +1,8 @@
 import json { Json }
 import test_tabs
 
-import ./page_tests/helpers/playing {
-  click_squares, deliver_rag, deliver_wit, found_words, in_book, open_field, spellings, square,
-  tally, word_count,
-}
+import ./page_tests/helpers/playing { click_squares, deliver_rag, deliver_wit, open_field, square }
+import ./page_tests/helpers/reading { found_words, in_book, spellings, tally, word_count }
 import ./page_tests/helpers/saving { read_save, write_save }
 import ./progress { Record }
 
@@ -17,16 +15,6 @@ test "the mirrors, the spares and the words found outlast a reload" {
   tab.reload()
   expect spellings(tab) == ["WW", "RANG"] and tally(tab) == "6 of 12 windows lit"
   expect found_words(tab) == "RAG RANG"
-}
-
-test "two tabs play on the same field without undoing each other" {
-  set_time_limit(120s)
-  first = open_field("1")
-  second = open_field("1")
-  click_squares(first, "A5")
-  deliver_wit(second)
-  click_squares(first, "A3")
-  expect spellings(first) == ["WIT", "RAG"] and spellings(second) == ["WIT", "RAG"]
 }
 
 test "the game can be played when nothing can be saved" {
@@ -58,42 +46,6 @@ test "a save that's damaged, or is of another field, is left aside" {
   write_save(tab, each(other, "\{nonsense"))
   tab.reload()
   expect spellings(tab) == ["WW", "RA"]
-}
-
-test "a move keeps the stars and words that another tab has only just saved" {
-  tab = open_field("1")
-  theirs = `{"records":{"1":{"letters":"TIGWAR","stars":2,"words":["WIT","RAG"]},"2":{"stars":3}}}`
-  write_save(tab, theirs, is_heard: false)
-  click_squares(tab, "A1")
-  expect found_words(tab) == "RAG WIT"
-  tab.click("Fields")
-  expect tab.is_visible("Firstlight, 2 stars") and tab.is_visible("Wick End, 3 stars")
-}
-
-test "neither a move nor Undo erases a position that another tab has only just saved" {
-  tab = open_field("1")
-  deliver_wit(tab)
-  theirs = read_save(tab)
-  tab.click("Start over")
-  click_squares(tab, "A1")
-  write_save(tab, theirs, is_heard: false)
-  tab.click(each(square("A1"), "Undo"))
-  expect spellings(tab) == ["WIT", "RA"]
-}
-
-test "a mirror turns from its saved tilt, even if this tab hasn't heard of that" {
-  set_time_limit(120s)
-  is_clockwise = each(true, false)
-  tab = open_field("1")
-  click_squares(tab, "A5 A5")
-  theirs = read_save(tab)
-  write_save(tab, none)
-  write_save(tab, theirs, is_heard: false)
-  expect tab.is_visible("A5: mirror, west to east")
-  if is_clockwise { tab.click(square("A5")) } else { tab.right_click(square("A5")) }
-
-  bearing = if is_clockwise { "southwest to northeast" } else { "northwest to southeast" }
-  expect tab.is_visible("A5: mirror, {bearing}")
 }
 
 data Stored is Json { records: Map<Text, Record> = Map(), last_played: Text = "" }

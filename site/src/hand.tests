@@ -1,10 +1,9 @@
 import test_tabs { BrowserTab, css }
 
 import ./page_tests/helpers/playing {
-  begin_drag, click_squares, deliver_rag, deliver_wit, no_spot, open_field, outcomes, spellings,
-  square, tally, tray_pane,
+  begin_drag, click_squares, deliver_rag, deliver_wit, open_field, square, tray_pane,
 }
-import ./page_tests/helpers/saving { read_save, write_save }
+import ./page_tests/helpers/reading { no_spot, outcomes, spellings, tally }
 
 with test_tabs
 
@@ -53,26 +52,6 @@ test "a spare leaves the field when it's dragged off it, or clicked" {
   tab.drag("Spare N", square("A4"))
   click_squares(tab, "A4")
   expect tab.is_visible("A4: empty") and tab.is_visible("Put N on an outlined spot.")
-}
-
-test "a spare that Undo or another tab puts back on the field is no longer in the hand" {
-  tab = open_field("1")
-  tab.drag("Spare N", square("A4"))
-  placed = read_save(tab)
-  click_squares(tab, "A4")
-  if each(true, false) { tab.click("Undo") } else { write_save(tab, placed) }
-  click_squares(tab, "B1")
-  expect tab.is_visible("A4: spare N") and tab.is_visible("B1: empty")
-}
-
-test "nor is one that another tab has only just placed" {
-  tab = open_field("1")
-  tab.drag("Spare N", square("A4"))
-  placed = read_save(tab)
-  click_squares(tab, "A4")
-  write_save(tab, placed, is_heard: false)
-  tab.press_in(square("B1"), "enter")
-  expect tab.is_visible("A4: spare N") and tab.is_visible("B1: empty")
 }
 
 test "a finger drags a spare, unless the touch is interrupted" {

@@ -1,10 +1,13 @@
 import test_tabs { BrowserTab, css, role }
 
 import ./page_tests/helpers/playing {
-  ask_for_clues, click_squares, deliver_rag, deliver_wit, helped_words, hints, in_book, no_spot,
-  open_field, outcomes, press_bulb, put, spellings, win_first_field, word_count,
+  ask_for_clues, click_squares, deliver_rag, deliver_wit, open_field, press_bulb, put,
+  win_first_field,
 }
-import ./page_tests/helpers/saving { read_save, write_save }
+import ./page_tests/helpers/reading {
+  helped_words, hints, in_book, no_spot, outcomes, spellings, word_count,
+}
+import ./page_tests/helpers/saving { write_save }
 
 with test_tabs
 
@@ -81,44 +84,6 @@ test "a hint that's left open gives nothing away on the next field" {
   expect helped_words(tab) == ""
   tab.back()
   expect helped_words(tab) == "WIT WILT" and tab.count(css(".hint")) == 0
-}
-
-test "help isn't a move, and knows what another tab has only just saved" {
-  set_time_limit(120s)
-  tab = open_field("1")
-  deliver_wit(tab)
-  theirs = read_save(tab)?.replace("moves", "forgotten")
-  write_save(tab, none)
-  press_bulb(tab, 1, 1)
-  write_save(tab, theirs, is_heard: false)
-  press_bulb(tab, 1, 1)
-  expect helped_words(tab) == "" and read_save(tab) == theirs
-  tab.store(:local, "logbook", `{"helped":{"1":["RAT"]}}`, is_heard: false)
-  press_bulb(tab, 2, 2)
-  expect helped_words(tab) == "RAG RAT" and read_save(tab) == theirs
-}
-
-test "a first press knows the position and the words that another tab has only just saved" {
-  set_time_limit(120s)
-  tab = open_field("1")
-  win_first_field(tab)
-  theirs = read_save(tab)
-  write_save(tab, none)
-  write_save(tab, theirs, is_heard: false)
-  press_bulb(tab, 2, 1)
-  expect hints(tab) == ["A spare turns RAG into RANG."] and helped_words(tab) == ""
-}
-
-test "two tabs keep each other's help marks and words" {
-  set_time_limit(120s)
-  (first, second) = (open_field("1"), open_field("1"))
-  press_bulb(first, 1, 2)
-  press_bulb(second, 2, 2)
-  deliver_rag(first)
-  deliver_wit(second)
-  for tab in [first, second] {
-    expect word_count(tab) == "Words found: 2 of 10 (2 with help)"
-  }
 }
 
 fn medal() -> Text { role(:img, "Medal for finding every word") }

@@ -2,7 +2,8 @@
 import random
 import test_tabs { css }
 
-import ./page_tests/helpers/playing { open_field, padlocks, square_at, tray_pane }
+import ./page_tests/helpers/playing { open_field, square_at, tray_pane }
+import ./page_tests/helpers/reading { padlocks }
 import ./page_tests/helpers/saving { read_save, save_in_other_tab, saved_record, show }
 import ./places { Place }
 import ./rules/beam { shine }

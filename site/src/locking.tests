@@ -1,36 +1,16 @@
 // A locked beam keeps its word.
-import test_tabs { BrowserTab, css, role, wait }
+import test_tabs { css, role }
 
 import ./page_tests/helpers/playing {
-  begin_drag, click_squares, deliver_rag, deliver_wit, open_field, outcomes, padlocks, put,
-  refusals, spellings, square, tally, win_first_field, word_count,
+  begin_drag, click_squares, deliver_rag, deliver_wit, open_field, open_with_rag_locked, put,
+  square, win_first_field,
 }
-import ./page_tests/helpers/saving { read_save, write_save }
+import ./page_tests/helpers/reading {
+  locked_squares, outcomes, padlocks, said, spellings, tally, word_count,
+}
+import ./page_tests/helpers/saving { read_save }
 
 with test_tabs
-
-fn open_with_rag_locked() -> BrowserTab {
-  tab = open_field("1")
-  deliver_rag(tab)
-  tab.click("Lock beam 2")
-  tab
-}
-
-// Reads the refusal, and waits for it to go.
-fn said(tab: BrowserTab) -> Text {
-  texts = refusals(tab)
-  wait(4s)
-  texts.join(" ")
-}
-
-// The squares that show a padlock, which have to be those that a screen reader calls locked.
-fn locked_squares(tab: BrowserTab) -> Text {
-  names = ["A", "B", "C", "D", "E"].flat_map(column => [1, 2, 3, 4, 5].map(row => "{column}{row}"))
-  called_locked = names.filter(name => tab.name_of(square(name)).ends_with(", locked"))
-  expect tab.count(css(".padlock svg")) == called_locked.size
-  expect tab.count(css(".square[aria-label$=', locked'] .padlock svg")) == called_locked.size
-  called_locked.join(" ")
-}
 
 test "a locked beam's mirrors won't turn, and the others will" {
   set_time_limit(120s)
@@ -156,36 +136,6 @@ test "Undo passes over locks and refusals, and opens the lock of a beam that it 
   expect spellings(tab)[1] == "RAG" and padlocks(tab) == "Lock beam 2"
 }
 
-test "another tab ignores a lock, which opens if it changes that beam, and a reload drops it" {
-  set_time_limit(120s)
-  tab = open_with_rag_locked()
-  other = open_field("1")
-  expect padlocks(other) == "Lock beam 2"
-  click_squares(other, "E1")
-  expect padlocks(tab) == "Unlock beam 2"
-  click_squares(other, "A3")
-  for either in [tab, other] {
-    expect either.is_visible("A3: mirror, west to east") and padlocks(either) == ""
-  }
-
-  click_squares(other, "A3 A3 A3")
-  tab.click("Lock beam 2")
-  tab.reload()
-  expect spellings(tab)[1] == "RAG" and padlocks(tab) == "Lock beam 2"
-}
-
-test "a lock that another tab has only just opened refuses nothing" {
-  set_time_limit(120s)
-  tab = open_field("1")
-  click_squares(tab, "A5")
-  theirs = read_save(tab)
-  click_squares(tab, "A3")
-  tab.click("Lock beam 2")
-  write_save(tab, theirs, is_heard: false)
-  put(tab, "N", "A4")
-  expect said(tab) == "" and tab.is_visible("A4: spare N")
-}
-
 test "the padlocks work by keyboard, and the help explains them" {
   set_time_limit(120s)
   tab = open_field("1")
@@ -227,17 +177,4 @@ test "a word that two beams bring counts once, and either beam can be locked" {
   tab.click("Lock beam 2")
   click_squares(tab, "E3")
   expect said(tab) == "Beam 2 is locked."
-}
-
-test "a beam that another tab has only just spoiled isn't locked" {
-  set_time_limit(120s)
-  tab = open_field("1")
-  click_squares(tab, "A5 A3 A3")
-  theirs = read_save(tab)
-  tab.click("Undo")
-  write_save(tab, theirs, is_heard: false)
-  tab.click("Lock beam 2")
-  expect said(tab) == "" and locked_squares(tab) == "" and padlocks(tab) == ""
-  expect tab.is_visible("A3: mirror, west to east") and spellings(tab)[1] == "RAAR"
-  expect tab.is_disabled("Undo")
 }

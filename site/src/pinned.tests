@@ -7,7 +7,8 @@ import sha256
 import test_tabs { css }
 import time { Date }
 
-import ./page_tests/helpers/playing { open_field, spellings }
+import ./page_tests/helpers/playing { open_field }
+import ./page_tests/helpers/reading { spellings }
 import ./page_tests/helpers/saving { write_save }
 import ./places { Place }
 import ./progress { Progress }

@@ -3,8 +3,9 @@ import random
 import test_tabs { BoundingBox, BrowserTab, css }
 
 import ./page_tests/helpers/playing {
-  ask_for_clues, hints, open_field, padlocks, press_bulb, spellings, square, win_first_field,
+  ask_for_clues, open_field, press_bulb, square, win_first_field,
 }
+import ./page_tests/helpers/reading { hints, padlocks, spellings }
 import ./page_tests/helpers/saving { show }
 import ./page_tests/helpers/screens {
   Screen, essentials, faults, is_on_screen, open_on_phone, sideways_phones, use_screen,

@@ -2,9 +2,10 @@
 import test_tabs
 
 import ./page_tests/helpers/playing {
-  ask_for_clues, click_squares, clue, deliver_rag, hints, open_field, padlocks, press_bulb,
-  spellings,
+  ask_for_clues, click_squares, deliver_rag, open_field, press_bulb,
 }
+import ./page_tests/helpers/reading { clue, hints, padlocks, spellings }
+import ./rules/field { Move }
 
 with test_tabs
 

@@ -1,10 +1,12 @@
-import test_tabs { BrowserTab, TestColor, css, wait }
+import test_tabs { BrowserTab, css, wait }
 
 import ../page_tests/helpers/playing {
-  ask_for_clues, click_squares, clue, color_in, helped_words, in_book, open_field, outcomes,
-  press_bulb, put, spellings, win_first_field, word_count,
+  ask_for_clues, click_squares, open_field, press_bulb, put, win_first_field,
 }
-import ../page_tests/helpers/saving { read_save, write_save }
+import ../page_tests/helpers/reading {
+  clue, color_in, coral, helped_words, in_book, outcomes, spellings, word_count,
+}
+import ../page_tests/helpers/saving { read_save }
 
 with test_tabs
 
@@ -47,19 +49,6 @@ test "the way says what to do with each spare, and asking leaves the position an
   expect clue(tab) == mirrors
 }
 
-test "the way keeps up with another tab, and a tie goes to the lowest beam" {
-  set_time_limit(120s)
-  (tab, other) = (open_field("10"), open_field("10"))
-  ask_for_clues(tab, 4, 3)
-  expect clue(tab) == "Beam 3 can bring BEAN. Turn E7 to the dashes."
-  click_squares(other, "C3")
-  expect clue(tab) == "Beam 2 can bring BEAN. Turn E7 to the dashes."
-  click_squares(other, "C3")
-  expect clue(tab) == "Beam 2 can bring BEAN. Turn C3, E7 to the dashes."
-  click_squares(other, "C3 C3 E7 E7 E7")
-  expect spellings(tab)[2] == "BEAN" and clue(tab) == ""
-}
-
 test "one clue is open at a time, in place of the hints, until it's dismissed or left behind" {
   set_time_limit(120s)
   tab = open_field("1")
@@ -97,7 +86,6 @@ test "the book and its clues work with the keys alone" {
   expect clue(tab) == "" and tab.is_disabled("Undo")
 }
 
-const coral = TestColor { r: 255, g: 128, b: 120, a: 255 }
 const rising = (0.29, -0.29)
 const falling = (0.29, 0.29)
 const bracket = (-0.42, -0.3)
@@ -127,16 +115,4 @@ test "the canvas marks each mirror's tilt, each spare to take up, and each spot,
   click_squares(tab, "A1 A1 A4")
   put(tab, "L", "D3")
   expect marked(tab, "A1", [rising]) == "" and marked(tab, "D1 D3 A4", [bracket, cross]) == ""
-}
-
-test "the way starts from a position that another tab has only just saved" {
-  set_time_limit(120s)
-  tab = open_field("10")
-  click_squares(tab, "C3")
-  theirs = read_save(tab)
-  tab.click("Undo")
-  ask_for_clues(tab, 4, 2)
-  write_save(tab, theirs, is_heard: false)
-  tab.click("Next clue")
-  expect clue(tab) == "Beam 2 can bring BEAN. Turn E7 to the dashes."
 }

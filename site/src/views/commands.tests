@@ -1,6 +1,7 @@
 import test_tabs { css }
 
-import ../page_tests/helpers/playing { begin_drag, deliver_rag, open_field, spellings, square }
+import ../page_tests/helpers/playing { begin_drag, deliver_rag, open_field, square }
+import ../page_tests/helpers/reading { spellings }
 
 with test_tabs
 
@@ -42,26 +43,6 @@ test "starting over can be undone, but not from another field" {
   tab.click("Fields")
   tab.click("Wick End, 0 stars")
   expect tab.is_disabled("Undo") and tab.is_disabled("Redo")
-}
-
-test "Undo can't erase what another tab has played" {
-  set_time_limit(120s)
-  tab = open_field("1")
-  tab.click(square("E1"))
-  expect tab.is_enabled("Undo")
-  deliver_rag(open_field("1"))
-  expect tab.is_disabled("Undo")
-}
-
-test "starting over can be undone after another tab has played a different field" {
-  set_time_limit(120s)
-  tab = open_field("1")
-  deliver_rag(tab)
-  tab.click("Start over")
-  open_field("2").click(square("C1"))
-  expect tab.is_enabled("Undo")
-  tab.click("Undo")
-  expect spellings(tab) == ["WW", "RAG"]
 }
 
 test "the help says what each length of word is worth" {

@@ -1,6 +1,7 @@
 import test_tabs { css }
 
-import ../page_tests/helpers/playing { deliver_rag, open_field, solve, spellings, tally }
+import ../page_tests/helpers/playing { deliver_rag, open_field, solve }
+import ../page_tests/helpers/reading { spellings, tally }
 
 with test_tabs
 

@@ -1,8 +1,7 @@
 import test_tabs { BrowserTab, TestColor, css, wait }
 
-import ../page_tests/helpers/playing {
-  click_squares, deliver_rag, deliver_wit, open_field, put, spellings, tally,
-}
+import ../page_tests/helpers/playing { click_squares, deliver_rag, deliver_wit, open_field, put }
+import ../page_tests/helpers/reading { spellings, tally }
 
 with test_tabs
 

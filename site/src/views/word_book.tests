@@ -1,8 +1,7 @@
 import test_tabs { css }
 
-import ../page_tests/helpers/playing {
-  click_squares, found_words, in_book, open_field, spellings, win_first_field, word_count,
-}
+import ../page_tests/helpers/playing { click_squares, open_field, win_first_field }
+import ../page_tests/helpers/reading { found_words, in_book, spellings, word_count }
 import ../page_tests/helpers/saving { read_save, write_save }
 
 with test_tabs

@@ -6,7 +6,7 @@
 //     3 | G # . -
 //     4 .   .   W
 //     5 - A R < ^
-import test_tabs { BrowserTab, TestColor, css, open_tab, role }
+import test_tabs { BrowserTab, css, open_tab }
 
 import ../../places { Place }
 import ../../rules/field { SpareId }
@@ -52,28 +52,6 @@ pub fn begin_drag(tab: BrowserTab, from: Str, to: Str) {
   tab.point_at(to, 40.0, 40.0)
 }
 
-pub const no_spot = "A spare pane needs an empty spot on a lane."
-
-pub fn refusals(tab: BrowserTab) -> List<Text> { tab.texts(css(".toast")) }
-
-// The labels of the beams' padlock buttons.
-pub fn padlocks(tab: BrowserTab) -> Text {
-  [1, 2, 3, 4]
-    .flat_map(beam => ["Lock beam {beam}", "Unlock beam {beam}"])
-    .filter(label => tab.is_visible(role(:button, label)))
-    .join(", ")
-}
-
-pub fn word_count(tab: BrowserTab) -> Text { tab.texts(css(".hunt button")).join("") }
-
-// Opens the word book, reads what the selector finds there, and closes it.
-pub fn in_book(tab: BrowserTab, selector: Str) -> Text {
-  tab.click(css(".hunt button"))
-  found = tab.texts(css(".book {selector}")).join(" ")
-  tab.click("Close")
-  found
-}
-
 // The words are numbered from 1, in the book's order.
 pub fn ask_for_clues(tab: BrowserTab, word: Int, presses: Int) {
   tab.click(css(".hunt button"))
@@ -81,32 +59,9 @@ pub fn ask_for_clues(tab: BrowserTab, word: Int, presses: Int) {
   for _ in 1..presses { tab.click("Next clue") }
 }
 
-pub fn clue(tab: BrowserTab) -> Text { tab.texts(css(".clue .says")).join("") }
-
 pub fn press_bulb(tab: BrowserTab, beam: Int, times: Int) {
   for _ in 0..times { tab.click("Hint for beam {beam}") }
 }
-
-pub fn hints(tab: BrowserTab) -> List<Text> { tab.texts(css(".hint")) }
-
-pub fn helped_words(tab: BrowserTab) -> Text { in_book(tab, ".helped .word") }
-
-pub fn found_words(tab: BrowserTab) -> Text { in_book(tab, ".found .word") }
-
-pub fn spellings(tab: BrowserTab) -> List<Text> { tab.texts(css(".spelling")) }
-
-pub fn outcomes(tab: BrowserTab) -> List<Text> { tab.texts(css(".outcome")) }
-
-// The canvas's color in a square, at an offset from its middle that's a share of its width.
-pub fn color_in(tab: BrowserTab, name: Str, right: F64 = 0.0, down: F64 = 0.0) -> TestColor {
-  canvas = tab.bounding_box(css("#field"))
-  box = tab.bounding_box(square(name))
-  x = box.x - canvas.x + box.width * (0.5 + right)
-  y = box.y - canvas.y + box.height * (0.5 + down)
-  tab.color_at(css("#field"), x, y)
-}
-
-pub fn tally(tab: BrowserTab) -> Text { tab.texts(css(".tally")).join("") }
 
 // Plays the setting that the field was built around, and then its spares.
 pub fn solve(tab: BrowserTab, place: Place) {
@@ -120,4 +75,18 @@ pub fn solve(tab: BrowserTab, place: Place) {
     tab.click(tray_pane(i))
     tab.click(square_at(spare.cell else panic("both spares are used")))
   }
+}
+
+pub fn open_with_rag_locked() -> BrowserTab {
+  tab = open_field("1")
+  deliver_rag(tab)
+  tab.click("Lock beam 2")
+  tab
+}
+
+pub fn open_with_rang() -> BrowserTab {
+  tab = open_field("1")
+  deliver_rag(tab)
+  tab.drag("Spare N", square("A4"))
+  tab
 }

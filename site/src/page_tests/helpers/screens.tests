@@ -2,7 +2,7 @@
 import test_tabs { BoundingBox, BrowserTab, css, open_blank_tab }
 
 import ../../places { Place }
-import ./playing { hints, outcomes, spellings }
+import ./reading { hints, outcomes, spellings }
 
 // A window's width and height.
 pub type Screen = (Int, Int)

@@ -1,14 +1,18 @@
-// Plays the first field while another tab plays too, and compares it with a plain model.
+// A tab keeps its Undo until another tab moves on the same field. The first test compares drawn
+// play with a plain model.
 import random
 import test_tabs { BrowserTab }
 
-import ./page_tests/helpers/playing { open_field, square_at }
-import ./page_tests/helpers/saving { save_in_other_tab, saved_field, saved_record }
-import ./places { Place }
-import ./rules/field { Field }
-import ./rules/grid { Cell }
-import ./rules/puzzle { Puzzle }
-import ./rules/sketch { at }
+import ../places { Place }
+import ../rules/field { Field }
+import ../rules/grid { Cell }
+import ../rules/puzzle { Puzzle }
+import ../rules/sketch { at }
+import ./helpers/playing { deliver_rag, open_field, square, square_at }
+import ./helpers/reading { spellings }
+import ./helpers/saving { save_in_other_tab, saved_field, saved_record }
+
+with test_tabs
 
 type Step = turn | undo | redo | start_over | other_tab_here | other_tab_elsewhere
 
@@ -37,7 +41,7 @@ fn play_in_other_tab(tab: BrowserTab, id: Str, puzzle: Puzzle, is_heard: Bool) {
   save_in_other_tab(tab, id, puzzle, theirs, is_heard: is_heard)
 }
 
-test "a tab can undo its own moves, until another tab moves on the same field" with test_tabs {
+test "a tab can undo its own moves, until another tab moves on the same field" {
   set_time_limit(240s)
   (here, elsewhere) = (Place.stop(1).puzzle(), Place.stop(2).puzzle())
   tab = open_field("1")
@@ -71,4 +75,24 @@ test "a tab can undo its own moves, until another tab moves on the same field" w
 
     expect saved_record(tab, "1", here).moves == model.field.moves_from(here.origin)
   }
+}
+
+test "Undo can't erase what another tab has played" {
+  set_time_limit(120s)
+  tab = open_field("1")
+  tab.click(square("E1"))
+  expect tab.is_enabled("Undo")
+  deliver_rag(open_field("1"))
+  expect tab.is_disabled("Undo")
+}
+
+test "starting over can be undone after another tab has played a different field" {
+  set_time_limit(120s)
+  tab = open_field("1")
+  deliver_rag(tab)
+  tab.click("Start over")
+  open_field("2").click(square("C1"))
+  expect tab.is_enabled("Undo")
+  tab.click("Undo")
+  expect spellings(tab) == ["WW", "RAG"]
 }
