@@ -1,11 +1,9 @@
-// A clue or a hint names the locks that are in its way.
+// A hint or a clue names the locks that are in its way.
 import test_tabs
 
-import ./page_tests/helpers/playing {
-  ask_for_clues, click_squares, deliver_rag, open_field, press_bulb,
-}
-import ./page_tests/helpers/reading { clue, hints, padlocks, spellings }
-import ./rules/field { Move }
+import ../rules/field { Move }
+import ./helpers/playing { ask_for_clues, click_squares, deliver_rag, open_field, press_bulb }
+import ./helpers/reading { clue, hints, padlocks, spellings }
 
 with test_tabs
 

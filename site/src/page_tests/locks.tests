@@ -1,14 +1,12 @@
 // A locked beam keeps its word.
 import test_tabs { css, role }
 
-import ./page_tests/helpers/playing {
+import ./helpers/playing {
   begin_drag, click_squares, deliver_rag, deliver_wit, open_field, open_with_rag_locked, put,
   square, win_first_field,
 }
-import ./page_tests/helpers/reading {
-  locked_squares, outcomes, padlocks, said, spellings, tally, word_count,
-}
-import ./page_tests/helpers/saving { read_save }
+import ./helpers/reading { locked_squares, outcomes, padlocks, said, spellings, tally, word_count }
+import ./helpers/saving { read_save }
 
 with test_tabs
 

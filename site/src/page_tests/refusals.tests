@@ -1,11 +1,11 @@
 // Only the newest refusal shows, and it leaves the squares and the padlocks clear.
 import test_tabs { BrowserTab, css, wait }
 
-import ./page_tests/helpers/playing { deliver_rag, square }
-import ./page_tests/helpers/reading { no_spot, refusals }
-import ./page_tests/helpers/saving { show }
-import ./page_tests/helpers/screens { Screen, is_on_screen, open_on_phone, use_screen }
-import ./places { Place }
+import ../places { Place }
+import ./helpers/playing { deliver_rag, square }
+import ./helpers/reading { no_spot, refusals }
+import ./helpers/saving { show }
+import ./helpers/screens { Screen, is_on_screen, open_on_phone, use_screen }
 
 with test_tabs
 

@@ -1,17 +1,17 @@
 // Obeys the clues and hints from drawn positions with drawn locks, against a plain model.
 import random { Rng }
 
-import ./places { Place }
-import ./rules/beam { shine }
-import ./rules/book { Entry, book_of }
-import ./rules/directions { directions_to }
-import ./rules/field { Field, Move, Setting }
-import ./rules/grid { Cell, Tilt }
-import ./rules/hints { Hint, mirrors_to_turn }
-import ./rules/locks { Locks }
-import ./rules/puzzle { Puzzle, readings, swiveled }
-import ./rules/tower { accepted_words }
-import ./views/wording
+import ../places { Place }
+import ../rules/beam { shine }
+import ../rules/book { Entry, book_of }
+import ../rules/directions { directions_to }
+import ../rules/field { Field, Move, Setting }
+import ../rules/grid { Cell }
+import ../rules/hints { Hint, mirrors_to_turn }
+import ../rules/locks { Locks }
+import ../rules/puzzle { Puzzle, readings, swiveled }
+import ../rules/tower { accepted_words }
+import ../views/wording
 
 data Position { field: Field, locks: Locks }
 

@@ -1,12 +1,14 @@
+// The three clues to each of the book's words.
 import test_tabs { BrowserTab, css, wait }
 
-import ../page_tests/helpers/playing {
+import ../rules/field { Move }
+import ./helpers/playing {
   ask_for_clues, click_squares, open_field, press_bulb, put, win_first_field,
 }
-import ../page_tests/helpers/reading {
+import ./helpers/reading {
   clue, color_in, coral, helped_words, in_book, outcomes, spellings, word_count,
 }
-import ../page_tests/helpers/saving { read_save }
+import ./helpers/saving { read_save }
 
 with test_tabs
 

@@ -1,8 +1,9 @@
+// The word book, and the count of the words found.
 import test_tabs { css }
 
-import ../page_tests/helpers/playing { click_squares, open_field, win_first_field }
-import ../page_tests/helpers/reading { found_words, in_book, spellings, word_count }
-import ../page_tests/helpers/saving { read_save, write_save }
+import ./helpers/playing { click_squares, open_field, win_first_field }
+import ./helpers/reading { found_words, in_book, spellings, word_count }
+import ./helpers/saving { read_save, write_save }
 
 with test_tabs
 

@@ -2,14 +2,14 @@
 import random
 import test_tabs { css }
 
-import ./page_tests/helpers/playing { open_field, square_at, tray_pane }
-import ./page_tests/helpers/reading { padlocks }
-import ./page_tests/helpers/saving { read_save, save_in_other_tab, saved_record, show }
-import ./places { Place }
-import ./rules/beam { shine }
-import ./rules/field { Field, Move, SpareId }
-import ./rules/sketch { at }
-import ./rules/words { is_word }
+import ../places { Place }
+import ../rules/beam { shine }
+import ../rules/field { Field, Move, SpareId }
+import ../rules/sketch { at }
+import ../rules/words { is_word }
+import ./helpers/playing { open_field, square_at, tray_pane }
+import ./helpers/reading { padlocks }
+import ./helpers/saving { read_save, save_in_other_tab, saved_record, show }
 
 type Step = padlock | turn | drag | undo | redo | start_over | other_tab_moves | other_tab_wins
 
