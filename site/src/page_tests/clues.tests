@@ -1,7 +1,6 @@
 // The three clues to each of the book's words.
 import test_tabs { BrowserTab, css, wait }
 
-import ../rules/field { Move }
 import ./helpers/playing {
   ask_for_clues, click_squares, open_field, press_bulb, put, win_first_field,
 }

@@ -1,7 +1,6 @@
 // A hint or a clue names the locks that are in its way.
 import test_tabs
 
-import ../rules/field { Move }
 import ./helpers/playing { ask_for_clues, click_squares, deliver_rag, open_field, press_bulb }
 import ./helpers/reading { clue, hints, padlocks, spellings }
 

@@ -1,7 +1,8 @@
+// The list of fields, and their addresses.
 import test_tabs { css }
 
-import ../page_tests/helpers/playing { deliver_rag, open_field, solve }
-import ../page_tests/helpers/reading { spellings, tally }
+import ./helpers/playing { deliver_rag, open_field, solve }
+import ./helpers/reading { spellings, tally }
 
 with test_tabs
 

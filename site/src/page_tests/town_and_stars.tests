@@ -1,7 +1,8 @@
+// The windows that are lit, and the stars that go with them.
 import test_tabs { BrowserTab, TestColor, css, wait }
 
-import ../page_tests/helpers/playing { click_squares, deliver_rag, deliver_wit, open_field, put }
-import ../page_tests/helpers/reading { spellings, tally }
+import ./helpers/playing { click_squares, deliver_rag, deliver_wit, open_field, put }
+import ./helpers/reading { spellings, tally }
 
 with test_tabs
 

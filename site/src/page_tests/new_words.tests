@@ -1,10 +1,10 @@
 // Words that the tower has learned since its fields were made.
 import test_tabs { css }
 
-import ./page_tests/helpers/playing { click_squares, open_field, solve, square }
-import ./page_tests/helpers/reading { found_words, outcomes, spellings, tally }
-import ./page_tests/helpers/saving { write_save }
-import ./rules/samples { place_named }
+import ../rules/samples { place_named }
+import ./helpers/playing { click_squares, open_field, solve, square }
+import ./helpers/reading { found_words, outcomes, spellings, tally }
+import ./helpers/saving { write_save }
 
 with test_tabs
 

@@ -1,9 +1,10 @@
+// Picking up, dragging and placing the spares.
 import test_tabs { BrowserTab, css }
 
-import ./page_tests/helpers/playing {
+import ./helpers/playing {
   begin_drag, click_squares, deliver_rag, deliver_wit, open_field, square, tray_pane,
 }
-import ./page_tests/helpers/reading { no_spot, outcomes, spellings, tally }
+import ./helpers/reading { no_spot, outcomes, spellings, tally }
 
 with test_tabs
 
@@ -95,12 +96,6 @@ test "wherever a second finger presses and lets go, the first one's drag is the 
       tab.click("Undo")
     }
   }
-}
-
-test "a press that slides off a mirror doesn't turn it" {
-  tab = open_field("1")
-  tab.drag(square("A3"), square("B1"))
-  expect tab.is_visible("A3: mirror, south to north")
 }
 
 test "a spare that's dragged away and back stays on its spot" {

@@ -7,13 +7,13 @@ import sha256
 import test_tabs { css }
 import time { Date }
 
-import ./page_tests/helpers/playing { open_field }
-import ./page_tests/helpers/reading { spellings }
-import ./page_tests/helpers/saving { write_save }
-import ./places { Place }
-import ./progress { Progress }
-import ./rules/beam { shine }
-import ./rules/sketch { sketch_of }
+import ../places { Place }
+import ../progress { Progress }
+import ../rules/beam { shine }
+import ../rules/sketch { sketch_of }
+import ./helpers/playing { open_field }
+import ./helpers/reading { spellings }
+import ./helpers/saving { write_save }
 
 const pinned: Str = embed "pinned_fields.txt"
 

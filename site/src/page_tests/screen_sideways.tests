@@ -1,25 +1,19 @@
-// A phone on its side shows the field and all that a move changes, without scrolling.
+// A sideways window shows the field and all that a move changes, without scrolling.
 import random
 import test_tabs { BoundingBox, BrowserTab, css }
 
-import ./page_tests/helpers/playing {
-  ask_for_clues, open_field, press_bulb, square, win_first_field,
-}
-import ./page_tests/helpers/reading { hints, padlocks, spellings }
-import ./page_tests/helpers/saving { show }
-import ./page_tests/helpers/screens {
-  Screen, essentials, faults, is_on_screen, open_on_phone, sideways_phones, use_screen,
-}
-import ./places { Place }
-import ./rules/beam { shine }
-import ./rules/book { book_of }
-import ./rules/directions { directions_to }
-import ./rules/field { Field }
-import ./rules/grid { Tilt }
-import ./rules/locks { Locks }
-import ./rules/puzzle { Puzzle }
-import ./rules/samples { place_named }
-import ./views/wording
+import ../places { Place }
+import ../rules/book { book_of }
+import ../rules/directions { directions_to }
+import ../rules/field { Field }
+import ../rules/puzzle { Puzzle }
+import ../rules/samples { place_named }
+import ../views/wording
+import ./helpers/crowding { all_locked, letter_count, lock_all, with_most }
+import ./helpers/playing { open_field, press_bulb, square }
+import ./helpers/reading { hints, padlocks, spellings }
+import ./helpers/saving { show }
+import ./helpers/screens { Screen, faults, open_on_phone, sideways_phones, use_screen }
 
 with test_tabs
 
@@ -63,24 +57,6 @@ test "the largest field fits a large phone on its side, with its hints open or i
   expect tab.count(css(".hint")) == 4 and faults(tab, screen) == []
 }
 
-fn letter_count(field: Field) -> Int { shine(field).sum(beam => beam.letters.size) }
-
-// Makes drawn moves, and keeps each that doesn't lower the score.
-fn with_most(start: Field, score: fn(Field) -> Int) -> Field {
-  (mirrors, cells) = (start.board.mirrors(), start.board.cells())
-  var field = start, rng = random.new(1)
-  for _ in 0..3000 {
-    next = field.after([
-      :swivel(mirrors[rng.below(mirrors.size)], Tilt.all[rng.below(4)]),
-      :swivel(mirrors[rng.below(mirrors.size)], Tilt.all[rng.below(4)]),
-      :place(rng.below(2), cells[rng.below(cells.size)]),
-    ])
-    if score(next) >= score(field) { field = next }
-  }
-
-  field
-}
-
 test "it all stays on screen when a field is won, its beams are very long, or its hints are open" {
   set_time_limit(240s)
   place = Place.stop(each(1, 13, 17, 18, 19, 20))
@@ -95,19 +71,6 @@ test "it all stays on screen when a field is won, its beams are very long, or it
   for beam in 1..=puzzle.start.suns.size { press_bulb(tab, beam, 2) }
 
   expect_to_fit(tab)
-}
-
-fn all_locked(field: Field) -> Locks {
-  var locks = Locks()
-  for beam in 0..field.suns.size { locks.lock(field, beam) }
-
-  locks
-}
-
-fn lock_all(tab: BrowserTab) {
-  for beam in 1..=4 {
-    if padlocks(tab).contains("Lock beam {beam}") { tab.click("Lock beam {beam}") }
-  }
 }
 
 const wordiest = "out of the beam. Unlock"
@@ -183,83 +146,6 @@ test "a padlock leaves eight letters on one line, and takes no room from a hint"
   hint = tab.bounding_box(css("{row} .hint"))
   expect hint.width == before and not hint.overlaps(tab.bounding_box(css("{row} .lock")))
   expect_to_fit(tab)
-}
-
-test "the rim names each column and row, and takes no room from the squares" {
-  set_time_limit(120s)
-  (id, across, down) = each(("1", "ABCDE", "12345"), ("20", "ABCDEFGHI", "123456789"))
-  tab = open_field(id)
-  for screen in sideways_phones + [(390, 800)] {
-    use_screen(tab, screen)
-    expect tab.texts(css(".rim span")).join("") == across + down
-    field = tab.bounding_box(css(".field"))
-    names = tab.bounding_boxes(css(".rim span"))
-    expect names.all(box => box.x >= field.x and box.y >= field.y and box.height >= 9.0)
-    for i in 0..across.size {
-      (letter, number) = (names[i], names[across.size + i])
-      box = tab.bounding_box(square(across[i..i + 1] + down[i..i + 1]))
-      expect (letter.x + letter.width / 2.0 - box.x - box.width / 2.0).abs() < 1.0
-      expect (number.y + number.height / 2.0 - box.y - box.height / 2.0).abs() < 1.0
-      expect (box.width - field.width / (F64(across.size) + 0.4)).abs() < 0.1
-    }
-  }
-}
-
-fn shows_clue_and_field(tab: BrowserTab, screen: Screen) -> Bool {
-  (clue, field) = (tab.bounding_box(css(".clue")), tab.bounding_box(css(".field")))
-  covered = tab.bounding_boxes(css(essentials)).any(box => box.overlaps(clue))
-  not covered and [clue, field].all(box => is_on_screen(box, screen))
-}
-
-// The book is opened afresh on each screen, since reaching it scrolls the page.
-fn expect_clues_to_fit(tab: BrowserTab, word: Int) {
-  for screen in sideways_phones + [(1280, 550), (390, 800), (320, 568)] {
-    (width, height) = screen
-    use_screen(tab, screen)
-    ask_for_clues(tab, word, 1)
-    for stage in 1..=3 {
-      if stage > 1 { tab.click("Next clue") }
-      expect shows_clue_and_field(tab, screen)
-      if width > height { expect faults(tab, screen) == [] }
-    }
-
-    tab.click("Dismiss the clue")
-  }
-}
-
-test "an open clue is on screen with the whole field, on a phone that's upright or on its side" {
-  set_time_limit(240s)
-  tab = open_field("1")
-  win_first_field(tab)
-  expect_clues_to_fit(tab, 5)
-}
-
-test "so is the longest clue, when a large field is won and locked, or its beams are very long" {
-  set_time_limit(240s)
-  place = Place.stop(each(15, 18, 20))
-  puzzle = place.puzzle()
-  book = book_of(puzzle.start)
-  tab = open_field(place.id())
-  for field in [with_most(puzzle.start, letter_count), puzzle.brightest()] {
-    show(tab, place, field)
-    lock_all(tab)
-    locks = all_locked(field)
-    longest = book.find_max_by(
-      entry => wording.way(entry.word, directions_to(entry, field), field, locks).size
-    )
-    expect_clues_to_fit(tab, (longest else panic("every field has words")) + 1)
-  }
-}
-
-test "a clue leaves the stars and Undo on a sideways screen, even below four beams" {
-  set_time_limit(120s)
-  screen = each(sideways_phones)
-  tab = open_field("20")
-  use_screen(tab, screen)
-  ask_for_clues(tab, 18, 3)
-  for box in [tab.bounding_box(css(".goals")), tab.bounding_box("Undo")] {
-    expect is_on_screen(box, screen)
-  }
 }
 
 fn layout(tab: BrowserTab) -> Text {

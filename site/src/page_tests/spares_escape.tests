@@ -2,17 +2,17 @@
 import random { Rng }
 import test_tabs { BrowserTab, css }
 
-import ./page_tests/helpers/playing {
+import ../places { Place }
+import ../rules/field { Field, Move, SpareId }
+import ../rules/grid { Cell }
+import ../rules/puzzle { Puzzle }
+import ../rules/sketch { at }
+import ./helpers/playing {
   begin_drag, click_squares, deliver_rag, open_field, open_with_rang, put, square, square_at,
   tray_pane,
 }
-import ./page_tests/helpers/reading { is_empty_handed, spellings, tally }
-import ./page_tests/helpers/saving { save_in_other_tab, saved_record, show }
-import ./places { Place }
-import ./rules/field { Field, Move, SpareId }
-import ./rules/grid { Cell }
-import ./rules/puzzle { Puzzle }
-import ./rules/sketch { at }
+import ./helpers/reading { is_empty_handed, spellings, tally }
+import ./helpers/saving { save_in_other_tab, saved_record, show }
 
 with test_tabs
 
@@ -158,4 +158,12 @@ test "Start over empties the hand, so Escape then has nothing to put back" {
   tab.click("Undo")
   expect spellings(tab)[1] == "RAG" and tab.count(css(".square.spare")) == 0
   expect is_empty_handed(tab)
+}
+
+test "Escape abandons a drag" {
+  tab = open_field("1")
+  begin_drag(tab, "Spare N", square("A4"))
+  tab.press("escape")
+  tab.pointer_up()
+  expect tab.is_visible("A4: empty") and tab.count(css(".free")) == 0
 }

@@ -1,10 +1,11 @@
+// What's saved, and what becomes of a save that's damaged or can't be written.
 import json { Json }
 import test_tabs
 
-import ./page_tests/helpers/playing { click_squares, deliver_rag, deliver_wit, open_field, square }
-import ./page_tests/helpers/reading { found_words, in_book, spellings, tally, word_count }
-import ./page_tests/helpers/saving { read_save, write_save }
-import ./progress { Record }
+import ../progress { Record }
+import ./helpers/playing { click_squares, deliver_rag, deliver_wit, open_field, square }
+import ./helpers/reading { found_words, in_book, spellings, tally, word_count }
+import ./helpers/saving { read_save, write_save }
 
 with test_tabs
 
