@@ -6,7 +6,8 @@ import ./picture/scene { Errand, Mark }
 import ./places { Place }
 import ./rules/directions { Directions, directions_to }
 import ./rules/field { Setting }
-import ./rules/hints { Bulb, mirrors_to_turn, press_bulb, words_named }
+import ./rules/hints { Bulb, press_bulb, words_named }
+import ./rules/solution { mirrors_to_turn }
 
 pub type Stage = first_letter | word | way
 pub data Clue { word: Text, stage: Stage }

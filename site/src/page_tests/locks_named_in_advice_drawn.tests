@@ -7,20 +7,21 @@ import ../rules/book { Entry, book_of }
 import ../rules/directions { directions_to }
 import ../rules/field { Field, Move, Setting }
 import ../rules/grid { Cell }
-import ../rules/hints { Hint, mirrors_to_turn }
+import ../rules/hints { Hint }
 import ../rules/locks { Locks }
 import ../rules/puzzle { Puzzle, readings, swiveled }
+import ../rules/solution { mirrors_to_turn }
 import ../rules/tower { accepted_words }
-import ../views/wording
+import ../views/advice
 
 data Position { field: Field, locks: Locks }
 
 fn way_shown(entry: Entry, now: Position) -> Text {
-  wording.way(entry.word, directions_to(entry, now.field), now.field, now.locks)
+  advice.way(entry.word, directions_to(entry, now.field), now.field, now.locks)
 }
 
 fn hint_shown(puzzle: Puzzle, beam: Int, hint: Hint, now: Position) -> Text {
-  wording.hint(puzzle, beam, :showing(hint), now.field, now.locks)
+  advice.hint(puzzle, beam, :showing(hint), now.field, now.locks)
 }
 
 fn spots_on(beam: Int, field: Field) -> List<Cell> {

@@ -8,7 +8,7 @@ import ../rules/directions { directions_to }
 import ../rules/field { Field }
 import ../rules/puzzle { Puzzle }
 import ../rules/samples { place_named }
-import ../views/wording
+import ../views/advice
 import ./helpers/crowding { all_locked, letter_count, lock_all, with_most }
 import ./helpers/playing { open_field, press_bulb, square }
 import ./helpers/reading { hints, padlocks, spellings }
@@ -78,7 +78,7 @@ const wordiest = "out of the beam. Unlock"
 // A hint that has both a spare to take out and a lock to open outweighs the rest.
 fn hints_length(puzzle: Puzzle, field: Field) -> Int {
   locks = all_locked(field)
-  texts = [0, 1, 2, 3].map(beam => wording.hint(puzzle, beam, :showing(:word), field, locks))
+  texts = [0, 1, 2, 3].map(beam => advice.hint(puzzle, beam, :showing(:word), field, locks))
   texts.sum(text => text.size + if text.contains(wordiest) { 1000 } else { 0 })
 }
 

@@ -4,7 +4,7 @@ import test_tabs { BrowserTab, css }
 import ../places { Place }
 import ../rules/book { book_of }
 import ../rules/directions { directions_to }
-import ../views/wording
+import ../views/advice
 import ./helpers/crowding { all_locked, letter_count, lock_all, with_most }
 import ./helpers/playing { ask_for_clues, open_field, win_first_field }
 import ./helpers/saving { show }
@@ -52,7 +52,7 @@ test "so is the longest clue, when a large field is won and locked, or its beams
     lock_all(tab)
     locks = all_locked(field)
     longest = book.find_max_by(
-      entry => wording.way(entry.word, directions_to(entry, field), field, locks).size
+      entry => advice.way(entry.word, directions_to(entry, field), field, locks).size
     )
     expect_clues_to_fit(tab, (longest else panic("every field has words")) + 1)
   }

@@ -1,10 +1,10 @@
 import random
 
 import ../places { Place }
-import ./grid { Tilt }
+import ../views/advice { hint_text }
+import ./grid { Cell, Tilt }
 import ./puzzle { readings, swiveled }
 import ./samples { drawn_position, journey_and, place_named }
-import ./sketch { at }
 import ./tower { accepted_words }
 import ./words
 
@@ -16,41 +16,6 @@ test "turning just the marked mirrors delivers the word that the hint names" {
     expect beams[beam].fate == :arrived
     expect hint_text(built, beam, :word, built.start).starts_with("Try {beams[beam].text()}.")
     expect mirrors_to_turn(built, beam, field) == []
-  }
-}
-
-test "a word that no spare lengthens is said to need none" {
-  built = Place.stop(20).puzzle()
-  expect hint_text(built, 2, :spare, built.start) == "RENEW needs no spare."
-}
-
-test "a hint names the spares that would spoil its word, and allows for one that lengthens it" {
-  built = Place.stop(1).puzzle()
-  (n, l) = (0, 1)
-  dashes = "Dashes mark the mirrors to turn."
-  cases: List<(List<Move>, Text)> = [
-    ([:place(l, at(0, 3))], "Try WIT. {dashes}"),
-    ([:place(l, at(3, 0))], "Try WIT. {dashes} Your spare then makes it longer."),
-    ([:place(n, at(3, 0))], "Try WIT. {dashes} Then take the spare N out of the beam."),
-  ]
-
-  for (moves, text) in cases {
-    expect hint_text(built, 0, :word, built.start.after(moves)) == text
-  }
-}
-
-test "the last hint asks for no unlocking while a twin of its spare is free" {
-  built = Place.stop(12).puzzle()
-  spot = built.brightest().spares[0].cell else panic("both spares are used")
-  field = built.solved().after([:place(each(0, 1), spot)])
-  var locks = Locks()
-  for beam in 0..3 {
-    if route(built, beam).has(spot) { locks.lock(field, beam) }
-  }
-
-  expect locks.holder(field, spot) is not none
-  for beam in 0..3 {
-    expect locks_against(built, beam, :spare, field, locks) == []
   }
 }
 

@@ -7,6 +7,7 @@ import ../picture/paint { Tint }
 import ../player
 import ../rules/locks { can_lock }
 import ../rules/tower { Reading }
+import ./advice
 import ./wording
 
 pub view BeamList() {
@@ -29,7 +30,7 @@ view BeamRow(index: Int, reading: Reading) {
       </p>
       <p class="outcome">{wording.outcome(reading)}</p>
       if guide.bulbs.get(index) is some(bulb) {
-        <p class="hint">{wording.hint(game.puzzle, index, bulb, game.field, game.locks)}</p>
+        <p class="hint">{advice.hint(game.puzzle, index, bulb, game.field, game.locks)}</p>
       }
     </div>
     if can_lock(reading.beam) { <LockButton beam={index}/> }

@@ -4,7 +4,7 @@ import icons { Icon }
 import ../game
 import ../guide { Clue }
 import ../player
-import ./wording
+import ./advice
 
 // On a phone the book is opened from further down the page, and the focus would go back there.
 pub fn ask_about(word: Str) {
@@ -20,12 +20,12 @@ pub view ClueView() {
   <section id="clue" class="clue" tabindex="-1" aria-label="Clue" aria-describedby="clue-text">
     <p id="clue-text" role="status">
       if guide.directions is some(directions) {
-        <span class="says">{wording.way(word, directions, game.field, game.locks)}</span>
-        <span class="sr-only">{wording.tilts(directions)}</span>
+        <span class="says">{advice.way(word, directions, game.field, game.locks)}</span>
+        <span class="sr-only">{advice.tilts(directions)}</span>
       } else if stage == :word {
-        <span class="says">"The word is {word}."</span>
+        <span class="says">{advice.whole_word(word)}</span>
       } else {
-        <span class="says">"It has {word.size} letters, and starts with {word[..1]}."</span>
+        <span class="says">{advice.first_letter(word)}</span>
       }
     </p>
     if stage != :way {

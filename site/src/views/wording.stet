@@ -1,11 +1,7 @@
 // What the page calls the things in a field.
 import ../refusal { Reason }
-import ../rules/directions { Directions }
-import ../rules/field { Field, Move }
+import ../rules/field { Field }
 import ../rules/grid { Cell, Tilt }
-import ../rules/hints { Bulb, hint_text, locks_against }
-import ../rules/locks { Locks }
-import ../rules/puzzle { Puzzle }
 import ../rules/tower { Reading }
 import ../rules/words
 
@@ -39,7 +35,7 @@ fn contents(field: Field, cell: Cell) -> Text {
   }
 }
 
-table bearing(tilt: Tilt) -> Str {
+pub table bearing(tilt: Tilt) -> Str {
   :upright => "south to north"
   :rising  => "southwest to northeast"
   :level   => "west to east"
@@ -74,50 +70,4 @@ pub fn tally(lit: Int, windows: Int) -> Text {
 pub fn word_count(found: Int, words: Int, with_help: Int) -> Text {
   help = if with_help > 0 { " ({with_help} with help)" } else { "" }
   "Words found: {found} of {words}{help}"
-}
-
-pub fn hint(puzzle: Puzzle, beam: Int, bulb: Bulb, field: Field, locks: Locks) -> Text {
-  shown = bulb.hint() else return "Press again to have a word spelled out."
-  with_unlocking(
-    hint_text(puzzle, beam, shown, field),
-    locks_against(puzzle, beam, shown, field, locks),
-  )
-}
-
-pub fn way(word: Str, directions: Directions, field: Field, locks: Locks) -> Text {
-  var sentences: List<Text> = ["Beam {directions.beam + 1} can bring {word}."]
-  mirrors = directions.turns.map(((cell, _)) => square_name(cell)).sorted()
-  if not mirrors.is_empty() { sentences.push("Turn {mirrors.join(", ")} to the dashes.") }
-  for i, move in directions.carries {
-    sentences.push(errand(move, field.after(directions.carries[..i])))
-  }
-
-  with_unlocking(sentences.join(" "), locks.in_the_way(field, directions.moves()))
-}
-
-fn with_unlocking(advice: Str, beams: [Int]) -> Text {
-  numbers = beams.map(beam => "{beam + 1}")
-  last = numbers.last() else return advice
-  if numbers.size == 1 { return "{advice} Unlock beam {last} first." }
-  "{advice} Unlock beams {numbers[..numbers.size - 1].join(", ")} and {last} first."
-}
-
-// The two spares can have the same letter, so this says where each one is.
-fn errand(move: Move, field: Field) -> Text {
-  :place(spare, _) | :lift(spare) = move else panic("only spares are carried")
-  letter = Char(field.spares[spare].letter)
-  from = field.spares[spare].cell.map(cell => square_name(cell)) else "the tray"
-  if move is :place(_, cell) {
-    "Move the {letter} from {from} to {square_name(cell)}."
-  } else {
-    "The {letter} on {from} must come out."
-  }
-}
-
-// What the dashes show, for someone who can't see them.
-pub fn tilts(directions: Directions) -> Text {
-  directions.turns
-    .map(((cell, tilt)) => "{square_name(cell)} should run {bearing(tilt)}.")
-    .sorted()
-    .join(" ")
 }
