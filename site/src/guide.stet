@@ -2,7 +2,7 @@
 import ./game
 import ./hunt
 import ./picture/paint { Tint }
-import ./picture/scene { Errand, Mark }
+import ./picture/scene { Carry, Mark }
 import ./places { Place }
 import ./rules/directions { Directions, directions_to }
 import ./rules/field { Setting }
@@ -38,8 +38,8 @@ pub live marks = Tint.all[..game.readings.size].flat_map(
   tint => turns_for(Int(tint)).map(((cell, tilt)) => Mark { cell, tilt, tint })
 )
 
-pub live errands: List<Errand> = if @directions is some(way) {
-  way.carries.map(move => Errand { move, tint: Tint.all[way.beam] })
+pub live carries: List<Carry> = if @directions is some(way) {
+  way.carries.map(move => Carry { move, tint: Tint.all[way.beam] })
 } else {
   []
 }

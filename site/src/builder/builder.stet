@@ -18,7 +18,7 @@ const candidates = 4
 const letterings_per_layout = 60
 const tries_per_detour = 6
 const tries_per_scramble = 10
-const starts_per_field = 40
+const origins_per_field = 40
 
 pub fn build(plan: Plan, seed: Int) -> Puzzle {
   // The start stays where the seed put it, unless a listed word would light the town there.
@@ -26,11 +26,11 @@ pub fn build(plan: Plan, seed: Int) -> Puzzle {
     or any beam in shine(result.origin) { beam.fate == :arrived and words.is_listed(beam.text()) }
 
   var rng = random.new(seed)
-  Draft { start, setting, placements } = best_draft(plan, edit rng)
+  Draft { origin, setting, placements } = best_draft(plan, edit rng)
 
   // Refused words count too, or else refusing an added word would move a start back again.
-  turns = turns_to_darken(start, text => words.is_listed(text), edit rng)
-  Puzzle.of(start, setting, placements, turns: turns)
+  turns = turns_to_darken(origin, text => words.is_listed(text), edit rng)
+  Puzzle.of(origin, setting, placements, turns: turns)
     else panic("the tower accepts every everyday word")
 }
 
@@ -40,18 +40,20 @@ fn best_draft(plan: Plan, edit rng: Rng) -> Draft {
   claim words.is_word never called and words.is_listed never called
 
   built = List.filled_by(candidates, _ => candidate(plan, edit rng))
-  best = built.max_by(found => spellable(found.start).size) else panic("there's always a candidate")
+  best =
+    built.max_by(found => spellable(found.origin).size) else panic("there's always a candidate")
 
   // A hamlet is so small that spreading its beams out would all but solve it.
   if plan == :hamlet { best } else { spread_out(best, edit rng) }
 }
 
-// Scrambles the mirrors again, for a start in which the beams cross the field and aren't in a knot.
+// Scrambles the mirrors again, for an origin in which the beams cross the field and aren't in a
+// knot.
 fn spread_out(built: Draft, edit rng: Rng) -> Draft {
   var best = built
-  for _ in 0..starts_per_field {
+  for _ in 0..origins_per_field {
     other = scramble(built.solved(), built.placements, edit rng) else continue
-    if spread(other.start) > spread(best.start) { best = other }
+    if spread(other.origin) > spread(best.origin) { best = other }
   }
 
   best
@@ -112,7 +114,7 @@ fn scramble(solved: Field, placements: [Move], edit rng: Rng) -> Draft? {
   setting = solved.board.setting()
   for _ in 0..tries_per_scramble {
     scrambled = setting.map(((cell, tilt)) => (cell, tilt.turned(rng.below(4))))
-    found = Draft { start: puzzle.swiveled(solved, scrambled), setting, placements }
+    found = Draft { origin: puzzle.swiveled(solved, scrambled), setting, placements }
     if found.is_sound() { return found }
   }
 

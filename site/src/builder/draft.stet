@@ -5,14 +5,14 @@ import ../rules/field { Field, Move, Setting }
 import ../rules/puzzle { swiveled }
 import ../rules/words { is_original }
 
-pub data Draft { start: Field, setting: Setting, placements: List<Move> }
+pub data Draft { origin: Field, setting: Setting, placements: List<Move> }
 
-pub fn Draft.solved(self) -> Field { swiveled(@start, @setting) }
+pub fn Draft.solved(self) -> Field { swiveled(@origin, @setting) }
 
 // It starts dark, and every beam delivers a different word both without the spares and with them.
 pub fn Draft.is_sound(self) -> Bool {
   solved = @solved()
-  different_words(@start) == 0
+  different_words(@origin) == 0
     and different_words(solved) == solved.suns.size
     and different_words(solved.after(@placements)) == solved.suns.size
 }

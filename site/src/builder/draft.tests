@@ -3,7 +3,7 @@ import ../rules/sketch { at, sketched }
 const both_mirrors: Setting = [(at(4, 0), :falling), (at(4, 4), :rising)]
 
 fn is_sound_with(sketch: Str, placement: Move) -> Bool {
-  Draft { start: sketched(sketch), setting: both_mirrors, placements: [placement] }.is_sound()
+  Draft { origin: sketched(sketch), setting: both_mirrors, placements: [placement] }.is_sound()
 }
 
 test "a draft has to start dark, and deliver different words both without a spare and with it" {

@@ -15,15 +15,15 @@ import ./track { Track }
 // A hint's mark shows the tilt that a mirror should have.
 pub data Mark { cell: Cell, tilt: Tilt, tint: Tint }
 
-// A clue's errand is a move that a spare should make.
-pub data Errand { move: Move, tint: Tint }
+// A clue's carry is a move that a spare should make.
+pub data Carry { move: Move, tint: Tint }
 
 // `power` is the share of the town that's lit.
 pub data Scene {
   field: Field,
   readings: List<Reading>,
   marks: List<Mark>,
-  errands: List<Errand>,
+  carries: List<Carry>,
   power: F64,
 }
 
@@ -54,7 +54,7 @@ pub fn Scene.draw(self, pen: Pen, motion: Motion, clock: F64?) {
     pieces.draw_mark(pen, center_of(mark.cell), mark.tilt, mark.tint)
   }
 
-  for errand in @errands { @draw_errand(pen, errand) }
+  for carry in @carries { @draw_carry(pen, carry) }
 
   for i, track in tracks {
     if clock is some(now) and @is_delivering(i, motion) {
@@ -79,12 +79,12 @@ fn Scene.draw_piece(self, pen: Pen, cell: Cell, motion: Motion) {
 }
 
 // The spare is crossed out where it stands, and its letter is outlined where it should go.
-fn Scene.draw_errand(self, pen: Pen, errand: Errand) {
-  :place(spare, _) | :lift(spare) = errand.move else panic("only spares run errands")
+fn Scene.draw_carry(self, pen: Pen, carry: Carry) {
+  :place(spare, _) | :lift(spare) = carry.move else panic("only spares are carried")
   Spare { letter, cell } = @field.spares[spare]
-  if cell is some(from) { pieces.draw_cross(pen, center_of(from), errand.tint) }
-  if errand.move is :place(_, to) {
-    pieces.draw_spot(pen, center_of(to), letter, errand.tint, @field.spare_at(to) is not none)
+  if cell is some(from) { pieces.draw_cross(pen, center_of(from), carry.tint) }
+  if carry.move is :place(_, to) {
+    pieces.draw_spot(pen, center_of(to), letter, carry.tint, @field.spare_at(to) is not none)
   }
 }
 

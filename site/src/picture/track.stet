@@ -8,9 +8,9 @@ import ./pieces { to_the_right }
 // There's a point for each ray of the beam's path, and one more for where it ends.
 pub data Track { points: List<Point> }
 
-pub fn Track.of(beams: [Beam], index: Int) -> Track {
-  path = beams[index].path
-  shift = sideways_shift(beams, index)
+pub fn Track.of(beams: [Beam], beam: Int) -> Track {
+  path = beams[beam].path
+  shift = sideways_shift(beams, beam)
   var points: List<Point> = [center_of(path[0].cell)]
   for i in 1..path.size {
     points.push(center_of(path[i].cell) + corner(path[i - 1].heading, path[i].heading) * shift)
@@ -22,10 +22,10 @@ pub fn Track.of(beams: [Beam], index: Int) -> Track {
 }
 
 // Light that shares a lane keeps to the right, as traffic does, so that all of it can be seen.
-fn sideways_shift(beams: [Beam], index: Int) -> F64 {
-  path = beams[index].path
+fn sideways_shift(beams: [Beam], beam: Int) -> F64 {
+  path = beams[beam].path
   meets_oncoming = path.any(ray => beams.any(other => other.path.has(oncoming(ray))))
-  alongside = beams[..index].count(other => path.any(ray => other.path.has(ray)))
+  alongside = beams[..beam].count(other => path.any(ray => other.path.has(ray)))
   (if meets_oncoming { 7.0 } else { 0.0 }) + 9.0 * F64(alongside)
 }
 

@@ -35,13 +35,13 @@ test "a spare that's crossed twice is a pane that's crossed twice" {
 }
 
 fn uses_a_spare(found: Delivery) -> Bool {
-  found.beam.path.any(ray => found.field.spare_at(ray.cell) is not none)
+  found.light.path.any(ray => found.field.spare_at(ray.cell) is not none)
 }
 
 fn reads_a_pane_again(found: Delivery) -> Bool {
-  cells = found.beam.path.map(ray => ray.cell)
+  cells = found.light.path.map(ray => ray.cell)
   Set.of(cells.filter(cell => found.field.letter_at(cell) is not none)).size
-    < found.beam.letters.size
+    < found.light.letters.size
 }
 
 // Of eight years' daily fields, the last three have the most words, the most ways to one word, and
@@ -52,9 +52,9 @@ test "the words and their tags are those that trying the mirrors and the spares 
   start = start_of(each(journey_and(days)))
   (book, tried) = (book_of(start), deliveries(start))
   expect book.map(entry => entry.word).sorted()
-    == Set.of(tried.map(found => found.beam.text())).keys().sorted()
+    == Set.of(tried.map(found => found.light.text())).keys().sorted()
   for entry in book {
-    own = tried.filter(found => found.beam.text() == entry.word)
+    own = tried.filter(found => found.light.text() == entry.word)
     expect entry.needs_a_spare() == own.all(uses_a_spare)
     expect entry.crosses_a_pane_twice() == own.all(reads_a_pane_again)
   }

@@ -152,7 +152,7 @@ pub proof fn unlocking_as_told_brings_the_word(
   require directions == directions_to(entry, field) and moves == directions.moves()
   require left.are_among(locks)
   claim left.let_through(field, moves)
-    == every index in locks.in_the_way(field, moves) { not left.has(index) }
+    == every beam in locks.in_the_way(field, moves) { not left.has(beam) }
   claim brings(field.after(moves), directions.beam, entry.word)
 
   just_the_locks_in_the_way_must_open(locks, left, field, moves)

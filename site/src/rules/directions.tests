@@ -59,8 +59,8 @@ test "from drawn positions, the directions deliver each word, and nothing shorte
       expect way.turns.all(((cell, tilt)) => field.board.tilt_at(cell) != tilt)
       expect (distance(field, done), way.beam)
         == tried
-          .filter(found => found.beam.text() == entry.word)
-          .map(found => (distance(field, found.field), found.index))
+          .filter(found => found.light.text() == entry.word)
+          .map(found => (distance(field, found.field), found.beam))
           .min()
     }
   }

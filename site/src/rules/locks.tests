@@ -4,14 +4,14 @@ import ./sketch { at, sketched }
 // CAT too, and beam 4 leaves the field with SUN.
 const crossing = `..v...| >-.CA\. ..D..T. ..\OG#. .....T. >.CA./. >SUN...`
 
-fn locking(field: Field, indexes: [Int]) -> Locks {
+fn locking(field: Field, beams: [Int]) -> Locks {
   var locks = Locks()
-  for index in indexes { locks.lock(field, index) }
+  for beam in beams { locks.lock(field, beam) }
 
   locks
 }
 
-fn locked(locks: Locks) -> List<Int> { [0, 1, 2, 3, 4].filter(index => locks.has(index)) }
+fn locked(locks: Locks) -> List<Int> { [0, 1, 2, 3, 4].filter(beam => locks.has(beam)) }
 
 test "a beam locks if it arrives with a word, even a repeated one" {
   field = sketched(crossing)

@@ -4,21 +4,21 @@ import ./field { Field, Move }
 import ./grid { Cell, Tilt }
 import ./words { is_word }
 
-pub data Delivery { index: Int, beam: Beam, field: Field }
+pub data Delivery { beam: Int, light: Beam, field: Field }
 
 // The positions in which a beam delivers a word. What a beam doesn't meet is left as it is here,
 // except that each spare is tried in the tray too.
 pub fn deliveries(position: Field) -> List<Delivery> {
   bare = position.after([:lift(0), :lift(1)])
   var found = List<Delivery>()
-  for index, sun in position.suns {
-    for turned in arrivals(bare, index, []) {
+  for beam, sun in position.suns {
+    for turned in arrivals(bare, beam, []) {
       crossed = trace(turned, sun).path.map(ray => ray.cell)
       for first in placings(position, 0, crossed) {
         for second in placings(position, 1, crossed) {
           field = turned.after([first, second])
-          beam = trace(field, sun)
-          if is_word(beam.text()) { found.push(Delivery { index, beam, field }) }
+          light = trace(field, sun)
+          if is_word(light.text()) { found.push(Delivery { beam, light, field }) }
         }
       }
     }
@@ -28,13 +28,13 @@ pub fn deliveries(position: Field) -> List<Delivery> {
 }
 
 // Tries each tilt of the first mirror on the beam's path that hasn't been tried.
-fn arrivals(field: Field, index: Int, tried: List<Cell>) -> List<Field> {
-  beam = trace(field, field.suns[index])
-  cells = beam.path.map(ray => ray.cell)
+fn arrivals(field: Field, beam: Int, tried: List<Cell>) -> List<Field> {
+  light = trace(field, field.suns[beam])
+  cells = light.path.map(ray => ray.cell)
   next = cells.find_where(cell => field.board.has_mirror(cell) and not tried.has(cell))
   if field.letters_along(cells[..next else cells.size]).size > words.longest { return [] }
-  mirror = cells[next else return if beam.fate == :arrived { [field] } else { [] }]
-  Tilt.all.flat_map(tilt => arrivals(field.after([:swivel(mirror, tilt)]), index, tried + [mirror]))
+  mirror = cells[next else return if light.fate == :arrived { [field] } else { [] }]
+  Tilt.all.flat_map(tilt => arrivals(field.after([:swivel(mirror, tilt)]), beam, tried + [mirror]))
 }
 
 fn placings(position: Field, spare: Int, crossed: [Cell]) -> List<Move> {

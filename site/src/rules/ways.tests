@@ -24,7 +24,7 @@ test "a field where the light can only loop or leave has no words" {
 test "the ways are just those that trying the mirrors and the spares finds" {
   set_time_limit(120s)
   start = Place.stop(each(1..=20)).puzzle().start
-  tried = deliveries(start).map(found => (found.index, found.beam.text(), found.beam.path))
+  tried = deliveries(start).map(found => (found.beam, found.light.text(), found.light.path))
   searched = all_ways(start).map(way => (way.beam, way.word, way.steps.map(step => step.ray)))
   expect Set.of(searched) == Set.of(tried)
 }

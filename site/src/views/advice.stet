@@ -45,14 +45,14 @@ pub fn way(word: Str, directions: Directions, field: Field, locks: Locks) -> Tex
   mirrors = directions.turns.map(((cell, _)) => square_name(cell)).sorted()
   if not mirrors.is_empty() { sentences.push("Turn {mirrors.join(", ")} to the dashes.") }
   for i, move in directions.carries {
-    sentences.push(errand(move, field.after(directions.carries[..i])))
+    sentences.push(carry_text(move, field.after(directions.carries[..i])))
   }
 
   with_unlocking(sentences.join(" "), locks.in_the_way(field, directions.moves()))
 }
 
 // The two spares can have the same letter, so this says where each one is.
-fn errand(move: Move, field: Field) -> Text {
+fn carry_text(move: Move, field: Field) -> Text {
   :place(spare, _) | :lift(spare) = move else panic("only spares are carried")
   letter = Char(field.spares[spare].letter)
   from = field.spares[spare].cell.map(cell => square_name(cell)) else "the tray"

@@ -12,29 +12,29 @@ import ./wording
 
 pub view BeamList() {
   <ol class="beams" aria-label="Beams" aria-live="polite">
-    for i, reading in game.readings key i { <BeamRow index={i} reading={reading}/> }
+    for i, reading in game.readings key i { <BeamRow beam={i} reading={reading}/> }
   </ol>
 }
 
-view BeamRow(index: Int, reading: Reading) {
+view BeamRow(beam: Int, reading: Reading) {
   <li
-    class="beam tint-{Tint.all[index].name}"
+    class="beam tint-{Tint.all[beam].name}"
     class.accepted={reading.verdict == :accepted}
     aria-atomic="true"
   >
-    <span class="sun">"{index + 1}"</span>
+    <span class="sun">"{beam + 1}"</span>
     <div>
       <p class="spelling">
         for i, letter in reading.beam.letters key i { <span>"{Char(letter)}"</span> }
         if reading.beam.letters.is_empty() { <small>"No letters"</small> }
       </p>
       <p class="outcome">{wording.outcome(reading)}</p>
-      if guide.bulbs.get(index) is some(bulb) {
-        <p class="hint">{advice.hint(game.puzzle, index, bulb, game.field, game.locks)}</p>
+      if guide.bulbs.get(beam) is some(bulb) {
+        <p class="hint">{advice.hint(game.puzzle, beam, bulb, game.field, game.locks)}</p>
       }
     </div>
-    if can_lock(reading.beam) { <LockButton beam={index}/> }
-    <HintButton beam={index}/>
+    if can_lock(reading.beam) { <LockButton beam={beam}/> }
+    <HintButton beam={beam}/>
   </li>
 }
 

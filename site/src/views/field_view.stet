@@ -24,7 +24,7 @@ live scene = Scene {
   field: game.field,
   readings: game.readings,
   marks: guide.marks,
-  errands: guide.errands,
+  carries: guide.carries,
   power: min(F64(game.windows_lit) / F64(game.puzzle.windows), 1.0),
 }
 
