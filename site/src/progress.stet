@@ -18,6 +18,19 @@ pub data Record is Json {
   words: List<Text> = [],
 }
 
+fn Record.add_words(edit self, words: [Text]) {
+  claim identical(self, Record { ..old self, words: @words })
+  claim every word: Text {
+    @words.has(word) == ((old @words).has(word) or words.has(word))
+  }
+
+  claim if has_no_repeats(old @words) { has_no_repeats(@words) }
+
+  for word in words {
+    if not @words.has(word) { @words.push(word) }
+  }
+}
+
 // Places are named by their ids. The records are private, so that only the methods here can change
 // them.
 pub type Progress { records: Map<Text, Record> = Map(), pub readonly last_played: Text = "" }
@@ -112,10 +125,7 @@ pub fn Progress.note(edit self, id: Str, puzzle: Puzzle, field: Field) {
   found = readings(field)
   record.moves = field.moves_from(puzzle.origin)
   record.stars = max(record.stars, goals_met(found, puzzle.windows).size)
-  for word in accepted_words(found) {
-    if not record.words.has(word) { record.words.push(word) }
-  }
-
+  record.add_words(accepted_words(found))
   @records[id] = record
   @last_played = id
 }
@@ -139,10 +149,7 @@ pub fn Progress.note_opening(edit self, id: Str, puzzle: Puzzle, field: Field) {
   claim if has_no_repeats(was.words) { has_no_repeats(@record(id, puzzle).words) }
 
   var record = @record(id, puzzle)
-  for word in accepted_words(readings(field)) {
-    if not record.words.has(word) { record.words.push(word) }
-  }
-
+  record.add_words(accepted_words(readings(field)))
   @records[id] = record
 }
 

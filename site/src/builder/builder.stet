@@ -2,7 +2,7 @@
 import random { Rng }
 
 import ../rules/beam { follow, shine }
-import ../rules/field { Board, Field, Move }
+import ../rules/field { Board, Field, Move, swiveled }
 import ../rules/grid { Cell, Ray }
 import ../rules/puzzle { Puzzle }
 import ../rules/words { is_original }
@@ -114,7 +114,7 @@ fn scramble(solved: Field, placements: [Move], edit rng: Rng) -> Draft? {
   setting = solved.board.setting()
   for _ in 0..tries_per_scramble {
     scrambled = setting.map(((cell, tilt)) => (cell, tilt.turned(rng.below(4))))
-    found = Draft { origin: puzzle.swiveled(solved, scrambled), setting, placements }
+    found = Draft { origin: swiveled(solved, scrambled), setting, placements }
     if found.is_sound() { return found }
   }
 

@@ -2,9 +2,8 @@
 import random { Rng }
 
 import ../rules/beam { Beam, shine }
-import ../rules/field { Field, Setting }
+import ../rules/field { Field, Setting, swiveled }
 import ../rules/grid { Tilt }
-import ../rules/puzzle { swiveled }
 
 // Turns mirrors until no beam arrives spelling a listed word. The list decides only when to stop,
 // and not what to turn, so a longer list gives the same start unless it lights that one.

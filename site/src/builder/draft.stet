@@ -1,8 +1,7 @@
 // A field as its seed gives it. It's judged by the original words alone, so that mending the
 // tower's words can't change it.
 import ../rules/beam { shine }
-import ../rules/field { Field, Move, Setting }
-import ../rules/puzzle { swiveled }
+import ../rules/field { Field, Move, Setting, swiveled }
 import ../rules/words { is_original }
 
 pub data Draft { origin: Field, setting: Setting, placements: List<Move> }

@@ -1,5 +1,5 @@
 import ../rules/beam { follow }
-import ../rules/puzzle { swiveled }
+import ../rules/field { swiveled }
 import ./builder
 
 test "the routes are those that trying every setting finds" {

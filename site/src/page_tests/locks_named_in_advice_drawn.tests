@@ -5,11 +5,11 @@ import ../places { Place }
 import ../rules/beam { shine }
 import ../rules/book { Entry, book_of }
 import ../rules/directions { directions_to }
-import ../rules/field { Field, Move, Setting }
+import ../rules/field { Field, Move, Setting, swiveled }
 import ../rules/grid { Cell }
 import ../rules/hints { Hint }
 import ../rules/locks { Locks }
-import ../rules/puzzle { Puzzle, readings, swiveled }
+import ../rules/puzzle { Puzzle, readings }
 import ../rules/solution { mirrors_to_turn }
 import ../rules/tower { accepted_words }
 import ../views/advice

@@ -2,11 +2,11 @@
 import ./beam { trace }
 import ./book { Entry, is_book, is_entry }
 import ./field {
-  Field, Move, Setting, SpareId, have_same_pieces, moves_add_up, played, played_out, swivels,
+  Field, Move, Setting, SpareId, have_same_pieces, moves_add_up, played, played_out, swiveled,
+  swivels,
 }
 import ./grid { Cell, Tilt }
 import ./locks { Locks, just_the_locks_in_the_way_must_open }
-import ./puzzle { swiveled }
 import ./tower { delivers }
 import ./ways { Way, filling_at, filling_in, is_set_for, is_way, spot_of, way_taken }
 

@@ -27,10 +27,6 @@ pub Move is Json
 // The tilt of each mirror.
 pub type Setting = List<(Cell, Tilt)>
 
-pub fn swivels(setting: Setting) -> List<Move> {
-  setting.map(((cell, tilt)) => Move.swivel(cell, tilt))
-}
-
 // Everything that's built into a field.
 pub data Board { side: Side, rows: List<List<Tile>> }
   where rows.size == side and every i in 0..side { rows[i].size == side }
@@ -263,12 +259,27 @@ pub fn Field.after(self, moves: [Move]) -> Field {
   field
 }
 
+pub fn swivels(setting: Setting) -> List<Move> {
+  setting.map(((cell, tilt)) => Move.swivel(cell, tilt))
+}
+
+pub fn swiveled(field: Field, setting: Setting) -> Field {
+  claim have_same_pieces(result, field) and result.spares == field.spares
+  claim every cell: Cell {
+    if result.board.tilt_at(cell) is some(tilt) and not setting.has((cell, tilt)) {
+      field.board.tilt_at(cell) == tilt and every other: Tilt { not setting.has((cell, other)) }
+    }
+  }
+
+  field.after(swivels(setting))
+}
+
 // The fewest moves that lead here from `start`, which is this field with its spares in the tray.
 pub fn Field.moves_from(self, start: Field) -> List<Move> {
   claim if have_same_pieces(self, start) and start.has_full_tray() { start.after(result) == self }
 
   turned = @board.setting().filter(((cell, tilt)) => start.board.tilt_at(cell) != tilt)
-  var moves = turned.map(((cell, tilt)) => Move.swivel(cell, tilt))
+  var moves = swivels(turned)
   for spare in 0..2 {
     invariant every move in moves { agrees_with(move, self) }
     invariant every done in 0..spare {

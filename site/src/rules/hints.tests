@@ -2,8 +2,9 @@ import random
 
 import ../places { Place }
 import ../views/advice { hint_text }
+import ./field { swiveled }
 import ./grid { Cell, Tilt }
-import ./puzzle { readings, swiveled }
+import ./puzzle { readings }
 import ./samples { drawn_position, journey_and, place_named }
 import ./tower { accepted_words }
 import ./words

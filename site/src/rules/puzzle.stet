@@ -1,9 +1,8 @@
 // A field to play, with the setting that it was built around. Whatever builds one only proposes
 // it, and the check here decides.
 import ./beam { shine }
-import ./field { Field, Move, Setting, have_same_pieces, swivels }
+import ./field { Field, Move, Setting, have_same_pieces, swiveled }
 import ./tower { Reading, all_deliver_different_words, windows_lit }
-import ./grid { Cell, Tilt }
 
 // `origin` is the start that the field's seed gives it, and saved moves count from there. Play
 // begins there too, unless a word that the tower has learned since would light the town.
@@ -34,17 +33,6 @@ spec fn delivers_different_words(field: Field) -> Bool {
 }
 
 pub fn readings(field: Field) -> List<Reading> { tower.read(shine(field)) }
-
-pub fn swiveled(field: Field, setting: Setting) -> Field {
-  claim have_same_pieces(result, field) and result.spares == field.spares
-  claim every cell: Cell {
-    if result.board.tilt_at(cell) is some(tilt) and not setting.has((cell, tilt)) {
-      field.board.tilt_at(cell) == tilt and every other: Tilt { not setting.has((cell, other)) }
-    }
-  }
-
-  field.after(swivels(setting))
-}
 
 fn is_solved(field: Field) -> Bool {
   claim result == delivers_different_words(field)

@@ -1,8 +1,8 @@
 // Each beam's part in the solution that its field was built around.
 import ./beam { a_beam_depends_only_on_what_it_meets, shine }
-import ./field { Field, Setting, SpareId, have_same_pieces }
+import ./field { Field, Setting, SpareId, have_same_pieces, swiveled }
 import ./grid { Cell, Tilt }
-import ./puzzle { Puzzle, swiveled }
+import ./puzzle { Puzzle }
 
 // The word that the mirrors alone give the beam.
 pub fn shorter_word(puzzle: Puzzle, beam: Int) -> Text { shine(puzzle.solved())[beam].text() }
