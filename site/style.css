@@ -1,4 +1,5 @@
 @import "stet/look";
+@import "./sideways.css";
 
 @palette { color: #ffc845 }
 
@@ -132,50 +133,4 @@ button:not(.plain, .primary):enabled:hover { background: #3a2f5c; }
   .coach, .victory { order: -2; }
   .beams, .tray { order: -1; }
   #field { scroll-margin-top: 0.5rem; }
-}
-
-/* A phone on its side has the field on the left. Beside it, what changes with each move comes
-   first, and the rest is a scroll away. The views' own styles have this query too. */
-@media (orientation: landscape) and (max-height: 30rem), (min-width: 40rem) and (max-height: 550px) {
-  :root { --field-size: min(100dvh - 0.5rem, 100vw - 19.5rem); }
-
-  .page { display: grid; }
-  .sky { order: 1; }
-
-  main {
-    grid-template-columns: var(--field-size) minmax(0, 28rem);
-    gap: 0.5rem;
-    padding: 0.25rem 0.25rem 0.75rem;
-  }
-
-  main .field {
-    position: sticky;
-    top: 0.25rem;
-  }
-
-  #field { scroll-margin-top: 200vh; }
-
-  /* The count and the two spares share the first row. */
-  aside {
-    display: grid;
-    grid-template-columns: minmax(0, 1fr) auto auto;
-    gap: 0.3rem 0.5rem;
-  }
-
-  aside > * { grid-column: 1 / -1; }
-  .beams { order: -3; }
-  .clue { order: -2; }
-  .coach, .victory { order: -1; }
-  .hunt { order: 1; }
-  .signpost { order: 2; }
-
-  /* The tray's advice gives up a line to an open clue, so that Undo stays on screen too. */
-  aside:has(.clue) .tray p {
-    display: flex;
-    gap: 0.4rem;
-    font-size: 0.75rem;
-    line-height: 1.15;
-  }
-
-  aside:has(.clue) .tray small { font-size: inherit; }
 }

@@ -2,7 +2,7 @@
 import test_tabs { BrowserTab, css, role }
 
 import ./helpers/playing { click_squares, open_field, put }
-import ./helpers/reading { no_spot, word_count }
+import ./helpers/reading { no_spot, refusals, word_count }
 import ./helpers/saving { write_save }
 
 with test_tabs
@@ -60,5 +60,5 @@ test "a refusal doesn't take the place of the medal's notice" {
   find_all_but_hind(tab)
   put(tab, "N", "D5")
   put(tab, "W", "B2")
-  expect tab.is_visible(cheer) and tab.is_visible(no_spot)
+  expect tab.is_visible(cheer) and refusals(tab) == [no_spot]
 }

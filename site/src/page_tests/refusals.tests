@@ -11,7 +11,7 @@ with test_tabs
 
 fn covers_play(tab: BrowserTab) -> Bool {
   needed = tab.bounding_boxes(css("#squares, .lock"))
-  tab.bounding_boxes(css(".toast")).any(box => needed.any(other => other.overlaps(box)))
+  tab.bounding_boxes(css(".refusal p")).any(box => needed.any(other => other.overlaps(box)))
 }
 
 test "three refused taps leave one notice, clear of the padlock, and the next takes its place" {
@@ -64,7 +64,7 @@ test "on any screen, however it's scrolled, one refusal shows and covers no squa
         tab.scroll_by(css(".field"), 0.0, max(tab.bounding_box(css(".field")).y - top, 0.0))
         wait(200ms)
         expect refusals(tab) == [text] and not covers_play(tab)
-        expect is_on_screen(tab.bounding_box(css(".toast")), screen)
+        expect is_on_screen(tab.bounding_box(css(".refusal p")), screen)
       }
     }
   }

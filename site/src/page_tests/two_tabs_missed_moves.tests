@@ -150,7 +150,7 @@ fn drawn_move(field: Field, cell: Cell, edit rng: Rng) -> Move {
 }
 
 // The spare that's held, and any refusal.
-fn shown(tab: BrowserTab) -> List<Text> { tab.texts(css(".tray [aria-pressed=true], .toast")) }
+fn shown(tab: BrowserTab) -> List<Text> { tab.texts(css(".tray [aria-pressed=true], .refusal p")) }
 
 // The first field is played alike in two browsers, of which only one hears of the other tab.
 test "every move, by pointer or key, is the same whether or not the tab had heard of the last" {

@@ -1,4 +1,11 @@
 .beams {
+  /* The sizes of the letters' tiles, which a smaller window changes, here and in sideways.css. */
+  --tile-width: 1.65rem;
+  --tile-height: 1.65rem;
+  --tile-font-size: 1.05rem;
+  --above-tiles: 0rem;
+  --below-tiles: 0.15rem;
+
   display: grid;
   gap: 0.4rem;
   margin: 0;
@@ -37,20 +44,25 @@
 p { margin: 0; }
 
 .spelling {
-  min-height: 1.8rem;
+  --line: calc(var(--tile-height) + var(--below-tiles));
+
+  min-height: var(--line);
+  padding-top: var(--above-tiles);
   overflow-wrap: anywhere;
 }
 
 .spelling span {
   display: inline-block;
-  width: 1.65rem;
-  margin: 0 0.15rem 0.15rem 0;
+  width: var(--tile-width);
+  margin: 0 0.15rem var(--below-tiles) 0;
   border-radius: 0.35rem;
   background: color-mix(in srgb, var(--tint) 18%, transparent);
-  font: 700 1.05rem / 1.65rem var(--font-heading);
+  font: 700 var(--tile-font-size) / var(--tile-height) var(--font-heading);
   text-align: center;
   transition: background 0.3s, color 0.3s;
 }
+
+.spelling small { line-height: var(--line); }
 
 /* The longest words, of seven or eight letters, stay on one line beside their padlocks. */
 .beam:has(.lock) .spelling:has(> :nth-child(7)) span { max-width: calc(100% / 8 - 0.16rem); }
@@ -66,8 +78,6 @@ p { margin: 0; }
 }
 
 .accepted .outcome { color: var(--tint); }
-
-.spelling small { line-height: 1.8rem; }
 .hint { font-size: 0.8rem; }
 
 button, small { color: var(--faint); }
@@ -80,9 +90,15 @@ button, small { color: var(--faint); }
   color: var(--ink);
 }
 
-/* On a phone each beam takes one line, so that all of them show beneath the field. */
+/* In a narrow or upright window each beam takes one line, so that all show beneath the field. */
 @media (max-width: 50rem), (orientation: portrait) {
-  .beams { gap: 0.25rem; }
+  .beams {
+    --tile-width: 1.3rem;
+    --tile-font-size: 0.95rem;
+    --above-tiles: 0.15rem;
+
+    gap: 0.25rem;
+  }
 
   .beam {
     gap: 0.5rem;
@@ -96,96 +112,8 @@ button, small { color: var(--faint); }
     justify-content: space-between;
   }
 
-  .spelling {
-    min-height: 0;
-    padding-top: 0.15rem;
-  }
-
-  .spelling span {
-    width: 1.3rem;
-    font-size: 0.95rem;
-  }
-
   .hint {
     width: 100%;
     padding-bottom: 0.2rem;
-  }
-}
-
-/* On a phone that's on its side, all four beams have to fit beside the field, hints and all. */
-@media (orientation: landscape) and (max-height: 30rem), (min-width: 40rem) and (max-height: 550px) {
-  .beams { gap: 0.2rem; }
-
-  /* A hint goes below the rest, where it has the row's whole width. */
-  .beam {
-    grid-template:
-      "sun spelling lock bulb"
-      "sun outcome  lock bulb"
-      "hint hint    hint hint" / auto minmax(0, 1fr) auto auto;
-    gap: 0;
-    padding: 0.15rem 0 0.1rem 0.4rem;
-  }
-
-  .beam div { display: contents; }
-  .sun { grid-area: sun; margin-right: 0.4rem; }
-  .spelling { grid-area: spelling; }
-  .outcome { grid-area: outcome; }
-  .hint { grid-area: hint; width: auto; margin-right: 0.3rem; }
-  .bulb { grid-area: bulb; }
-
-  .lock {
-    grid-area: lock;
-    width: 2.25rem;
-    min-width: 0;
-    margin-right: 0.4rem;
-  }
-
-  .beam:has(.hint) button {
-    align-self: stretch;
-    height: auto;
-    min-height: 0;
-  }
-
-  .spelling {
-    min-height: 1.4rem;
-    padding: 0;
-    line-height: 0;
-  }
-
-  .spelling span {
-    width: 1.3rem;
-    margin-bottom: 0;
-    font-size: 0.95rem;
-    line-height: 1.4rem;
-  }
-
-  .spelling small { line-height: 1.4rem; }
-
-  /* A beam that's too long to be a word has its letters without their tiles. */
-  .spelling:has(> :nth-child(10)) span {
-    width: auto;
-    margin: 0;
-    background: none;
-    font: 700 0.75rem / 0.8rem var(--font-sans);
-  }
-
-  .outcome, .hint {
-    padding: 1px 0 0;
-    font-size: 0.75rem;
-    line-height: 1.15;
-  }
-}
-
-/* On the smallest of them a hint can take three lines, so its row is set tighter. */
-@media (orientation: landscape) and (max-width: 50rem) and (max-height: 27rem) {
-  .beam:has(.hint) { padding-block: 1px; }
-  .beam:has(.hint) .spelling { min-height: 1.1rem; }
-  .beam:has(.hint) .spelling > * { line-height: 1.1rem; }
-  .beam:has(.hint) .spelling:has(> :nth-child(10)) span { line-height: 0.7rem; }
-
-  .beam:has(.hint) :is(.outcome, .hint) {
-    padding: 0;
-    font-size: 0.7rem;
-    line-height: 0.75rem;
   }
 }

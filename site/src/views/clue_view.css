@@ -14,15 +14,3 @@ p {
 }
 
 button { flex: none; }
-
-@media (orientation: landscape) and (max-height: 30rem), (min-width: 40rem) and (max-height: 550px) {
-  .clue {
-    gap: 0;
-    padding: 0.15rem 0 0.15rem 0.5rem;
-  }
-
-  p {
-    font-size: 0.75rem;
-    line-height: 1.15;
-  }
-}

@@ -11,7 +11,7 @@ pub view RefusalView() {
   <div class="refusal" role="status">
     if refusal.newest is some(newest) {
       <Panel key={newest.number} id="refusal" anchor={:element("#squares")} placement={beside}>
-        <p class="toast">{wording.refusal_text(newest.reason)}</p>
+        <p>{wording.refusal_text(newest.reason)}</p>
       </Panel>
     }
   </div>

@@ -56,20 +56,3 @@ canvas {
 @keyframes earned {
   40% { transform: scale(1.8) rotate(36deg); }
 }
-
-@media (orientation: landscape) and (max-height: 30rem), (min-width: 40rem) and (max-height: 550px) {
-  .score { display: contents; }
-
-  .tally {
-    grid-area: 1 / 1;
-    align-self: end;
-    line-height: 1.1;
-  }
-
-  .meter {
-    grid-area: 2 / 1;
-    align-self: start;
-  }
-
-  .goals { grid-column: 1 / -1; }
-}

@@ -47,17 +47,3 @@ small { color: var(--faint); }
   translate: -50% -50%;
   pointer-events: none;
 }
-
-@media (orientation: landscape) and (max-height: 30rem), (min-width: 40rem) and (max-height: 550px) {
-  .tray { display: contents; }
-
-  /* The margin leaves room for a held spare to tilt. */
-  .tray .pane {
-    grid-row: 1 / 3;
-    width: 2.75rem;
-    height: 2.75rem;
-    margin: 0.15rem 0.15rem 0.1rem 0;
-  }
-
-  p { grid-column: 1 / -1; }
-}

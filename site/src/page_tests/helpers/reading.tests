@@ -11,7 +11,7 @@ pub fn tally(tab: BrowserTab) -> Text { tab.texts(css(".tally")).join("") }
 
 pub const no_spot = "A spare pane needs an empty spot on a lane."
 
-pub fn refusals(tab: BrowserTab) -> List<Text> { tab.texts(css(".toast")) }
+pub fn refusals(tab: BrowserTab) -> List<Text> { tab.texts(css(".refusal p")) }
 
 // Reads the refusal, and waits for it to go.
 pub fn said(tab: BrowserTab) -> Text {
